@@ -1,0 +1,37 @@
+// All that one player knows. Until the notebooks are opened, it's all that they're shown of a game.
+import ./deal { Form }
+import ./note { Note, Stirring, Tuning }
+
+pub type StringIndex = Int where 0 <= it < 3
+
+pub type Move = pluck(Note) | retune(string: StringIndex, to: Note)
+
+// What the notebook's owner did in one minute. `answers` counts the friends' strings that moved.
+pub type Act = listened | plucked(note: Note, answers: Int) | retuned(string: StringIndex, to: Note)
+
+// One minute. `position` is the place in the melody whose minute it was, and `tuning` is how the
+// owner's strings were tuned as it ended.
+pub data Entry { position: Int, tuning: Tuning, stirring: Stirring, act: Act }
+
+pub data Notebook {
+  form: Form,
+  seat: Int,
+  phrase: List<Note>,
+  tuning: Tuning,
+  entries: List<Entry> = [],  // one for each minute that has passed
+  answer: List<Note>? = none,
+}
+
+pub fn Notebook.minute(self) -> Int { @entries.size }
+
+pub fn Notebook.is_sunrise(self) -> Bool { @minute() >= @form.minutes() }
+
+// Returns the place in the melody that the present minute belongs to.
+pub fn Notebook.position(self) -> Int { @minute() % @form.melody_size() }
+
+pub fn Notebook.is_my_turn(self) -> Bool { not @is_sunrise() and @form.owner(@position()) == @seat }
+
+// Returns the note at this position of the melody, if it's in the player's own phrase.
+pub fn Notebook.dealt_note(self, position: Int) -> Note? {
+  @phrase.get(position - @seat * @form.phrase_size)
+}
