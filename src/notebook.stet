@@ -35,3 +35,22 @@ pub fn Notebook.is_my_turn(self) -> Bool { not @is_sunrise() and @form.owner(@po
 pub fn Notebook.dealt_note(self, position: Int) -> Note? {
   @phrase.get(position - @seat * @form.phrase_size)
 }
+
+// Returns the notes that would have moved the strings as this entry says.
+pub fn Entry.fitting_notes(self) -> List<Note> {
+  Note.all.filter(plucked => note.stir(@tuning, plucked) == @stirring)
+}
+
+// Returns the note that was plucked, if the entry leaves no doubt.
+pub fn Entry.certain_note(self) -> Note? {
+  fitting = @fitting_notes()
+  if fitting.size == 1 { fitting[0] } else { none }
+}
+
+// Returns the note at this position, supposing that a friend who plucked in its minute played it.
+pub fn Notebook.recall(self, position: Int) -> Note? {
+  if @dealt_note(position) is some(dealt) { return dealt }
+  telling =
+    @entries.last_where(entry => entry.position == position and entry.certain_note() is not none)
+  (try telling).certain_note()
+}
