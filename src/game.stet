@@ -23,6 +23,8 @@ pub fn new(take deal: Deal) -> Game {
   Game { deal, notebooks }
 }
 
+pub spec fn Game.dealt(self) -> Deal { @deal }
+
 pub fn Game.form(self) -> Form { @deal.form }
 
 pub fn Game.notebook(self, seat: Int) -> read Notebook { @notebooks[seat] }

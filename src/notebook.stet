@@ -36,13 +36,32 @@ pub fn Notebook.dealt_note(self, position: Int) -> Note? {
   @phrase.get(position - @seat * @form.phrase_size)
 }
 
-// Returns the notes that would have moved the strings as this entry says.
+// Returns whether this note would have moved the strings as the entry says.
+pub fn Entry.fits(self, plucked: Note) -> Bool { note.stir(@tuning, plucked) == @stirring }
+
 pub fn Entry.fitting_notes(self) -> List<Note> {
-  Note.all.filter(plucked => note.stir(@tuning, plucked) == @stirring)
+  claim every plucked: Note { result.has(plucked) == @fits(plucked) }
+  claim every at in 1..result.size { result[at] != result[0] }
+
+  Note.all.filter(plucked => @fits(plucked))
 }
 
 // Returns the note that was plucked, if the entry leaves no doubt.
 pub fn Entry.certain_note(self) -> Note? {
+  claim if result is some(certain) {
+    every other: Note { @fits(other) == (other == certain) }
+  }
+
+  claim if @stirring == note.stillness { result is none }
+  claim if result is none and @stirring != note.stillness {
+    every plucked: Note {
+      if @fits(plucked) {
+        any other in Note.all { other != plucked and @fits(other) }
+      }
+    }
+  }
+
+  if @stirring == note.stillness { return none }  // The friend may have been retuning.
   fitting = @fitting_notes()
   if fitting.size == 1 { fitting[0] } else { none }
 }

@@ -6,10 +6,10 @@ test "the sure way solves a seeded deal" (form: Form, seed: Seed) {
 
 test "the sure way solves a melody of all twelve notes, from the worst of tunings" {
   form = each(Form.duet, Form.trio, Form.quartet)
-  tunings: List<Tuning> = List.filled(form.players, [:ni, :ni, :ni])
+  tunings: List<note.Tuning> = List.filled(form.players, [:ni, :ni, :ni])
   expect solves(Deal { form, seed: 0, raga: :todi, melody: copy Note.all, tunings })
 }
 
 test "a notebook that heard nothing gives no answer" {
-  expect answer(game.new(deal.new(:duet, 7)).notebook(0)) is none
+  expect sure_way.answer(game.new(deal.new(:duet, 7)).notebook(0)) is none
 }
