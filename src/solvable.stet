@@ -10,6 +10,8 @@ pub data Stuck {}
 // Plays a whole game in which everyone follows the sure way, and returns whether they won.
 pub fn solves(deal: Deal) -> Bool {
   claim succeeds and result
+  claim never panics
+  claim terminates
 
   var playing = game.new(deal)
   for minute in 0..deal.form.minutes() {
