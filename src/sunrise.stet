@@ -1,0 +1,74 @@
+// The last page: everyone's notebooks side by side, their answers, and the melody.
+import unicode
+import ./game { Ending }
+import ./note { Note, Tremble }
+import ./notebook { Entry }
+import ./voice
+
+table mark(tremble: Tremble) -> Str {
+  :shivering => "!"
+  :barely    => "~"
+  :still     => ""
+}
+
+fn cell(entry: Entry) -> Text {
+  match entry.act {
+    :listened => [0, 1, 2].map(at => "{entry.tuning[at].label}{mark(entry.stirring[at])}").join(" ")
+    :plucked(plucked, answers) => "PLUCK {plucked.label} ({answers})"
+    :retuned(string, to) => "RETUNE {string + 1} {to.label}"
+  }
+}
+
+fn notebooks_table(ending: Ending) -> Text {
+  form = ending.deal.form
+  var rows = List<List<Text>>()
+  for minute in 0..form.minutes() {
+    if minute % form.melody_size() == 0 {
+      names = ending.notebooks.map(book => voice.name(form, book.seat))
+      rows.push([])
+      rows.push([""] + names)
+    }
+
+    rows.push(
+      [voice.clock(form, minute)] + ending.notebooks.map(book => cell(book.entries[minute]))
+    )
+  }
+
+  unicode.format_table(rows, [])
+}
+
+fn answers_table(ending: Ending) -> Text {
+  melody = ending.deal.melody
+  var rows: List<List<Text>> = [["The melody"] + melody.map(truth => "{truth.label}")]
+  for book in ending.notebooks {
+    answer = book.answer else panic("a game ends only when everyone has written")
+    cells = List.filled_by(melody.size, at => marked(answer[at], melody[at]))
+    rows.push(["{voice.name(book.form, book.seat)} wrote"] + cells)
+  }
+
+  unicode.format_table(rows, [])
+}
+
+fn marked(written: Note, truth: Note) -> Text {
+  if written == truth { written.label } else { "({written.label})" }
+}
+
+fn verdict(ending: Ending) -> Text {
+  if ending.is_won {
+    "Every notebook has it, and nobody heard a note. You all win."
+  } else {
+    "The notes in brackets went astray, so the melody slips away from you all."
+  }
+}
+
+pub fn page(ending: Ending) -> Text {
+  """
+    The sun is up, and the notebooks lie open side by side.
+    A string marked ! shivered, and one marked ~ barely moved.
+    After a pluck is the number of friends' strings that answered.
+    {notebooks_table(ending)}
+    {answers_table(ending)}
+    {verdict(ending)}
+    It was in raga {ending.deal.raga.title}, from seed {ending.deal.seed}.
+    """
+}

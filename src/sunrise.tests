@@ -1,0 +1,39 @@
+import ./deal
+import ./sure_way
+
+// Plays seed 7 the sure way. Asha writes the melody, and Bilal writes it with this last note.
+fn page_lines(last_note: Note) -> List<Text> {
+  dealt = deal.new(:duet, 7)
+  var playing = game.new(dealt)
+  for minute in 0..60 {
+    seat = dealt.form.owner(minute % 12)
+    playing.play(seat, sure_way.next_move(playing.notebook(seat)) else panic("it's their turn"))
+  }
+
+  playing.write(0, dealt.melody)
+  playing.write(1, dealt.melody[..11] + [last_note])
+  page(playing.ending() else panic("both have written")).lines().map(line => "{line}")
+}
+
+test "every minute shows what was done beside what was heard" {
+  lines = page_lines(:pa)
+  expect lines.count(line => line.starts_with("5.")) == 60
+  expect lines.has("5.00  RETUNE 1 Sa     Dha Ni Ga")
+  expect lines.has("5.13  PLUCK Pa (2)    Sa~ Re~ Ga")
+  expect lines.has("5.43  Re- Ga-! Ma     PLUCK Ga- (1)")
+  expect lines.last_items(2) == [
+    "Every notebook has it, and nobody heard a note. You all win.",
+    "It was in raga Jaunpuri, from seed 7.",
+  ]
+}
+
+test "a wrong note is pointed out" {
+  expect page_lines(:ma).last_items(6).join("\n") == """
+    The melody   Dha-  Pa  Dha-  Sa  Re  Ga-  Re  Ga-  Re  Ma  Ga-  Pa
+    Asha wrote   Dha-  Pa  Dha-  Sa  Re  Ga-  Re  Ga-  Re  Ma  Ga-  Pa
+    Bilal wrote  Dha-  Pa  Dha-  Sa  Re  Ga-  Re  Ga-  Re  Ma  Ga-  (Ma)
+
+    The notes in brackets went astray, so the melody slips away from you all.
+    It was in raga Jaunpuri, from seed 7.
+    """
+}
