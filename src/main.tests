@@ -1,5 +1,6 @@
 // These tests run the real main on a simulated network and clock.
-import server/scenarios { checkpoint, send_sigterm, write_bytes }
+import tasks
+import server/scenarios { checkpoint, close, send_sigterm, wait, write_bytes }
 
 fn with_server(scenario: fn()) {
   scenarios.run(main, settings: ["--listen", "127.0.0.1:8090"], scenario)
@@ -12,11 +13,23 @@ fn send(connection: Str, text: Str) -> Text {
 
 fn receive(connection: Str) -> Text { send(connection, "") }
 
+// Returns the rest of the line that has `marker` in it.
+fn after(marker: Str, text: Str) -> Text {
+  rest = text.cut_text(marker).1 else panic("no '{marker}' in: {text}")
+  rest.cut('\n').0
+}
+
+fn host(connection: Str, arguments: Str) -> Text {
+  after("by typing: join ", send(connection, "host {arguments}\n"))
+}
+
 test "a visitor is welcomed, can mistype, and can look up the notes" with scenarios {
   with_server(() => {
     expect receive("a").starts_with("NOTES ON UNTOUCHED STRINGS\n")
     expect send("a", "hello\n").starts_with("That isn't a command")
     expect send("a", "\n Notes \r\n").contains("Ma Sa Pa Re Dha Ga Ni Ma+ Re- Dha- Ga- Ni-")
+    expect send("a", "{"x".repeat(5000)}\nleave\n")
+      == "That line is too long to be a command.\nYou aren't in a room. Host one, or join a friend's.\n"
     expect write_bytes("a", "quit\n", 1s).is_closed()
   })
 }
@@ -24,9 +37,56 @@ test "a visitor is welcomed, can mistype, and can look up the notes" with scenar
 test "a shutdown doesn't wait for an idle player" with scenarios {
   with_server(() => {
     _ = send("a", "help\n")
+    _ = host("b", "2")
     since = checkpoint()
     send_sigterm()
     expect since.exit_codes() == [0]
     expect checkpoint().at - since.at < 1000
+  })
+}
+
+test "the game begins when the room is full, and each is shown only their own phrase"
+    with scenarios {
+  with_server(() => {
+    code = host("a", "3 7")
+    _ = receive("b")
+    expect send("b", "join {code}\n") == """
+      You are Bilal, in room {code}.
+      The host chose seed 7.
+      Friends come in by typing: join {code}
+      Waiting for 1 more friend.
+
+      """
+    expect receive("a") == "Bilal is here.\nWaiting for 1 more friend.\n"
+
+    expect send("c", "join {code}\n").contains("\n  ? ? ? ? ? ? ? ? Ga- Ma Pa Dha-\n")
+    expect receive("b").contains("\n  ? ? ? ? Ma Dha- Pa Ma ? ? ? ?\n")
+    expect receive("a").contains("\n  Sa Re Sa Re ? ? ? ? ? ? ? ?\n")
+    expect send("d", "join {code}\n").ends_with("That room's game has begun.\n")
+    expect send("a", "host 2\n").starts_with("You're already in a room.")
+  })
+}
+
+test "leaving before the game frees the seat, and the last to leave closes the room"
+    with scenarios {
+  with_server(() => {
+    code = host("a", "3")
+    _ = send("b", "join {code}\n")
+    wait(3h)
+    close("a")
+    expect receive("b") == "Asha has stepped out.\nWaiting for 2 more friends.\n"
+    expect send("c", "join {code}\n").contains("You are Asha")
+    _ = send("b", "leave\n")
+    _ = send("c", "quit\n")
+    expect send("b", "join {code}\n") == "No room has that code.\n"
+  })
+}
+
+test "of several who join at once, only one gets the last seat" with scenarios {
+  with_server(() => {
+    code = host("a", "2")
+    replies = simulate(only: [], () => tasks.map_index(3, i => send("guest-{i}", "join {code}\n")))
+    expect replies.count(reply => reply.contains("You are Bilal")) == 1
+    expect replies.count(reply => reply.ends_with("That room's game has begun.\n")) == 2
   })
 }

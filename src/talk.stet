@@ -1,37 +1,129 @@
-// Handles one connection: it reads each line, and sends the reply.
+// Handles one connection. A player is either at the door or in a room.
+import clock
 import net
+import shared_state
 import tasks
-import server/listener
-import ./command
+import server/listener { Connection }
+import ./command { Command, Entrance }
+import ./deal { Seed }
 import ./guide
+import ./house { Place, Shared }
+import ./news
+import ./room { Sight }
 
 const max_line_size = 256
+const idle_timeout_at_door = 30m
 
 pub const options: listener.Options = listener.Options {
-  idle_timeout: 30m,
+  idle_timeout: idle_timeout_at_door,
   shutdown_timeout: 4s,
   limits: tasks.Limits { cpu: :per_slice(10s), memory: 1 << 20 },
 }
 
-fn say(edit connection: listener.Connection, text: Str) { connection.send("{text}\n") }
+// However a stay ends, even in a panic, its cleanup gives up the seat.
+unique type Stay { place: Place } cleanup leave(place)
 
-pub fn handle_connection(edit connection: listener.Connection) {
+fn leave(place: Place) {
+  shared_state.change(Shared, (house, tx) => house.leave(edit tx, place))
+}
+
+type Exit = to_door | hang_up
+
+pub fn handle_connection(edit connection: Connection) {
   say(edit connection, guide.welcome)
+  while wait_at_door(edit connection) is some(stay) {
+    if stay_in_room(edit connection, stay.place) is :hang_up { break }
+  }
+
+  say(edit connection, "Goodbye.")
+}
+
+// Returns none if the player quits.
+fn wait_at_door(edit connection: Connection) -> Stay? {
+  connection.idle_timeout = idle_timeout_at_door
   loop {
     connection.mark_idle()
-    line = connection.read_line(max_line_size).utf8_lossy()
-    if line.is_blank() { continue }
-    typed = command.parse(line) catch mistake {
-      say(edit connection, guide.mistake(mistake))
+    line = connection.read_line(max_line_size) catch :too_long {
+      skip_long_line(edit connection)
       continue
     }
 
-    match typed {
-      :notes => say(edit connection, guide.notes())
-      :help => say(edit connection, guide.help)
-      :quit => return say(edit connection, "Goodbye.")
+    match understand(edit connection, line) else continue {
+      :read(page) => say(edit connection, guide.page(page))
+      :in_room(_) => say(edit connection, guide.not_in_a_room)
+      :quit => return none
+      :enter(entrance) => {
+        place = enter(entrance) catch refusal {
+          say(edit connection, guide.room_refusal(refusal))
+          continue
+        }
+
+        return Stay { place }
+      }
     }
   }
+}
+
+fn enter(entrance: Entrance) -> Place fails room.Refusal {
+  shared_state.change(Shared, (house, tx) => match entrance {
+    :host(form, seed) => house.host(edit tx, room.new(form, seed, fresh_seed()))
+    :join(code) => house.join(edit tx, code)
+  })
+}
+
+fn fresh_seed() -> Seed { clock.random_id(1_000_000_000_000) }
+
+fn stay_in_room(edit connection: Connection, place: Place) -> Exit {
+  connection.idle_timeout = forever  // Friends may think for as long as they like.
+  var shown = look(place) else panic("only leaving gives up a seat")
+  say_lines(edit connection, news.arrival(place.code, shown))
+  loop {
+    sight = look(place) else panic("only leaving gives up a seat")
+    say_lines(edit connection, news.between(shown, sight))
+    shown = sight
+
+    connection.mark_idle()
+    line = connection.read_line_or(
+      max_line_size,
+      house.changes_to(place.code),
+      () => look(place) != shown,
+    ) catch :too_long {
+      skip_long_line(edit connection)
+      continue
+    }
+
+    match understand(edit connection, line else continue) else continue {
+      :read(page) => say(edit connection, guide.page(page))
+      :enter(_) => say(edit connection, guide.already_in_a_room)
+      :quit => return :hang_up
+      :in_room(:leave) => {
+        say(edit connection, "You step out.")
+        return :to_door
+      }
+    }
+  }
+}
+
+fn look(place: Place) -> Sight? { shared_state.read(Shared, house => house.sight(place)) }
+
+// Returns none for a blank line, and for a mistake, which the player is told about.
+fn understand(edit connection: Connection, line: [u8]) -> Command? {
+  if line.trim().is_empty() { return none }
+  command.parse(line.utf8_lossy()) catch mistake {
+    say(edit connection, guide.mistake(mistake))
+    none
+  }
+}
+
+fn skip_long_line(edit connection: Connection) {
+  connection.skip_line()
+  say(edit connection, guide.mistake(:too_long))
+}
+
+fn say(edit connection: Connection, text: Str) { connection.send("{text}\n") }
+
+fn say_lines(edit connection: Connection, lines: [Text]) {
+  if not lines.is_empty() { say(edit connection, lines.join("\n")) }
 }
 
 // The listener calls this whenever a connection ends, unless handle_connection returned normally.

@@ -1,0 +1,66 @@
+// The rooms, which are the state that all connections share.
+import clock
+import shared_state { SharedState, Table, Tx, Visitor }
+import tasks
+import ./room { Refusal, Room, Sight, Ticket }
+
+pub shared port Shared = SharedState<House>
+
+pub type House { rooms: Table<Text, Room> = Table(), tickets_issued: Int = 0 }
+
+// Where a connection is sitting.
+pub data Place { code: Text, ticket: Ticket }
+
+const room_changed = tasks.Notify.new()
+
+// Wakes whenever the room with this code changes.
+pub fn changes_to(code: Str) -> tasks.Notify { room_changed.derive_from_text(code) }
+
+fn House.visit_tables(edit self, edit visitor: Visitor) { @rooms.visit(edit visitor) }
+
+pub fn new() -> SharedState<House> { shared_state.new(House {}, House.visit_tables) }
+
+// Five syllables, which are easy to say to a friend and hard for a stranger to guess.
+fn random_code() -> Text {
+  consonants = "bdghjklmnprstvz"
+  vowels = "aeiou"
+  var code = ""
+  for _ in 0..5 {
+    code.push(consonants[clock.random_id(consonants.size)])
+    code.push(vowels[clock.random_id(vowels.size)])
+  }
+
+  code
+}
+
+fn House.new_place(edit self, code: Str) -> Place {
+  @tickets_issued += 1
+  Place { code, ticket: Ticket(@tickets_issued) }
+}
+
+// Adds a room, and seats its host.
+pub fn House.host(edit self, edit tx: Tx, take fresh: Room) -> Place fails Refusal {
+  var code = random_code()
+  while @rooms.has(code) { code = random_code() }
+  @rooms.put(code, fresh)
+  @join(edit tx, code)
+}
+
+pub fn House.join(edit self, edit tx: Tx, code: Str) -> Place fails Refusal {
+  place = @new_place(code)
+  edit found = @rooms.get_to_edit(code) else fail Refusal.no_such_room
+  found.join(place.ticket)
+  tx.wake_all(changes_to(code))
+  place
+}
+
+pub fn House.leave(edit self, edit tx: Tx, place: Place) {
+  edit found = @rooms.get_to_edit(place.code) else return
+  found.leave(place.ticket)
+  tx.wake_all(changes_to(place.code))
+  if found.is_empty() { @rooms.remove(place.code) }
+}
+
+pub fn House.sight(self, place: Place) -> Sight? {
+  (try @rooms.get(place.code)).sight(place.ticket)
+}

@@ -1,0 +1,60 @@
+// One group of friends: who sits where, and what each of them may see of their game.
+import ./deal { Form, Seed }
+import ./game { Game }
+import ./notebook { Notebook }
+
+// Stands for one connection's stay in a seat. No two stays have the same one.
+pub type Ticket = distinct Int
+
+type Seat { holder: Ticket? = none }
+
+pub type Room { game: Game, seats: List<Seat>, chosen_seed: Seed?, has_begun: Bool = false }
+
+pub type Refusal = no_such_room | room_is_full
+
+// All that a player is shown of their room. It has no notebook until the game has begun, so nobody
+// can look at a phrase and then change seats.
+pub data Sight {
+  form: Form,
+  chosen_seed: Seed?,
+  seat: Int,
+  is_present: List<Bool>,
+  notebook: Notebook?,
+}
+
+// Only a seed that the host chose is shown before the end, since a seed gives the melody away.
+pub fn new(form: Form, chosen_seed: Seed?, fresh_seed: Seed) -> Room {
+  Room {
+    game: game.new(deal.new(form, chosen_seed else fresh_seed)),
+    seats: List.filled(form.players, Seat {}),
+    chosen_seed,
+  }
+}
+
+fn Room.seat_of(self, ticket: Ticket) -> Int? { @seats.find_where(seat => seat.holder == ticket) }
+
+pub fn Room.is_empty(self) -> Bool { @seats.all(seat => seat.holder is none) }
+
+// The game begins as the last seat is taken.
+pub fn Room.join(edit self, ticket: Ticket) fails Refusal {
+  if @has_begun { fail Refusal.room_is_full }
+  free = @seats.find_where(seat => seat.holder is none) else panic("a full room has begun")
+  @seats[free].holder = ticket
+  @has_begun = @seats.all(seat => seat.holder is not none)
+}
+
+pub fn Room.leave(edit self, ticket: Ticket) {
+  if @seat_of(ticket) is some(seat) { @seats[seat].holder = none }
+}
+
+// Returns none if the ticket doesn't hold a seat here.
+pub fn Room.sight(self, ticket: Ticket) -> Sight? {
+  seat = try @seat_of(ticket)
+  Sight {
+    form: @game.form(),
+    chosen_seed: @chosen_seed,
+    seat,
+    is_present: @seats.map(each => each.holder is not none),
+    notebook: if @has_begun { @game.notebook(seat) } else { none },
+  }
+}
