@@ -7,3 +7,14 @@ expect parse("host 5") fails :bad_host
 expect parse("join Tavolikemu") == :enter(:join("tavolikemu"))
 expect parse("join") fails :bad_join
 expect parse("say my first note is Pa") fails :unknown_command
+
+expect parse("p") == :in_room(:act(:pluck_due_note))
+expect parse("pluck Dha-") == :in_room(:act(:play(:pluck(:komal_dha))))
+expect parse("pluck H") fails :bad_note
+expect parse("pluck Sa Re") fails :bad_pluck
+expect parse("retune 3 ma+") == :in_room(:act(:play(:retune(2, :tivra_ma))))
+expect parse("r first Sa") == :in_room(:act(:play(:retune(0, :sa))))
+expect parse("retune 4 Sa") fails :bad_retune
+expect parse("retune Sa") fails :bad_retune
+expect parse("notebook 12") == :in_room(:notebook_about(11))
+expect parse("notebook -9223372036854775808") fails :bad_position

@@ -70,8 +70,7 @@ pub fn Game.play(edit self, seat: Int, move: Move) fails Refusal {
       == :plucked(plucked, count_answers(old @notebooks, seat, plucked))
   }
 
-  if @notebooks[seat].is_sunrise() { fail Refusal.after_sunrise }
-  if not @notebooks[seat].is_my_turn() { fail Refusal.not_your_turn }
+  @check_turn(seat)
 
   act: Act = match move {
     :pluck(note) => :plucked(note, count_answers(@notebooks, seat, note))
@@ -81,6 +80,19 @@ pub fn Game.play(edit self, seat: Int, move: Move) fails Refusal {
   for edit book in @notebooks {
     record(edit book, move, if book.seat == seat { act } else { :listened })
   }
+}
+
+fn Game.check_turn(self, seat: Int) fails Refusal {
+  if @notebooks[seat].is_sunrise() { fail Refusal.after_sunrise }
+  if not @notebooks[seat].is_my_turn() { fail Refusal.not_your_turn }
+}
+
+// Plucks the note whose minute it is.
+pub fn Game.pluck_due_note(edit self, seat: Int) fails Refusal {
+  @check_turn(seat)
+  book = @notebooks[seat]
+  due = book.dealt_note(book.position()) else panic("a player's turns are their phrase's minutes")
+  @play(seat, :pluck(due))
 }
 
 fn count_answers(notebooks: [Notebook], plucker: Int, plucked: Note) -> Int {

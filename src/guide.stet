@@ -1,17 +1,19 @@
 // The pages that are the same for every player, and what they're told about a line that's refused.
 import ./command { Mistake, Page }
+import ./game
 import ./note { Note }
 import ./room
 
 pub const welcome = """
   NOTES ON UNTOUCHED STRINGS
   It is an hour before sunrise, and there is a melody that nobody can hear.
-  Type help for the commands.
+  Type rules to learn the game, or help for the commands.
   """
 
 pub fn page(page: Page) -> Text {
   match page {
     :help => help
+    :rules => rules
     :notes => notes()
   }
 }
@@ -21,9 +23,31 @@ const help = """
     host PLAYERS [SEED]  open a room for 2, 3 or 4
     join CODE            come into a friend's room
     leave                step out of the room
+  On your turn
+    pluck                (or p) pluck the note whose minute it is
+    pluck NOTE           pluck any note, as in: pluck Ga-
+    retune STRING NOTE   (or r) retune string 1, 2 or 3, as in: retune 2 Pa
   At any time
+    notebook [NUMBER]    (or n) reread it all, or what it says of one note
+    rules                how the game goes
     notes                the twelve notes, and which are a fifth apart
     quit                 hang up
+  """
+
+const rules = """
+  Each of you knows one phrase of a melody, and by sunrise you all need all of it.
+
+  The melody goes round five times, a note to a minute, and the minutes of your
+  phrase are your turns. On a turn you secretly pluck a note, or retune one of
+  your three strings. The custom is to pluck the note whose minute it is.
+
+  Nobody hears a pluck, but your notebook records what your strings did. A string
+  shivers at its own note, barely moves at one a fifth away (type notes), and is
+  otherwise still. If all three are still, your friend may have been retuning.
+  When you pluck, you learn how many of your friends' strings answered. If none
+  did, be patient, and play it again next time round.
+
+  At sunrise everyone writes the melody down. You win together or not at all.
   """
 
 fn notes() -> Text {
@@ -46,9 +70,23 @@ pub table mistake(mistake: Mistake) -> Str {
   :bad_host        => "Say how many will play, from 2 to 4, as in: host 3"
   :bad_seed        => "A seed is a whole number from 0 to 9223372036854775807."
   :bad_join        => "Give the code that your host was shown, as in: join tavolikemu"
+  :bad_note        => "The notes are Sa Re- Re Ga- Ga Ma Ma+ Pa Dha- Dha Ni- Ni."
+  :bad_pluck       => "Pluck one note at a time, as in: pluck Ga-"
+  :bad_retune      => "Give a string from 1 to 3 and then a note, as in: retune 2 Pa"
+  :bad_position    => "Give the number of one of the melody's notes, as in: notebook 7"
 }
 
 pub table room_refusal(refusal: room.Refusal) -> Str {
   :no_such_room => "No room has that code."
   :room_is_full => "That room's game has begun."
+  :not_seated   => "That seat is no longer yours."
+  :not_begun    => "The game hasn't begun. There are friends still to come."
+}
+
+pub table game_refusal(refusal: game.Refusal) -> Str {
+  :not_your_turn  => "It isn't your turn. Watch your strings."
+  :after_sunrise  => "The sun is up, and the strings are put away. Write the melody down."
+  :before_sunrise => "Wait for sunrise before you write."
+  :wrong_length   => "Write the whole melody, with one note for each place, your own included."
+  :already_opened => "The notebooks have been opened."
 }

@@ -2,7 +2,7 @@
 import clock
 import shared_state { SharedState, Table, Tx, Visitor }
 import tasks
-import ./room { Refusal, Room, Sight, Ticket }
+import ./room { Action, Refusal, Room, Sight, Ticket }
 
 pub shared port Shared = SharedState<House>
 
@@ -59,6 +59,12 @@ pub fn House.leave(edit self, edit tx: Tx, place: Place) {
   found.leave(place.ticket)
   tx.wake_all(changes_to(place.code))
   if found.is_empty() { @rooms.remove(place.code) }
+}
+
+pub fn House.act(edit self, edit tx: Tx, place: Place, action: Action) {
+  edit found = @rooms.get_to_edit(place.code) else fail Refusal.not_seated
+  found.act(place.ticket, action)
+  tx.wake_all(changes_to(place.code))
 }
 
 pub fn House.sight(self, place: Place) -> Sight? {

@@ -23,6 +23,13 @@ fn host(connection: Str, arguments: Str) -> Text {
   after("by typing: join ", send(connection, "host {arguments}\n"))
 }
 
+// Begins seed 7 with Asha on "a" and Bilal on "b".
+fn begin_duet() {
+  code = host("a", "2 7")
+  _ = send("b", "join {code}\n")
+  _ = receive("a")
+}
+
 test "a visitor is welcomed, can mistype, and can look up the notes" with scenarios {
   with_server(() => {
     expect receive("a").starts_with("NOTES ON UNTOUCHED STRINGS\n")
@@ -88,5 +95,60 @@ test "of several who join at once, only one gets the last seat" with scenarios {
     replies = simulate(only: [], () => tasks.map_index(3, i => send("guest-{i}", "join {code}\n")))
     expect replies.count(reply => reply.contains("You are Bilal")) == 1
     expect replies.count(reply => reply.ends_with("That room's game has begun.\n")) == 2
+  })
+}
+
+test "a friend's moves arrive as lines in the notebook" with scenarios {
+  with_server(() => {
+    begin_duet()
+    expect send("a", "pluck dha\n") == """
+      5.00, second string shivering, first and third still.     [note 1; Dha- Dha Ma+]
+            I plucked Dha, and far away 2 strings answered.
+      > 5.01, your turn. Note 2 is Pa. Your strings are Dha- Dha Ma+. Pluck or retune?
+
+      """
+    heard = "5.00, first string shivering, third barely, second still. [note 1; Dha Ni Ga]\n"
+    expect receive("b") == heard
+    expect send("b", "notebook 1\n") == heard
+    expect send("b", "notebook 13\n") == "The melody has 12 notes.\n"
+
+    _ = send("a", "p\n".repeat(5))
+    expect receive("b").ends_with("""
+      -- My minutes: notes 7 to 12 --
+      > 5.06, your turn. Note 7 is Re. Your strings are Dha Ni Ga. Pluck or retune?
+
+      """)
+  })
+}
+
+test "a line that's refused costs no turn, and reaches nobody else" with scenarios {
+  with_server(() => {
+    begin_duet()
+    expect send("b", "pluck\nretune 1 Sa\n")
+      == "It isn't your turn. Watch your strings.\n".repeat(2)
+    expect receive("a") == ""
+
+    _ = send("a", "pluck X\nretune 0 Sa\nmy first note is Dha-\n{"p".repeat(999)}\nrules\n")
+    expect receive("b") == ""
+    expect send("a", "notebook\n").contains("> 5.00, your turn.")
+  })
+}
+
+test "there's no playing before the room is full" with scenarios {
+  with_server(() => {
+    _ = host("a", "2")
+    expect send("a", "pluck\n") == "The game hasn't begun. There are friends still to come.\n"
+    expect send("a", "notebook\nnotebook 1\n") == "Waiting for 1 more friend.\n".repeat(2)
+  })
+}
+
+test "two who pluck at once, as a turn passes between them, never share a minute" with scenarios {
+  with_server(() => {
+    begin_duet()
+    _ = send("a", "p\n".repeat(5))
+    replies = simulate(only: [], () => tasks.map(["a", "b"], player => send(player, "p\np\n")))
+    expect replies[0].count("It isn't your turn.") == 1
+    refused = replies[1].count("It isn't your turn.")
+    expect send("a", "notebook\n").contains("It's 5.0{8 - refused}, and Bilal's turn.")
   })
 }

@@ -18,8 +18,22 @@ pub fn status(sight: Sight) -> List<Text> {
 }
 
 pub fn between(before: Sight, now: Sight) -> List<Text> {
-  lines = comings_and_goings(before, now)
-  if before.notebook is none and before != now { lines + status(now) } else { lines }
+  if before == now { return [] }
+  var lines = comings_and_goings(before, now)
+  (some(earlier), some(book)) = (before.notebook, now.notebook) else return lines + status(now)
+  if book.minute() > earlier.minute() {
+    lines.append(voice.lines_since(book, earlier.minute()))
+    if book.is_my_turn() or book.is_sunrise() { lines.push(voice.prompt(book)) }
+  }
+
+  lines
+}
+
+// The player's entries about one position of the melody.
+pub fn about(sight: Sight, position: Int) -> List<Text> {
+  book = sight.notebook else return [waiting_for_friends(sight)]
+  size = sight.form.melody_size()
+  if position < size { voice.lines_about(book, position) } else { ["The melody has {size} notes."] }
 }
 
 fn waiting_for_friends(sight: Sight) -> Text {

@@ -1,7 +1,7 @@
 // One group of friends: who sits where, and what each of them may see of their game.
 import ./deal { Form, Seed }
 import ./game { Game }
-import ./notebook { Notebook }
+import ./notebook { Move, Notebook }
 
 // Stands for one connection's stay in a seat. No two stays have the same one.
 pub type Ticket = distinct Int
@@ -10,7 +10,10 @@ type Seat { holder: Ticket? = none }
 
 pub type Room { game: Game, seats: List<Seat>, chosen_seed: Seed?, has_begun: Bool = false }
 
-pub type Refusal = no_such_room | room_is_full
+pub type Refusal = no_such_room | room_is_full | not_seated | not_begun
+
+// What a player can do to the game.
+pub type Action = play(Move) | pluck_due_note
 
 // All that a player is shown of their room. It has no notebook until the game has begun, so nobody
 // can look at a phrase and then change seats.
@@ -45,6 +48,15 @@ pub fn Room.join(edit self, ticket: Ticket) fails Refusal {
 
 pub fn Room.leave(edit self, ticket: Ticket) {
   if @seat_of(ticket) is some(seat) { @seats[seat].holder = none }
+}
+
+pub fn Room.act(edit self, ticket: Ticket, action: Action) fails Refusal | game.Refusal {
+  seat = @seat_of(ticket) else fail Refusal.not_seated
+  if not @has_begun { fail Refusal.not_begun }
+  match action {
+    :play(move) => @game.play(seat, move)
+    :pluck_due_note => @game.pluck_due_note(seat)
+  }
 }
 
 // Returns none if the ticket doesn't hold a seat here.

@@ -6,10 +6,11 @@ import tasks
 import server/listener { Connection }
 import ./command { Command, Entrance }
 import ./deal { Seed }
+import ./game
 import ./guide
 import ./house { Place, Shared }
 import ./news
-import ./room { Sight }
+import ./room { Action, Sight }
 
 const max_line_size = 256
 const idle_timeout_at_door = 30m
@@ -96,11 +97,24 @@ fn stay_in_room(edit connection: Connection, place: Place) -> Exit {
       :read(page) => say(edit connection, guide.page(page))
       :enter(_) => say(edit connection, guide.already_in_a_room)
       :quit => return :hang_up
+      :in_room(:act(action)) => act(edit connection, place, action)
+      :in_room(:notebook) => say_lines(edit connection, news.status(shown))
+      :in_room(:notebook_about(position)) => say_lines(edit connection, news.about(shown, position))
       :in_room(:leave) => {
         say(edit connection, "You step out.")
         return :to_door
       }
     }
+  }
+}
+
+// What comes of an action that's allowed reaches the player as news, as it does their friends.
+fn act(edit connection: Connection, place: Place, action: Action) {
+  shared_state.change(Shared, (house, tx) => house.act(edit tx, place, action)) catch refusal {
+    say(edit connection, match refusal {
+      room.Refusal(reason) => guide.room_refusal(reason)
+      game.Refusal(reason) => guide.game_refusal(reason)
+    })
   }
 }
 
