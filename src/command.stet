@@ -44,6 +44,8 @@ pub fn parse(line: Str) -> Command fails Mistake {
       :in_room(:act(:play(:retune(parse_string(string), parse_note(word)))))
     }
     ["retune" | "r", ..] => fail Mistake.bad_retune
+    ["write", ..] =>
+      :in_room(:act(:write(lowered.words().list()[1..].map(word => parse_note(word)))))
     ["notebook" | "n"] => :in_room(:notebook)
     ["notebook" | "n", number] => :in_room(:notebook_about(parse_position(number)))
     ["notebook" | "n", ..] => fail Mistake.bad_position

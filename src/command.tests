@@ -18,3 +18,5 @@ expect parse("retune 4 Sa") fails :bad_retune
 expect parse("retune Sa") fails :bad_retune
 expect parse("notebook 12") == :in_room(:notebook_about(11))
 expect parse("notebook -9223372036854775808") fails :bad_position
+expect parse("write sa Re- GA") == :in_room(:act(:write([:sa, :komal_re, :ga])))
+expect parse("write Sa ? Ga") fails :bad_note

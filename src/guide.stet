@@ -27,6 +27,8 @@ const help = """
     pluck                (or p) pluck the note whose minute it is
     pluck NOTE           pluck any note, as in: pluck Ga-
     retune STRING NOTE   (or r) retune string 1, 2 or 3, as in: retune 2 Pa
+  At sunrise
+    write NOTE NOTE ...  write down the whole melody
   At any time
     notebook [NUMBER]    (or n) reread it all, or what it says of one note
     rules                how the game goes
@@ -61,6 +63,7 @@ fn notes() -> Text {
     """
 }
 
+pub const after_game = "\nYou're back at the door. Host or join another game, or quit."
 pub const not_in_a_room = "You aren't in a room. Host one, or join a friend's."
 pub const already_in_a_room = "You're already in a room. Type leave to step out."
 

@@ -30,6 +30,14 @@ fn begin_duet() {
   _ = receive("a")
 }
 
+fn play_duet_to_sunrise() {
+  for _ in 0..5 {
+    for player in ["a", "b"] { _ = send(player, "p\n".repeat(6)) }
+  }
+}
+
+const duet_melody = "Dha- Pa Dha- Sa Re Ga- Re Ga- Re Ma Ga- Pa"
+
 test "a visitor is welcomed, can mistype, and can look up the notes" with scenarios {
   with_server(() => {
     expect receive("a").starts_with("NOTES ON UNTOUCHED STRINGS\n")
@@ -150,5 +158,40 @@ test "two who pluck at once, as a turn passes between them, never share a minute
     expect replies[0].count("It isn't your turn.") == 1
     refused = replies[1].count("It isn't your turn.")
     expect send("a", "notebook\n").contains("It's 5.0{8 - refused}, and Bilal's turn.")
+  })
+}
+
+test "the notebooks open when everyone has written, and all get the same verdict" with scenarios {
+  is_careless = each(false, true)
+  with_server(() => {
+    begin_duet()
+    expect send("a", "write {duet_melody}\n") == "Wait for sunrise before you write.\n"
+    play_duet_to_sunrise()
+    expect receive("a").ends_with("\n  write Dha- Pa Dha- Sa Re Ga- ? ? ? ? ? ?\n")
+    expect send("a", "pluck\n").starts_with("The sun is up")
+    expect send("a", "write Sa\n").starts_with("Write the whole melody")
+
+    expect send("a", "write {duet_melody}\n")
+      == "You wrote {duet_melody}.\nUntil everyone has written, you can write again.\n"
+    expect receive("b") == "Asha has written it down.\n"
+
+    answer = if is_careless { duet_melody.replace("Ma", "Ma+") } else { duet_melody }
+    last_page = send("b", "write {answer}\n")
+    expect last_page == "You wrote {answer}.\n{receive("a")}"
+    expect last_page.contains("You all win.") == not is_careless
+    expect send("a", "host 2\n").starts_with("You are Asha")
+  })
+}
+
+test "friends who write at the same moment all see the last page" with scenarios {
+  with_server(() => {
+    begin_duet()
+    play_duet_to_sunrise()
+    _ = receive("a")
+    pages = simulate(
+      only: [],
+      () => tasks.map(["a", "b"], player => send(player, "write {duet_melody}\n")),
+    )
+    expect pages.all(page => page.count("You all win.") == 1)
   })
 }

@@ -1,6 +1,7 @@
 // Tells a player how their room has changed. All that they're sent about it comes from a Sight, so
 // a slow reader needs no queue: they're told the difference whenever they catch up.
 import ./room { Sight }
+import ./sunrise
 import ./voice
 
 // What a player is told as they sit down.
@@ -13,17 +14,30 @@ pub fn arrival(code: Str, sight: Sight) -> List<Text> {
 
 // The player's whole notebook, and who or what everyone is waiting for.
 pub fn status(sight: Sight) -> List<Text> {
+  if sight.ending is some(ending) { return ["", sunrise.page(ending)] }
   book = sight.notebook else return [waiting_for_friends(sight)]
   [""] + voice.all_lines(book) + [voice.prompt(book)]
 }
 
 pub fn between(before: Sight, now: Sight) -> List<Text> {
   if before == now { return [] }
+  if now.ending is not none { return status(now) }
   var lines = comings_and_goings(before, now)
   (some(earlier), some(book)) = (before.notebook, now.notebook) else return lines + status(now)
   if book.minute() > earlier.minute() {
     lines.append(voice.lines_since(book, earlier.minute()))
     if book.is_my_turn() or book.is_sunrise() { lines.push(voice.prompt(book)) }
+  }
+
+  for seat, has_written in now.has_written {
+    if has_written == before.has_written[seat] { continue }
+    lines.push(
+      if seat == now.seat {
+        "Until everyone has written, you can write again."
+      } else {
+        "{voice.name(now.form, seat)} has written it down."
+      }
+    )
   }
 
   lines

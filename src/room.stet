@@ -1,6 +1,7 @@
 // One group of friends: who sits where, and what each of them may see of their game.
 import ./deal { Form, Seed }
-import ./game { Game }
+import ./game { Ending, Game }
+import ./note { Note }
 import ./notebook { Move, Notebook }
 
 // Stands for one connection's stay in a seat. No two stays have the same one.
@@ -13,7 +14,7 @@ pub type Room { game: Game, seats: List<Seat>, chosen_seed: Seed?, has_begun: Bo
 pub type Refusal = no_such_room | room_is_full | not_seated | not_begun
 
 // What a player can do to the game.
-pub type Action = play(Move) | pluck_due_note
+pub type Action = play(Move) | pluck_due_note | write(List<Note>)
 
 // All that a player is shown of their room. It has no notebook until the game has begun, so nobody
 // can look at a phrase and then change seats.
@@ -22,7 +23,9 @@ pub data Sight {
   chosen_seed: Seed?,
   seat: Int,
   is_present: List<Bool>,
+  has_written: List<Bool>,
   notebook: Notebook?,
+  ending: Ending?,
 }
 
 // Only a seed that the host chose is shown before the end, since a seed gives the melody away.
@@ -56,6 +59,7 @@ pub fn Room.act(edit self, ticket: Ticket, action: Action) fails Refusal | game.
   match action {
     :play(move) => @game.play(seat, move)
     :pluck_due_note => @game.pluck_due_note(seat)
+    :write(melody) => @game.write(seat, melody)
   }
 }
 
@@ -67,6 +71,8 @@ pub fn Room.sight(self, ticket: Ticket) -> Sight? {
     chosen_seed: @chosen_seed,
     seat,
     is_present: @seats.map(each => each.holder is not none),
+    has_written: List.filled_by(@seats.size, at => @game.notebook(at).answer is not none),
     notebook: if @has_begun { @game.notebook(seat) } else { none },
+    ending: @game.ending(),
   }
 }

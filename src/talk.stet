@@ -10,6 +10,7 @@ import ./game
 import ./guide
 import ./house { Place, Shared }
 import ./news
+import ./note
 import ./room { Action, Sight }
 
 const max_line_size = 256
@@ -81,6 +82,11 @@ fn stay_in_room(edit connection: Connection, place: Place) -> Exit {
   loop {
     sight = look(place) else panic("only leaving gives up a seat")
     say_lines(edit connection, news.between(shown, sight))
+    if sight.ending is not none {
+      say(edit connection, guide.after_game)
+      return :to_door
+    }
+
     shown = sight
 
     connection.mark_idle()
@@ -115,7 +121,11 @@ fn act(edit connection: Connection, place: Place, action: Action) {
       room.Refusal(reason) => guide.room_refusal(reason)
       game.Refusal(reason) => guide.game_refusal(reason)
     })
+
+    return
   }
+
+  if action is :write(melody) { say(edit connection, "You wrote {note.labels(melody)}.") }
 }
 
 fn look(place: Place) -> Sight? { shared_state.read(Shared, house => house.sight(place)) }
