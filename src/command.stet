@@ -9,7 +9,7 @@ pub type Command = read(Page) | enter(Entrance) | in_room(Request) | quit
 pub type Page = help | rules | notes
 
 // The ways into a room.
-pub type Entrance = host(form: Form, seed: Seed?) | join(code: Text)
+pub type Entrance = host(form: Form, seed: Seed?) | join(code: Text) | rejoin(code: Text, key: Text)
 
 // What only a player in a room can ask for.
 pub type Request = act(Action) | notebook | notebook_about(position: Int) | leave
@@ -21,6 +21,7 @@ pub type Mistake =
   | bad_host
   | bad_seed
   | bad_join
+  | bad_rejoin
   | bad_note
   | bad_pluck
   | bad_retune
@@ -37,6 +38,8 @@ pub fn parse(line: Str) -> Command fails Mistake {
     ["host", ..] => fail Mistake.bad_host
     ["join", code] => :enter(:join(code))
     ["join", ..] => fail Mistake.bad_join
+    ["rejoin", code, key] => :enter(:rejoin(code, key))
+    ["rejoin", ..] => fail Mistake.bad_rejoin
     ["pluck" | "p"] => :in_room(:act(:pluck_due_note))
     ["pluck" | "p", word] => :in_room(:act(:play(:pluck(parse_note(word)))))
     ["pluck" | "p", ..] => fail Mistake.bad_pluck

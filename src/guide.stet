@@ -22,6 +22,7 @@ const help = """
   Finding a game
     host PLAYERS [SEED]  open a room for 2, 3 or 4
     join CODE            come into a friend's room
+    rejoin CODE KEY      take your seat again, after leaving or being cut off
     leave                step out of the room
   On your turn
     pluck                (or p) pluck the note whose minute it is
@@ -73,6 +74,7 @@ pub table mistake(mistake: Mistake) -> Str {
   :bad_host        => "Say how many will play, from 2 to 4, as in: host 3"
   :bad_seed        => "A seed is a whole number from 0 to 9223372036854775807."
   :bad_join        => "Give the code that your host was shown, as in: join tavolikemu"
+  :bad_rejoin      => "Give the code and the key that you were shown as you sat down."
   :bad_note        => "The notes are Sa Re- Re Ga- Ga Ma Ma+ Pa Dha- Dha Ni- Ni."
   :bad_pluck       => "Pluck one note at a time, as in: pluck Ga-"
   :bad_retune      => "Give a string from 1 to 3 and then a note, as in: retune 2 Pa"
@@ -82,7 +84,8 @@ pub table mistake(mistake: Mistake) -> Str {
 pub table room_refusal(refusal: room.Refusal) -> Str {
   :no_such_room => "No room has that code."
   :room_is_full => "That room's game has begun."
-  :not_seated   => "That seat is no longer yours."
+  :wrong_key    => "That key fits no seat in the room."
+  :not_seated   => "Your seat has moved to the connection that rejoined with your key."
   :not_begun    => "The game hasn't begun. There are friends still to come."
 }
 

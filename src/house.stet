@@ -1,12 +1,20 @@
 // The rooms, which are the state that all connections share.
 import clock
-import shared_state { SharedState, Table, Tx, Visitor }
+import codec
+import shared_state { KeyQueue, SharedState, Table, Tx, Visitor }
 import tasks
 import ./room { Action, Refusal, Room, Sight, Ticket }
 
 pub shared port Shared = SharedState<House>
 
-pub type House { rooms: Table<Text, Room> = Table(), tickets_issued: Int = 0 }
+// How many games are kept after all of their players have gone. The longest empty goes first.
+const max_empty_rooms = 2000
+
+pub type House {
+  rooms: Table<Text, Room> = Table(),
+  empty_rooms: KeyQueue<Text> = KeyQueue(),
+  tickets_issued: Int = 0,
+}
 
 // Where a connection is sitting.
 pub data Place { code: Text, ticket: Ticket }
@@ -16,7 +24,10 @@ const room_changed = tasks.Notify.new()
 // Wakes whenever the room with this code changes.
 pub fn changes_to(code: Str) -> tasks.Notify { room_changed.derive_from_text(code) }
 
-fn House.visit_tables(edit self, edit visitor: Visitor) { @rooms.visit(edit visitor) }
+fn House.visit_tables(edit self, edit visitor: Visitor) {
+  @rooms.visit(edit visitor)
+  @empty_rooms.visit(edit visitor)
+}
 
 pub fn new() -> SharedState<House> { shared_state.new(House {}, House.visit_tables) }
 
@@ -49,16 +60,32 @@ pub fn House.host(edit self, edit tx: Tx, take fresh: Room) -> Place fails Refus
 pub fn House.join(edit self, edit tx: Tx, code: Str) -> Place fails Refusal {
   place = @new_place(code)
   edit found = @rooms.get_to_edit(code) else fail Refusal.no_such_room
-  found.join(place.ticket)
+  found.join(place.ticket, codec.hex(Random.bytes(16)))
+  tx.wake_all(changes_to(code))
+  place
+}
+
+pub fn House.rejoin(edit self, edit tx: Tx, code: Str, key: Str) -> Place fails Refusal {
+  place = @new_place(code)
+  edit found = @rooms.get_to_edit(code) else fail Refusal.no_such_room
+  found.rejoin(place.ticket, key)
+  @empty_rooms.remove(code)
   tx.wake_all(changes_to(code))
   place
 }
 
 pub fn House.leave(edit self, edit tx: Tx, place: Place) {
   edit found = @rooms.get_to_edit(place.code) else return
+  if not found.is_seated(place.ticket) { return }
   found.leave(place.ticket)
   tx.wake_all(changes_to(place.code))
-  if found.is_empty() { @rooms.remove(place.code) }
+  if not found.is_empty() { return }
+  if not found.has_begun { return @rooms.remove(place.code) }
+
+  @empty_rooms.push_back(place.code)
+  if @empty_rooms.size() > max_empty_rooms and @empty_rooms.pop_front() is some(oldest) {
+    @rooms.remove(oldest)
+  }
 }
 
 pub fn House.act(edit self, edit tx: Tx, place: Place, action: Action) {

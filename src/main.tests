@@ -24,10 +24,12 @@ fn host(connection: Str, arguments: Str) -> Text {
 }
 
 // Begins seed 7 with Asha on "a" and Bilal on "b".
-fn begin_duet() {
+// Returns the line that gets Bilal his seat back.
+fn begin_duet() -> Text {
   code = host("a", "2 7")
-  _ = send("b", "join {code}\n")
+  arrival = send("b", "join {code}\n")
   _ = receive("a")
+  "{after("come back with: ", arrival)}\n"
 }
 
 fn play_duet_to_sunrise() {
@@ -65,8 +67,10 @@ test "the game begins when the room is full, and each is shown only their own ph
   with_server(() => {
     code = host("a", "3 7")
     _ = receive("b")
-    expect send("b", "join {code}\n") == """
+    arrival = send("b", "join {code}\n")
+    expect arrival == """
       You are Bilal, in room {code}.
+      If you're cut off, come back with: rejoin {code} {after("rejoin {code} ", arrival)}
       The host chose seed 7.
       Friends come in by typing: join {code}
       Waiting for 1 more friend.
@@ -108,7 +112,7 @@ test "of several who join at once, only one gets the last seat" with scenarios {
 
 test "a friend's moves arrive as lines in the notebook" with scenarios {
   with_server(() => {
-    begin_duet()
+    _ = begin_duet()
     expect send("a", "pluck dha\n") == """
       5.00, second string shivering, first and third still.     [note 1; Dha- Dha Ma+]
             I plucked Dha, and far away 2 strings answered.
@@ -131,7 +135,7 @@ test "a friend's moves arrive as lines in the notebook" with scenarios {
 
 test "a line that's refused costs no turn, and reaches nobody else" with scenarios {
   with_server(() => {
-    begin_duet()
+    _ = begin_duet()
     expect send("b", "pluck\nretune 1 Sa\n")
       == "It isn't your turn. Watch your strings.\n".repeat(2)
     expect receive("a") == ""
@@ -152,7 +156,7 @@ test "there's no playing before the room is full" with scenarios {
 
 test "two who pluck at once, as a turn passes between them, never share a minute" with scenarios {
   with_server(() => {
-    begin_duet()
+    _ = begin_duet()
     _ = send("a", "p\n".repeat(5))
     replies = simulate(only: [], () => tasks.map(["a", "b"], player => send(player, "p\np\n")))
     expect replies[0].count("It isn't your turn.") == 1
@@ -164,7 +168,7 @@ test "two who pluck at once, as a turn passes between them, never share a minute
 test "the notebooks open when everyone has written, and all get the same verdict" with scenarios {
   is_careless = each(false, true)
   with_server(() => {
-    begin_duet()
+    _ = begin_duet()
     expect send("a", "write {duet_melody}\n") == "Wait for sunrise before you write.\n"
     play_duet_to_sunrise()
     expect receive("a").ends_with("\n  write Dha- Pa Dha- Sa Re Ga- ? ? ? ? ? ?\n")
@@ -185,7 +189,7 @@ test "the notebooks open when everyone has written, and all get the same verdict
 
 test "friends who write at the same moment all see the last page" with scenarios {
   with_server(() => {
-    begin_duet()
+    _ = begin_duet()
     play_duet_to_sunrise()
     _ = receive("a")
     pages = simulate(
@@ -193,5 +197,58 @@ test "friends who write at the same moment all see the last page" with scenarios
       () => tasks.map(["a", "b"], player => send(player, "write {duet_melody}\n")),
     )
     expect pages.all(page => page.count("You all win.") == 1)
+  })
+}
+
+test "a player who is cut off gets their seat back, with all that they missed" with scenarios {
+  with_server(() => {
+    rejoin = begin_duet()
+    close("b")
+    expect receive("a") == "Bilal has stepped out, and their seat is kept.\n"
+    expect send("c", "join {rejoin.words().list()[1]}\n").ends_with("game has begun.\n")
+    _ = send("a", "p\n".repeat(6))
+    close("a")
+    wait(24h)
+
+    back = send("b", rejoin)
+    expect back.count("[note ") == 6
+    expect back.contains("Asha has stepped out, and their seat is kept.\n> 5.06, your turn.")
+    expect send("b", "p\n").contains("I plucked Re,")
+  })
+}
+
+test "a wrong key gets nothing but the door" with scenarios {
+  with_server(() => {
+    code = begin_duet().words().list()[1]
+    _ = receive("c")
+    reply = write_bytes("c", "rejoin {code} {"0".repeat(32)}\nnotebook\n", 1s)
+    expect reply.bytes() == "That key fits no seat in the room.\nGoodbye.\n"
+    expect reply.is_closed()
+    expect receive("b") == ""
+  })
+}
+
+test "of several who rejoin with one key at once, just one keeps the seat" with scenarios {
+  with_server(() => {
+    rejoin = begin_duet()
+    _ = send("a", "p\n".repeat(6))
+    replies = simulate(only: [], () => tasks.map(["c", "d"], again => send(again, rejoin)))
+    expect receive("b").ends_with("rejoined with your key.\nGoodbye.\n")
+    expect replies.count(reply => reply.ends_with("Goodbye.\n")) == 1
+    expect receive("a") == ""
+
+    keeper = if replies[0].ends_with("Goodbye.\n") { "d" } else { "c" }
+    expect send(keeper, "p\n").contains("I plucked Re,")
+  })
+}
+
+test "a player who wrote and was then cut off can come back for the last page" with scenarios {
+  with_server(() => {
+    rejoin = begin_duet()
+    play_duet_to_sunrise()
+    _ = send("b", "write {duet_melody}\n")
+    close("b")
+    expect send("a", "write {duet_melody}\n").contains("You all win.")
+    expect send("b", rejoin).count("You all win.") == 1
   })
 }

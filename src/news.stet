@@ -7,6 +7,7 @@ import ./voice
 // What a player is told as they sit down.
 pub fn arrival(code: Str, sight: Sight) -> List<Text> {
   var lines: List<Text> = ["You are {voice.name(sight.form, sight.seat)}, in room {code}."]
+  lines.push("If you're cut off, come back with: rejoin {code} {sight.key}")
   if sight.chosen_seed is some(seed) { lines.push("The host chose seed {seed}.") }
   if sight.notebook is none { lines.push("Friends come in by typing: join {code}") }
   lines + status(sight)
@@ -16,7 +17,12 @@ pub fn arrival(code: Str, sight: Sight) -> List<Text> {
 pub fn status(sight: Sight) -> List<Text> {
   if sight.ending is some(ending) { return ["", sunrise.page(ending)] }
   book = sight.notebook else return [waiting_for_friends(sight)]
-  [""] + voice.all_lines(book) + [voice.prompt(book)]
+  var lines: List<Text> = [""] + voice.all_lines(book)
+  for seat, is_present in sight.is_present {
+    if not is_present { lines.push(presence(sight, seat)) }
+  }
+
+  lines + [voice.prompt(book)]
 }
 
 pub fn between(before: Sight, now: Sight) -> List<Text> {
@@ -55,13 +61,20 @@ fn waiting_for_friends(sight: Sight) -> Text {
   "Waiting for {missing.with_noun("more friend", "more friends")}."
 }
 
+fn presence(sight: Sight, seat: Int) -> Text {
+  name = voice.name(sight.form, seat)
+  if sight.is_present[seat] { return "{name} is here." }
+  if sight.notebook is none {
+    "{name} has stepped out."
+  } else {
+    "{name} has stepped out, and their seat is kept."
+  }
+}
+
 fn comings_and_goings(before: Sight, now: Sight) -> List<Text> {
   var lines = List<Text>()
   for seat, is_present in now.is_present {
-    if is_present == before.is_present[seat] { continue }
-    lines.push(
-      "{voice.name(now.form, seat)} {if is_present { "is here" } else { "has stepped out" }}."
-    )
+    if is_present != before.is_present[seat] { lines.push(presence(now, seat)) }
   }
 
   lines

@@ -1,4 +1,5 @@
 // One group of friends: who sits where, and what each of them may see of their game.
+import sha256
 import ./deal { Form, Seed }
 import ./game { Ending, Game }
 import ./note { Note }
@@ -7,11 +8,17 @@ import ./notebook { Move, Notebook }
 // Stands for one connection's stay in a seat. No two stays have the same one.
 pub type Ticket = distinct Int
 
-type Seat { holder: Ticket? = none }
+// A seat that has been taken has a key, with which its player can get it back.
+type Seat { key: Text? = none, holder: Ticket? = none }
 
-pub type Room { game: Game, seats: List<Seat>, chosen_seed: Seed?, has_begun: Bool = false }
+pub type Room {
+  game: Game,
+  seats: List<Seat>,
+  chosen_seed: Seed?,
+  pub readonly has_begun: Bool = false,
+}
 
-pub type Refusal = no_such_room | room_is_full | not_seated | not_begun
+pub type Refusal = no_such_room | room_is_full | wrong_key | not_seated | not_begun
 
 // What a player can do to the game.
 pub type Action = play(Move) | pluck_due_note | write(List<Note>)
@@ -22,6 +29,7 @@ pub data Sight {
   form: Form,
   chosen_seed: Seed?,
   seat: Int,
+  key: Text,
   is_present: List<Bool>,
   has_written: List<Bool>,
   notebook: Notebook?,
@@ -39,18 +47,34 @@ pub fn new(form: Form, chosen_seed: Seed?, fresh_seed: Seed) -> Room {
 
 fn Room.seat_of(self, ticket: Ticket) -> Int? { @seats.find_where(seat => seat.holder == ticket) }
 
+pub fn Room.is_seated(self, ticket: Ticket) -> Bool { @seat_of(ticket) is not none }
+
 pub fn Room.is_empty(self) -> Bool { @seats.all(seat => seat.holder is none) }
 
 // The game begins as the last seat is taken.
-pub fn Room.join(edit self, ticket: Ticket) fails Refusal {
+pub fn Room.join(edit self, ticket: Ticket, key: Str) fails Refusal {
   if @has_begun { fail Refusal.room_is_full }
   free = @seats.find_where(seat => seat.holder is none) else panic("a full room has begun")
-  @seats[free].holder = ticket
+  @seats[free] = Seat { key, holder: ticket }
   @has_begun = @seats.all(seat => seat.holder is not none)
 }
 
+// This takes the seat from any connection that still holds it, which may have died unnoticed.
+pub fn Room.rejoin(edit self, ticket: Ticket, key: Str) fails Refusal {
+  seat = @seats.find_where(seat => seat.key is some(own) and sha256.constant_time_eq(own, key))
+    else fail Refusal.wrong_key
+  @seats[seat].holder = ticket
+}
+
+// Once the game has begun, the seat is kept for its player.
 pub fn Room.leave(edit self, ticket: Ticket) {
-  if @seat_of(ticket) is some(seat) { @seats[seat].holder = none }
+  claim identical(@game, old @game)
+  claim if @has_begun {
+    every at, seat in @seats { seat.key == old @seats[at].key }
+  }
+
+  seat = @seat_of(ticket) else return
+  if @has_begun { @seats[seat].holder = none } else { @seats[seat] = Seat {} }
 }
 
 pub fn Room.act(edit self, ticket: Ticket, action: Action) fails Refusal | game.Refusal {
@@ -70,6 +94,7 @@ pub fn Room.sight(self, ticket: Ticket) -> Sight? {
     form: @game.form(),
     chosen_seed: @chosen_seed,
     seat,
+    key: @seats[seat].key else panic("a seat gets its key as it's taken"),
     is_present: @seats.map(each => each.holder is not none),
     has_written: List.filled_by(@seats.size, at => @game.notebook(at).answer is not none),
     notebook: if @has_begun { @game.notebook(seat) } else { none },

@@ -40,7 +40,7 @@ pub fn handle_connection(edit connection: Connection) {
   say(edit connection, "Goodbye.")
 }
 
-// Returns none if the player quits.
+// Returns none if the player quits, or gives a wrong key.
 fn wait_at_door(edit connection: Connection) -> Stay? {
   connection.idle_timeout = idle_timeout_at_door
   loop {
@@ -57,6 +57,7 @@ fn wait_at_door(edit connection: Connection) -> Stay? {
       :enter(entrance) => {
         place = enter(entrance) catch refusal {
           say(edit connection, guide.room_refusal(refusal))
+          if refusal is :wrong_key { return none }
           continue
         }
 
@@ -70,6 +71,7 @@ fn enter(entrance: Entrance) -> Place fails room.Refusal {
   shared_state.change(Shared, (house, tx) => match entrance {
     :host(form, seed) => house.host(edit tx, room.new(form, seed, fresh_seed()))
     :join(code) => house.join(edit tx, code)
+    :rejoin(code, key) => house.rejoin(edit tx, code, key)
   })
 }
 
@@ -77,10 +79,10 @@ fn fresh_seed() -> Seed { clock.random_id(1_000_000_000_000) }
 
 fn stay_in_room(edit connection: Connection, place: Place) -> Exit {
   connection.idle_timeout = forever  // Friends may think for as long as they like.
-  var shown = look(place) else panic("only leaving gives up a seat")
+  var shown = look(place) else return lose_seat(edit connection)
   say_lines(edit connection, news.arrival(place.code, shown))
   loop {
-    sight = look(place) else panic("only leaving gives up a seat")
+    sight = look(place) else return lose_seat(edit connection)
     say_lines(edit connection, news.between(shown, sight))
     if sight.ending is not none {
       say(edit connection, guide.after_game)
@@ -112,6 +114,12 @@ fn stay_in_room(edit connection: Connection, place: Place) -> Exit {
       }
     }
   }
+}
+
+// The player has rejoined on another connection.
+fn lose_seat(edit connection: Connection) -> Exit {
+  say(edit connection, guide.room_refusal(:not_seated))
+  :hang_up
 }
 
 // What comes of an action that's allowed reaches the player as news, as it does their friends.

@@ -1,0 +1,43 @@
+// Begins a duet and has both players leave. Returns its code and the host's key.
+fn House.abandon_a_game(edit self, edit tx: Tx) -> (Text, Text) {
+  host = @host(edit tx, room.new(:duet, none, 7))
+  guest = @join(edit tx, host.code)
+  key = @sight(host)?.key else panic("the host is seated")
+  @leave(edit tx, host)
+  @leave(edit tx, guest)
+  (host.code, key)
+}
+
+test "only so many empty rooms are kept, and one that a player came back to isn't among them" {
+  var house = House {}, tx = Tx.for_test()
+  (kept, key) = house.abandon_a_game(edit tx)
+  (oldest, _) = house.abandon_a_game(edit tx)
+  back = house.rejoin(edit tx, kept, key)
+  for _ in 1..max_empty_rooms { _ = house.abandon_a_game(edit tx) }
+  expect house.rooms.has(oldest)
+
+  _ = house.abandon_a_game(edit tx)
+  expect not house.rooms.has(oldest)
+  expect house.rooms.size() == max_empty_rooms + 1
+  expect house.sight(back) is not none
+}
+
+test "a connection whose seat was taken back can't move, look or give the seat up" {
+  var house = House {}, tx = Tx.for_test()
+  (code, key) = house.abandon_a_game(edit tx)
+  stale = house.rejoin(edit tx, code, key)
+  fresh = house.rejoin(edit tx, code, key)
+  expect house.act(edit tx, stale, :pluck_due_note) fails Refusal.not_seated
+  expect house.sight(stale) is none
+  house.leave(edit tx, stale)
+  house.act(edit tx, fresh, :pluck_due_note)
+}
+
+test "a key that was given up before the game doesn't open the seat" {
+  var house = House {}, tx = Tx.for_test()
+  host = house.host(edit tx, room.new(:trio, none, 7))
+  guest = house.join(edit tx, host.code)
+  key = house.sight(guest)?.key else panic("the guest is seated")
+  house.leave(edit tx, guest)
+  expect house.rejoin(edit tx, host.code, key) fails :wrong_key
+}
