@@ -33,6 +33,8 @@ pub fn parse(line: Str) -> Command fails Mistake {
     ["help"] => :read(:help)
     ["rules"] => :read(:rules)
     ["notes"] => :read(:notes)
+    ["practice"] => :enter(:host(:practice, none))
+    ["practice", seed] => :enter(:host(:practice, parse_seed(seed)))
     ["host", players] => :enter(:host(parse_form(players), none))
     ["host", players, seed] => :enter(:host(parse_form(players), parse_seed(seed)))
     ["host", ..] => fail Mistake.bad_host

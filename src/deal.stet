@@ -39,7 +39,7 @@ pub data Deal { form: Form, seed: Seed, raga: Raga, melody: List<Note>, tunings:
 
 pub fn new(form: Form, seed: Seed) -> Deal {
   var rng = random.stream(seed, Int(form))
-  raga = Raga.all[rng.below(Raga.all.size)]
+  raga = if form is :practice { Raga.bilawal } else { Raga.all[rng.below(Raga.all.size)] }
   melody = invent_melody(edit rng, form, raga)
   var tunings = List<Tuning>()
   for _ in 0..form.players {

@@ -7,7 +7,7 @@ import ./room
 pub const welcome = """
   NOTES ON UNTOUCHED STRINGS
   It is an hour before sunrise, and there is a melody that nobody can hear.
-  Type rules to learn the game, or help for the commands.
+  Type rules to learn the game, practice to try it, or help for the commands.
   """
 
 pub fn page(page: Page) -> Text {
@@ -20,6 +20,7 @@ pub fn page(page: Page) -> Text {
 
 const help = """
   Finding a game
+    practice [SEED]      play a short round with a teacher
     host PLAYERS [SEED]  open a room for 2, 3 or 4
     join CODE            come into a friend's room
     rejoin CODE KEY      take your seat again, after leaving or being cut off
@@ -64,8 +65,14 @@ fn notes() -> Text {
     """
 }
 
+pub const practice_advice = """
+  Your teacher plucks her three notes every time round, and never retunes.
+  Spend some turns retuning, to settle what she's playing (retune 1 Pa), and
+  some plucking, so that she hears each of yours at least once (pluck).
+  """
+
 pub const after_game = "\nYou're back at the door. Host or join another game, or quit."
-pub const not_in_a_room = "You aren't in a room. Host one, or join a friend's."
+pub const not_in_a_room = "You aren't in a room. Type practice, host or join."
 pub const already_in_a_room = "You're already in a room. Type leave to step out."
 
 pub table mistake(mistake: Mistake) -> Str {

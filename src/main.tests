@@ -46,7 +46,7 @@ test "a visitor is welcomed, can mistype, and can look up the notes" with scenar
     expect send("a", "hello\n").starts_with("That isn't a command")
     expect send("a", "\n Notes \r\n").contains("Ma Sa Pa Re Dha Ga Ni Ma+ Re- Dha- Ga- Ni-")
     expect send("a", "{"x".repeat(5000)}\nleave\n")
-      == "That line is too long to be a command.\nYou aren't in a room. Host one, or join a friend's.\n"
+      == "That line is too long to be a command.\nYou aren't in a room. Type practice, host or join.\n"
     expect write_bytes("a", "quit\n", 1s).is_closed()
   })
 }
@@ -250,5 +250,18 @@ test "a player who wrote and was then cut off can come back for the last page" w
     close("b")
     expect send("a", "write {duet_melody}\n").contains("You all win.")
     expect send("b", rejoin).count("You all win.") == 1
+  })
+}
+
+test "the teacher plays her part of a practice round, and nobody can take her seat" with scenarios {
+  with_server(() => {
+    opening = send("a", "practice 3\n")
+    expect opening.contains("[note 1; Ni Dha- Re-]\n      So it's Sa, Re, Ma, Pa, Dha or Ni-.\n")
+    code = after("in room ", opening).trim_suffix(".")
+    expect send("b", "join {code}\n").ends_with("That room's game has begun.\n")
+
+    expect send("a", "r 1 Sa\nr 2 Re\nr 3 Ga\n").contains("So it must be Dha.")
+    _ = send("a", "p\n".repeat(12))
+    expect send("a", "write Dha Pa Dha Pa Ma Ga\n").contains("You all win.")
   })
 }

@@ -1,5 +1,6 @@
 // Tells a player how their room has changed. All that they're sent about it comes from a Sight, so
 // a slow reader needs no queue: they're told the difference whenever they catch up.
+import ./guide
 import ./room { Sight }
 import ./sunrise
 import ./voice
@@ -10,6 +11,7 @@ pub fn arrival(code: Str, sight: Sight) -> List<Text> {
   lines.push("If you're cut off, come back with: rejoin {code} {sight.key}")
   if sight.chosen_seed is some(seed) { lines.push("The host chose seed {seed}.") }
   if sight.notebook is none { lines.push("Friends come in by typing: join {code}") }
+  if sight.form is :practice { lines.extend(["", guide.practice_advice]) }
   lines + status(sight)
 }
 

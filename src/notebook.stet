@@ -66,6 +66,14 @@ pub fn Entry.certain_note(self) -> Note? {
   if fitting.size == 1 { fitting[0] } else { none }
 }
 
+// Returns the notes that fit all that was heard of this position by the end of `minute`, supposing
+// that the same note was plucked each time.
+pub fn Notebook.suspects(self, minute: Int) -> List<Note> {
+  position = @entries[minute].position
+  heard = @entries[..minute + 1].filter(entry => entry.position == position)
+  Note.all.filter(plucked => heard.all(entry => entry.fits(plucked)))
+}
+
 // Returns the note at this position, supposing that a friend who plucked in its minute played it.
 pub fn Notebook.recall(self, position: Int) -> Note? {
   if @dealt_note(position) is some(dealt) { return dealt }

@@ -4,12 +4,15 @@ import ./deal { Form, Seed }
 import ./game { Ending, Game }
 import ./note { Note }
 import ./notebook { Move, Notebook }
+import ./teacher
 
 // Stands for one connection's stay in a seat. No two stays have the same one.
 pub type Ticket = distinct Int
 
 // A seat that has been taken has a key, with which its player can get it back.
-type Seat { key: Text? = none, holder: Ticket? = none }
+type Seat { key: Text? = none, holder: Ticket? = none, is_teacher: Bool = false }
+
+fn Seat.is_filled(self) -> Bool { @is_teacher or @holder is not none }
 
 pub type Room {
   game: Game,
@@ -38,11 +41,17 @@ pub data Sight {
 
 // Only a seed that the host chose is shown before the end, since a seed gives the melody away.
 pub fn new(form: Form, chosen_seed: Seed?, fresh_seed: Seed) -> Room {
-  Room {
-    game: game.new(deal.new(form, chosen_seed else fresh_seed)),
-    seats: List.filled(form.players, Seat {}),
-    chosen_seed,
-  }
+  seed = chosen_seed else fresh_seed
+  dealt = if form is :practice { teacher.new_deal(seed) } else { deal.new(form, seed) }
+  var room = Room { game: game.new(dealt), seats: List.filled(form.players, Seat {}), chosen_seed }
+  if form is :practice { room.seats[teacher.seat].is_teacher = true }
+  room.let_teacher_play()
+  room
+}
+
+fn Room.let_teacher_play(edit self) {
+  if @game.form() is not :practice { return }
+  teacher.take_turns(edit @game) catch _ { panic("the teacher only does what the rules allow") }
 }
 
 fn Room.seat_of(self, ticket: Ticket) -> Int? { @seats.find_where(seat => seat.holder == ticket) }
@@ -54,9 +63,9 @@ pub fn Room.is_empty(self) -> Bool { @seats.all(seat => seat.holder is none) }
 // The game begins as the last seat is taken.
 pub fn Room.join(edit self, ticket: Ticket, key: Str) fails Refusal {
   if @has_begun { fail Refusal.room_is_full }
-  free = @seats.find_where(seat => seat.holder is none) else panic("a full room has begun")
+  free = @seats.find_where(seat => not seat.is_filled()) else panic("a full room has begun")
   @seats[free] = Seat { key, holder: ticket }
-  @has_begun = @seats.all(seat => seat.holder is not none)
+  @has_begun = @seats.all(seat => seat.is_filled())
 }
 
 // This takes the seat from any connection that still holds it, which may have died unnoticed.
@@ -85,6 +94,8 @@ pub fn Room.act(edit self, ticket: Ticket, action: Action) fails Refusal | game.
     :pluck_due_note => @game.pluck_due_note(seat)
     :write(melody) => @game.write(seat, melody)
   }
+
+  @let_teacher_play()
 }
 
 // Returns none if the ticket doesn't hold a seat here.
@@ -95,7 +106,7 @@ pub fn Room.sight(self, ticket: Ticket) -> Sight? {
     chosen_seed: @chosen_seed,
     seat,
     key: @seats[seat].key else panic("a seat gets its key as it's taken"),
-    is_present: @seats.map(each => each.holder is not none),
+    is_present: @seats.map(each => each.is_filled()),
     has_written: List.filled_by(@seats.size, at => @game.notebook(at).answer is not none),
     notebook: if @has_begun { @game.notebook(seat) } else { none },
     ending: @game.ending(),

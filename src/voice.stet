@@ -63,9 +63,23 @@ pub fn entry_lines(book: Notebook, minute: Int) -> List<Text> {
 
   sentence = "{clock(book.form, minute)}, {what}."
   line = "{sentence.pad_end(57)} [note {entry.position + 1}; {note.labels(entry.tuning)}]"
+  if book.form is :practice and entry.act is :listened {
+    return [line, "      {reasoning(book, minute)}"]
+  }
+
   :plucked(plucked, answers) = entry.act else return [line]
   count = if answers == 0 { "no strings" } else { answers.with_noun("string", "strings") }
   [line, "      I plucked {plucked.label}, and far away {count} answered."]
+}
+
+// In practice, the notebook does its owner's thinking aloud.
+fn reasoning(book: Notebook, minute: Int) -> Text {
+  suspects = book.suspects(minute).map(suspect => "{suspect.label}")
+  if suspects.size == 1 {
+    "So it must be {suspects[0]}."
+  } else {
+    "So it's {listed(suspects, "or")}."
+  }
 }
 
 // What's written above the minute in which a pass or a phrase begins.

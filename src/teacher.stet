@@ -1,0 +1,28 @@
+// The practice round's other player. Like anyone else, she knows only what's in her notebook.
+import ./deal { Deal, Seed }
+import ./game { Game }
+import ./note { Note }
+import ./notebook { Notebook }
+import ./sure_way
+
+pub const seat = 0
+
+// A practice melody has only natural notes, and she's already tuned to tell them apart. So she
+// never has to retune, and stillness is always evidence for her pupil.
+pub fn new_deal(seed: Seed) -> Deal {
+  var dealt = deal.new(:practice, seed)
+  dealt.tunings[seat] = sure_way.natural_tuning
+  dealt
+}
+
+// Does all that she can until it's her pupil's move.
+pub fn take_turns(edit playing: Game) {
+  while playing.notebook(seat).is_my_turn() { playing.pluck_due_note(seat) }
+  book = playing.notebook(seat)
+  if book.is_sunrise() and book.answer is none { playing.write(seat, best_guess(book)) }
+}
+
+// Everyone has to write something, so where she heard nothing she guesses Sa.
+fn best_guess(book: Notebook) -> List<Note> {
+  List.filled_by(book.form.melody_size(), position => book.recall(position) else :sa)
+}
