@@ -6,7 +6,7 @@ import ./room { Action }
 
 pub type Command = read(Page) | enter(Entrance) | in_room(Request) | quit
 
-pub type Page = help | rules | notes
+pub type Page = help | rules | notes | hint
 
 // The ways into a room.
 pub type Entrance = host(form: Form, seed: Seed?) | join(code: Text) | rejoin(code: Text, key: Text)
@@ -32,6 +32,7 @@ pub fn parse(line: Str) -> Command fails Mistake {
   match lowered.words().list() {
     ["help"] => :read(:help)
     ["rules"] => :read(:rules)
+    ["hint"] => :read(:hint)
     ["notes"] => :read(:notes)
     ["practice"] => :enter(:host(:practice, none))
     ["practice", seed] => :enter(:host(:practice, parse_seed(seed)))

@@ -3,6 +3,7 @@ import ./command { Mistake, Page }
 import ./game
 import ./note { Note }
 import ./room
+import ./sure_way
 
 pub const welcome = """
   NOTES ON UNTOUCHED STRINGS
@@ -14,6 +15,7 @@ pub fn page(page: Page) -> Text {
   match page {
     :help => help
     :rules => rules
+    :hint => hint()
     :notes => notes()
   }
 }
@@ -35,6 +37,7 @@ const help = """
     notebook [NUMBER]    (or n) reread it all, or what it says of one note
     rules                how the game goes
     notes                the twelve notes, and which are a fifth apart
+    hint                 a way that always works (it spoils the search)
     quit                 hang up
   """
 
@@ -48,11 +51,23 @@ const rules = """
   Nobody hears a pluck, but your notebook records what your strings did. A string
   shivers at its own note, barely moves at one a fifth away (type notes), and is
   otherwise still. If all three are still, your friend may have been retuning.
+  Each line ends with the note whose minute it was, and how you were tuned.
   When you pluck, you learn how many of your friends' strings answered. If none
   did, be patient, and play it again next time round.
 
   At sunrise everyone writes the melody down. You win together or not at all.
   """
+
+fn hint() -> Text {
+  """
+    Strings tuned to every other note of the ring tell seven notes apart.
+    So if all of you do this, you can't miss:
+      The first time round, tune to {note.labels(sure_way.natural_tuning)}.
+      The third time round, tune to {note.labels(sure_way.flat_tuning)}.
+      On all your other turns, pluck the note whose minute it is.
+    Each note then gets a line in your notebook that no other note would fit.
+    """
+}
 
 fn notes() -> Text {
   """

@@ -47,6 +47,7 @@ test "a visitor is welcomed, can mistype, and can look up the notes" with scenar
     expect send("a", "\n Notes \r\n").contains("Ma Sa Pa Re Dha Ga Ni Ma+ Re- Dha- Ga- Ni-")
     expect send("a", "{"x".repeat(5000)}\nleave\n")
       == "That line is too long to be a command.\nYou aren't in a room. Type practice, host or join.\n"
+    expect send("a", "hint\n").contains("The third time round, tune to Re- Ga- Ma.")
     expect write_bytes("a", "quit\n", 1s).is_closed()
   })
 }
