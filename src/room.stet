@@ -87,6 +87,13 @@ pub fn Room.leave(edit self, ticket: Ticket) {
 }
 
 pub fn Room.act(edit self, ticket: Ticket, action: Action) fails Refusal | game.Refusal {
+  claim if not (old self).is_seated(ticket) { fails and identical(self, old self) }
+  claim if succeeds and action is :play(_) | :pluck_due_note {
+    any seat, taken in old @seats {
+      taken.holder == ticket and (old @game).notebook(seat).is_my_turn()
+    }
+  }
+
   seat = @seat_of(ticket) else fail Refusal.not_seated
   if not @has_begun { fail Refusal.not_begun }
   match action {
@@ -100,6 +107,13 @@ pub fn Room.act(edit self, ticket: Ticket, action: Action) fails Refusal | game.
 
 // Returns none if the ticket doesn't hold a seat here.
 pub fn Room.sight(self, ticket: Ticket) -> Sight? {
+  claim (result is not none) == @is_seated(ticket)
+  claim if result is some(sight) {
+    @seats[sight.seat].holder == ticket
+      and (sight.notebook is none or sight.notebook == @game.notebook(sight.seat))
+      and (sight.ending is none or @game.is_over())
+  }
+
   seat = try @seat_of(ticket)
   Sight {
     form: @game.form(),
