@@ -53,7 +53,8 @@ const rules = """
   otherwise still. If all three are still, your friend may have been retuning.
   Each line ends with the note whose minute it was, and how you were tuned.
   When you pluck, you learn how many of your friends' strings answered. If none
-  did, be patient, and play it again next time round.
+  did, be patient, and play it again next time round. Retune with care, since
+  each retuning is a note that your friends don't get.
 
   At sunrise everyone writes the melody down. You win together or not at all.
   """

@@ -72,7 +72,7 @@ test "the game begins when the room is full, and each is shown only their own ph
     expect arrival == """
       You are Bilal, in room {code}.
       If you're cut off, come back with: rejoin {code} {after("rejoin {code} ", arrival)}
-      The host chose seed 7.
+      This deal is from seed 7, by request.
       Friends come in by typing: join {code}
       Waiting for 1 more friend.
 

@@ -9,7 +9,7 @@ import ./voice
 pub fn arrival(code: Str, sight: Sight) -> List<Text> {
   var lines: List<Text> = ["You are {voice.name(sight.form, sight.seat)}, in room {code}."]
   lines.push("If you're cut off, come back with: rejoin {code} {sight.key}")
-  if sight.chosen_seed is some(seed) { lines.push("The host chose seed {seed}.") }
+  if sight.chosen_seed is some(seed) { lines.push("This deal is from seed {seed}, by request.") }
   if sight.notebook is none { lines.push("Friends come in by typing: join {code}") }
   if sight.form is :practice { lines.extend(["", guide.practice_advice]) }
   lines + status(sight)
@@ -32,11 +32,7 @@ pub fn between(before: Sight, now: Sight) -> List<Text> {
   if now.ending is not none { return status(now) }
   var lines = comings_and_goings(before, now)
   (some(earlier), some(book)) = (before.notebook, now.notebook) else return lines + status(now)
-  if book.minute() > earlier.minute() {
-    lines.append(voice.lines_since(book, earlier.minute()))
-    if book.is_my_turn() or book.is_sunrise() { lines.push(voice.prompt(book)) }
-  }
-
+  lines.append(voice.lines_since(book, earlier.minute()))
   for seat, has_written in now.has_written {
     if has_written == before.has_written[seat] { continue }
     lines.push(
@@ -46,6 +42,10 @@ pub fn between(before: Sight, now: Sight) -> List<Text> {
         "{voice.name(now.form, seat)} has written it down."
       }
     )
+  }
+
+  if book.minute() > earlier.minute() and (book.is_my_turn() or book.is_sunrise()) {
+    lines.push(voice.prompt(book))
   }
 
   lines
