@@ -13,3 +13,17 @@
 5. We win together, and only if every one of us wrote the whole melody.
 6. Nobody else can play my turn, and a mistyped line never costs me one.
 7. A dropped connection doesn't cost me my seat or my notebook.
+
+## Other rules
+- The clock is the game's own, and moves only when someone takes a turn. Nobody in a room is ever timed out, but 30 minutes of silence outside one ends the connection.
+- Players are Asha, Bilal, Chitra and Dev, by seat. A chosen name could carry a message.
+- A phrase has 6, 4 or 3 notes, for two, three or four players. No two phrases open on the same note.
+- Nothing is dealt until the room is full. Leaving before then frees the seat, and the last to leave closes the room.
+- Once a game has begun, a seat is only ever its player's, and the game waits for them, even at sunrise.
+- Rejoining takes the seat from any connection that still holds it. A wrong key ends the connection.
+- A game that everyone has left is kept, until 2,000 others have been left since or the server stops.
+- A fresh seed is shown only at the end. A seed that the host chose is shown to all from the start. The same seed deals differently for each number of players.
+- Retuning a string to the note that it already has is allowed, and is a way to stay silent.
+- A player can write again until the last has written. Friends are told who has written, and who has come or gone.
+- The practice round has six natural notes and begins at 5.30. The teacher never retunes, and writes Sa for a note of yours that she never heard.
+- Commands and notes may be in either case. A line of over 256 bytes is refused.
