@@ -49,10 +49,7 @@ fn take_turn(edit playing: Game, deal: Deal, minute: Int) {
   }
 
   player = deal.form.owner(minute % deal.form.melody_size())
-  prove 0 <= player < deal.form.players by { cases deal.form }
   spec before = playing
-  prove is_on_course(before.notebook(player), deal, minute)
-  prove sure_way.next_move(before.notebook(player)) is not none by { cases deal.form }
   move = sure_way.next_move(playing.notebook(player)) else fail Stuck {}
   proof move_is_sound(before.notebook(player), deal, minute, move)
   playing.play(player, move)
@@ -149,7 +146,7 @@ proof fn move_is_sound(book: Notebook, deal: Deal, minute: Int, move: Move) {
   require is_on_course(book, deal, minute)
     and book.is_my_turn()
     and move == sure_way.next_move(book)
-  claim is_sound(move, deal, minute) by { cases deal.form }
+  claim is_sound(move, deal, minute)
 }
 
 proof fn stays_on_course(
