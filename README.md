@@ -40,7 +40,7 @@ The melody goes round five times between 5.00 and 6.00, a note to a minute, and 
 
 ## What's only tested
 
-- The count of strings that answered a pluck.
+- Which minutes are whose turns, and the count of strings that answered a pluck.
 - That a seed repeats its deal, and that its phrases differ.
 - Reading commands, and all of the wording, including that the text of `hint` is the way that's proved.
 - Joining, leaving and rejoining, with several players acting at once, and the practice teacher.

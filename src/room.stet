@@ -87,7 +87,8 @@ pub fn Room.leave(edit self, ticket: Ticket) {
 }
 
 pub fn Room.act(edit self, ticket: Ticket, action: Action) fails Refusal | game.Refusal {
-  claim if not (old self).is_seated(ticket) { fails and identical(self, old self) }
+  claim if not (old self).is_seated(ticket) { fails }
+  claim if fails { identical(self, old self) }
   claim if succeeds and action is :play(_) | :pluck_due_note {
     any seat, taken in old @seats {
       taken.holder == ticket and (old @game).notebook(seat).is_my_turn()
