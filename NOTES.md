@@ -4,6 +4,7 @@
 - **Do players move one at a time?** SPEC.md doesn't say. Here they do, so a notebook's line is always about one move. The melody goes round five times, a note to a minute, and the minutes of your phrase are your turns.
 - **Is "a fifth away" up or down?** Both, and octaves don't count. So a string answers faintly to two of the twelve notes.
 - **Do your own strings count among those that answered your pluck?** No. They move, and your notebook records that, but the count is of your friends' strings.
+- **Is a seat kept for a player who is cut off before the room is full?** Yes, as rule 7 and their greeting promise. So if they never come back, or come back by `join` and not `rejoin`, the game waits for an empty seat, and the friends have to host another room.
 
 ## Rules that must always hold
 1. My strings tell the truth: each shivers at its own note, barely moves at one a fifth away, and is otherwise still, every time.
@@ -18,10 +19,11 @@
 - The clock is the game's own, and moves only when someone takes a turn. Nobody in a room is ever timed out, but 30 minutes of silence outside one ends the connection.
 - Players are Asha, Bilal, Chitra and Dev, by seat. A chosen name could carry a message.
 - A phrase has 6, 4 or 3 notes, for two, three or four players. No two phrases open on the same note.
-- Nothing is dealt until the room is full. Leaving before then frees the seat, and the last to leave closes the room.
+- Nothing is dealt until the room is full. Typing `leave` or `quit` before then frees the seat, and the room closes when all of its seats are free.
+- A seat that's kept for a player who was cut off counts as taken, so the game can begin without them, and then waits.
 - Once a game has begun, a seat is only ever its player's, and the game waits for them, even at sunrise.
 - Rejoining takes the seat from any connection that still holds it. A wrong key ends the connection.
-- A game that everyone has left is kept, until 2,000 others have been left since or the server stops.
+- A room with nobody connected is kept, until 2,000 that were emptied later are being kept too, or the server stops. Practice rounds and finished games count.
 - A fresh seed is shown only at the end. A seed that the host chose is shown to all from the start. The same seed deals differently for each number of players.
 - Retuning a string to the note that it already has is allowed, and is a way to stay silent.
 - A player can write again until the last has written. Friends are told who has written, and who has come or gone.

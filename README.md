@@ -25,7 +25,7 @@ Each player then connects, with `nc 127.0.0.1 7000` or telnet. To let in friends
 | `retune 2 Pa` | retune your second string |
 | `notebook`, `notebook 7` | reread it all, or just what it says of note 7 |
 | `write Sa Re Ga …` | write down the whole melody, at sunrise |
-| `rejoin CODE KEY` | take your seat again, after `leave`, `quit` or a dropped connection |
+| `rejoin CODE KEY` | take your seat again, after a dropped connection, or after leaving a game that has begun |
 | `hint` | see a way that always works, which spoils the search |
 
 The melody goes round five times between 5.00 and 6.00, a note to a minute, and the minutes of your phrase are your turns. Every turn that you spend retuning is a note that your friends don't get.

@@ -25,7 +25,7 @@ const help = """
     practice [SEED]      play a short round with a teacher
     host PLAYERS [SEED]  open a room for 2, 3 or 4
     join CODE            come into a friend's room
-    rejoin CODE KEY      take your seat again, after leaving or being cut off
+    rejoin CODE KEY      take your seat again, if you were cut off or left mid-game
     leave                step out of the room
   On your turn
     pluck                (or p) pluck the note whose minute it is

@@ -7,7 +7,7 @@ import ./room { Action, Refusal, Room, Sight, Ticket }
 
 pub shared port Shared = SharedState<House>
 
-// How many games are kept after all of their players have gone. The longest empty goes first.
+// How many rooms are kept after all of their players have gone. The longest empty goes first.
 const max_empty_rooms = 2000
 
 pub type House {
@@ -61,6 +61,7 @@ pub fn House.join(edit self, edit tx: Tx, code: Str) -> Place fails Refusal {
   place = @new_place(code)
   edit found = @rooms.get_to_edit(code) else fail Refusal.no_such_room
   found.join(place.ticket, codec.hex(Random.bytes(16)))
+  @empty_rooms.remove(code)
   tx.wake_all(changes_to(code))
   place
 }
@@ -74,13 +75,19 @@ pub fn House.rejoin(edit self, edit tx: Tx, code: Str, key: Str) -> Place fails 
   place
 }
 
-pub fn House.leave(edit self, edit tx: Tx, place: Place) {
+pub type Parting = by_choice | cut_off
+
+pub fn House.leave(edit self, edit tx: Tx, place: Place, parting: Parting) {
   edit found = @rooms.get_to_edit(place.code) else return
   if not found.is_seated(place.ticket) { return }
-  found.leave(place.ticket)
+  match parting {
+    :by_choice => found.leave(place.ticket)
+    :cut_off => found.cut_off(place.ticket)
+  }
+
   tx.wake_all(changes_to(place.code))
   if not found.is_empty() { return }
-  if not found.has_begun { return @rooms.remove(place.code) }
+  if found.is_given_up() { return @rooms.remove(place.code) }
 
   @empty_rooms.push_back(place.code)
   if @empty_rooms.size() > max_empty_rooms and @empty_rooms.pop_front() is some(oldest) {

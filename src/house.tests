@@ -3,8 +3,8 @@ fn House.abandon_a_game(edit self, edit tx: Tx) -> (Text, Text) {
   host = @host(edit tx, room.new(:duet, none, 7))
   guest = @join(edit tx, host.code)
   key = @sight(host)?.key else panic("the host is seated")
-  @leave(edit tx, host)
-  @leave(edit tx, guest)
+  @leave(edit tx, host, :by_choice)
+  @leave(edit tx, guest, :by_choice)
   (host.code, key)
 }
 
@@ -22,6 +22,15 @@ test "only so many empty rooms are kept, and one that a player came back to isn'
   expect house.sight(back) is not none
 }
 
+test "a room whose host was cut off isn't among the empty ones once a friend has come in" {
+  var house = House {}, tx = Tx.for_test()
+  host = house.host(edit tx, room.new(:trio, none, 7))
+  house.leave(edit tx, host, :cut_off)
+  guest = house.join(edit tx, host.code)
+  for _ in 0..=max_empty_rooms { _ = house.abandon_a_game(edit tx) }
+  expect house.sight(guest)?.presences == [:kept, :here, :free]
+}
+
 test "a connection whose seat was taken back can't move, look or give the seat up" {
   var house = House {}, tx = Tx.for_test()
   (code, key) = house.abandon_a_game(edit tx)
@@ -29,7 +38,7 @@ test "a connection whose seat was taken back can't move, look or give the seat u
   fresh = house.rejoin(edit tx, code, key)
   expect house.act(edit tx, stale, :pluck_due_note) fails Refusal.not_seated
   expect house.sight(stale) is none
-  house.leave(edit tx, stale)
+  house.leave(edit tx, stale, each(Parting.all))
   house.act(edit tx, fresh, :pluck_due_note)
 }
 
@@ -38,6 +47,6 @@ test "a key that was given up before the game doesn't open the seat" {
   host = house.host(edit tx, room.new(:trio, none, 7))
   guest = house.join(edit tx, host.code)
   key = house.sight(guest)?.key else panic("the guest is seated")
-  house.leave(edit tx, guest)
+  house.leave(edit tx, guest, :by_choice)
   expect house.rejoin(edit tx, host.code, key) fails :wrong_key
 }

@@ -23,13 +23,19 @@ fn host(connection: Str, arguments: Str) -> Text {
   after("by typing: join ", send(connection, "host {arguments}\n"))
 }
 
+// Returns the code of the room that a player has just sat down in, and the line that gets them
+// back.
+fn way_back(arrival: Str) -> (Text, Text) {
+  (after("in room ", arrival).trim_suffix("."), "{after("come back with: ", arrival)}\n")
+}
+
 // Begins seed 7 with Asha on "a" and Bilal on "b".
 // Returns the line that gets Bilal his seat back.
 fn begin_duet() -> Text {
   code = host("a", "2 7")
   arrival = send("b", "join {code}\n")
   _ = receive("a")
-  "{after("come back with: ", arrival)}\n"
+  way_back(arrival).1
 }
 
 fn play_duet_to_sunrise() {
@@ -93,7 +99,7 @@ test "leaving before the game frees the seat, and the last to leave closes the r
     code = host("a", "3")
     _ = send("b", "join {code}\n")
     wait(3h)
-    close("a")
+    _ = send("a", each("leave\n", "quit\n"))
     expect receive("b") == "Asha has stepped out.\nWaiting for 2 more friends.\n"
     expect send("c", "join {code}\n").contains("You are Asha")
     _ = send("b", "leave\n")
@@ -215,6 +221,64 @@ test "a player who is cut off gets their seat back, with all that they missed" w
     expect back.count("[note ") == 6
     expect back.contains("Asha has stepped out, and their seat is kept.\n> 5.06, your turn.")
     expect send("b", "p\n").contains("I plucked Re,")
+  })
+}
+
+test "a host who is cut off while waiting alone gets their seat back" with scenarios {
+  with_server(() => {
+    arrival = send("a", "host 3\n")
+    close("a")
+    wait(24h)
+    expect send("a", way_back(arrival).1) == arrival
+  })
+}
+
+test "a seat is kept for a player who is cut off before the room is full" with scenarios {
+  with_server(() => {
+    (code, rejoin) = way_back(send("a", "host 3\n"))
+    _ = send("b", "join {code}\n")
+    close("a")
+    expect receive("b")
+      == "Asha has stepped out, and their seat is kept.\nWaiting for 1 more friend.\n"
+    expect send("a", rejoin).contains("You are Asha")
+    expect receive("b") == "Asha is here.\nWaiting for 1 more friend.\n"
+  })
+}
+
+test "friends can fill the room of a host who was cut off, and the game waits" with scenarios {
+  with_server(() => {
+    (code, rejoin) = way_back(send("a", "host 3 7\n"))
+    close("a")
+    expect send("b", "join {code}\n")
+      .ends_with("Asha has stepped out, and their seat is kept.\nWaiting for 1 more friend.\n")
+    _ = send("b", "leave\n")
+    expect send("b", "join {code}\n").starts_with("You are Bilal")
+    expect send("c", "join {code}\n").contains("their seat is kept.\nIt's 5.00, and Asha's turn.")
+    expect send("d", "join {code}\n").ends_with("That room's game has begun.\n")
+    expect send("a", rejoin).contains("\n  Sa Re Sa Re ? ? ? ? ? ? ? ?\n")
+    expect send("a", "p\n").contains("I plucked Sa,")
+  })
+}
+
+test "a host who rejoins just as friends arrive still has the first seat" with scenarios {
+  with_server(() => {
+    (code, rejoin) = way_back(send("a", "host 2\n"))
+    close("a")
+    lines: List<Text> = [rejoin, "join {code}\n", "join {code}\n"]
+    replies = simulate(only: [], () => tasks.map_index(3, i => send("player-{i}", lines[i])))
+    expect replies[0].contains("You are Asha") and replies[0].contains("> 5.00, your turn.")
+    expect replies[1..].count(reply => reply.contains("You are Bilal")) == 1
+    expect replies[1..].count(reply => reply.ends_with("That room's game has begun.\n")) == 1
+  })
+}
+
+test "half a line from a connection that drops costs no turn" with scenarios {
+  with_server(() => {
+    rejoin = begin_duet()
+    _ = send("a", "p\n".repeat(6))
+    _ = send("b", "pluck Ga")  // It was going to be Ga-.
+    close("b")
+    expect send("b", rejoin).contains("> 5.06, your turn.")
   })
 }
 

@@ -18,20 +18,16 @@ pub fn arrival(code: Str, sight: Sight) -> List<Text> {
 // The player's whole notebook, and who or what everyone is waiting for.
 pub fn status(sight: Sight) -> List<Text> {
   if sight.ending is some(ending) { return ["", sunrise.page(ending)] }
-  book = sight.notebook else return [waiting_for_friends(sight)]
-  var lines: List<Text> = [""] + voice.all_lines(book)
-  for seat, is_present in sight.is_present {
-    if not is_present { lines.push(presence(sight, seat)) }
-  }
-
-  lines + [voice.prompt(book)]
+  book = sight.notebook else return kept_seats(sight) + [waiting_for_friends(sight)]
+  [""] + voice.all_lines(book) + kept_seats(sight) + [voice.prompt(book)]
 }
 
 pub fn between(before: Sight, now: Sight) -> List<Text> {
   if before == now { return [] }
   if now.ending is not none { return status(now) }
   var lines = comings_and_goings(before, now)
-  (some(earlier), some(book)) = (before.notebook, now.notebook) else return lines + status(now)
+  book = now.notebook else return lines + [waiting_for_friends(now)]
+  earlier = before.notebook else return lines + status(now)
   lines.append(voice.lines_since(book, earlier.minute()))
   for seat, has_written in now.has_written {
     if has_written == before.has_written[seat] { continue }
@@ -59,24 +55,32 @@ pub fn about(sight: Sight, position: Int) -> List<Text> {
 }
 
 fn waiting_for_friends(sight: Sight) -> Text {
-  missing = sight.is_present.count(is_present => not is_present)
+  missing = sight.presences.count(presence => presence is :free)
   "Waiting for {missing.with_noun("more friend", "more friends")}."
 }
 
-fn presence(sight: Sight, seat: Int) -> Text {
+fn whereabouts(sight: Sight, seat: Int) -> Text {
   name = voice.name(sight.form, seat)
-  if sight.is_present[seat] { return "{name} is here." }
-  if sight.notebook is none {
-    "{name} has stepped out."
-  } else {
-    "{name} has stepped out, and their seat is kept."
+  match sight.presences[seat] {
+    :here => "{name} is here."
+    :kept => "{name} has stepped out, and their seat is kept."
+    :free => "{name} has stepped out."
   }
+}
+
+fn kept_seats(sight: Sight) -> List<Text> {
+  var lines = List<Text>()
+  for seat, presence in sight.presences {
+    if presence is :kept { lines.push(whereabouts(sight, seat)) }
+  }
+
+  lines
 }
 
 fn comings_and_goings(before: Sight, now: Sight) -> List<Text> {
   var lines = List<Text>()
-  for seat, is_present in now.is_present {
-    if is_present != before.is_present[seat] { lines.push(presence(now, seat)) }
+  for seat, presence in now.presences {
+    if presence != before.presences[seat] { lines.push(whereabouts(now, seat)) }
   }
 
   lines

@@ -12,7 +12,14 @@ pub type Ticket = distinct Int
 // A seat that has been taken has a key, with which its player can get it back.
 type Seat { key: Text? = none, holder: Ticket? = none, is_teacher: Bool = false }
 
-fn Seat.is_filled(self) -> Bool { @is_teacher or @holder is not none }
+// A seat is `kept` for a player who isn't connected.
+pub type Presence = free | kept | here
+
+fn Seat.presence(self) -> Presence {
+  if @is_teacher or @holder is not none { :here } else if @key is not none { :kept } else { :free }
+}
+
+fn Seat.is_free(self) -> Bool { @presence() is :free }
 
 pub type Room {
   game: Game,
@@ -33,7 +40,7 @@ pub data Sight {
   chosen_seed: Seed?,
   seat: Int,
   key: Text,
-  is_present: List<Bool>,
+  presences: List<Presence>,
   has_written: List<Bool>,
   notebook: Notebook?,
   ending: Ending?,
@@ -60,12 +67,15 @@ pub fn Room.is_seated(self, ticket: Ticket) -> Bool { @seat_of(ticket) is not no
 
 pub fn Room.is_empty(self) -> Bool { @seats.all(seat => seat.holder is none) }
 
-// The game begins as the last seat is taken.
+// Returns whether no key would open a seat here.
+pub fn Room.is_given_up(self) -> Bool { @seats.all(seat => seat.key is none) }
+
+// The game begins as the last seat is taken, even if another is being kept.
 pub fn Room.join(edit self, ticket: Ticket, key: Str) fails Refusal {
   if @has_begun { fail Refusal.room_is_full }
-  free = @seats.find_where(seat => not seat.is_filled()) else panic("a full room has begun")
+  free = @seats.find_where(seat => seat.is_free()) else panic("a full room has begun")
   @seats[free] = Seat { key, holder: ticket }
-  @has_begun = @seats.all(seat => seat.is_filled())
+  @has_begun = @seats.all(seat => not seat.is_free())
 }
 
 // This takes the seat from any connection that still holds it, which may have died unnoticed.
@@ -75,7 +85,13 @@ pub fn Room.rejoin(edit self, ticket: Ticket, key: Str) fails Refusal {
   @seats[seat].holder = ticket
 }
 
-// Once the game has begun, the seat is kept for its player.
+// The player's connection has ended. Their seat is kept, whether or not the game has begun.
+pub fn Room.cut_off(edit self, ticket: Ticket) {
+  seat = @seat_of(ticket) else return
+  @seats[seat].holder = none
+}
+
+// The player chooses to go. That frees their seat, unless the game has begun.
 pub fn Room.leave(edit self, ticket: Ticket) {
   claim identical(@game, old @game)
   claim if @has_begun {
@@ -121,7 +137,7 @@ pub fn Room.sight(self, ticket: Ticket) -> Sight? {
     chosen_seed: @chosen_seed,
     seat,
     key: @seats[seat].key else panic("a seat gets its key as it's taken"),
-    is_present: @seats.map(each => each.is_filled()),
+    presences: @seats.map(each => each.presence()),
     has_written: List.filled_by(@seats.size, at => @game.notebook(at).answer is not none),
     notebook: if @has_begun { @game.notebook(seat) } else { none },
     ending: @game.ending(),

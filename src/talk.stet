@@ -8,7 +8,7 @@ import ./command { Command, Entrance }
 import ./deal { Seed }
 import ./game
 import ./guide
-import ./house { Place, Shared }
+import ./house { Parting, Place, Shared }
 import ./news
 import ./note
 import ./room { Action, Sight }
@@ -22,11 +22,11 @@ pub const options: listener.Options = listener.Options {
   limits: tasks.Limits { cpu: :per_slice(10s), memory: 1 << 20 },
 }
 
-// However a stay ends, even in a panic, its cleanup gives up the seat.
-unique type Stay { place: Place } cleanup leave(place)
+// However a stay ends, even in a panic, a player who hasn't chosen to leave counts as cut off.
+unique type Stay { place: Place } cleanup leave(place, :cut_off)
 
-fn leave(place: Place) {
-  shared_state.change(Shared, (house, tx) => house.leave(edit tx, place))
+fn leave(place: Place, parting: Parting) {
+  shared_state.change(Shared, (house, tx) => house.leave(edit tx, place, parting))
 }
 
 type Exit = to_door | hang_up
@@ -104,11 +104,15 @@ fn stay_in_room(edit connection: Connection, place: Place) -> Exit {
     match understand(edit connection, line else continue) else continue {
       :read(page) => say(edit connection, guide.page(page))
       :enter(_) => say(edit connection, guide.already_in_a_room)
-      :quit => return :hang_up
+      :quit => {
+        leave(place, :by_choice)
+        return :hang_up
+      }
       :in_room(:act(action)) => act(edit connection, place, action)
       :in_room(:notebook) => say_lines(edit connection, news.status(shown))
       :in_room(:notebook_about(position)) => say_lines(edit connection, news.about(shown, position))
       :in_room(:leave) => {
+        leave(place, :by_choice)
         say(edit connection, "You step out.")
         return :to_door
       }
