@@ -9,6 +9,7 @@ expect parse("join") fails :bad_join
 expect parse("say my first note is Pa") fails :unknown_command
 
 expect parse("p") == :in_room(:act(:pluck_due_note))
+expect parse("pluck") == :in_room(:act(:pluck_due_note))
 expect parse("pluck Dha-") == :in_room(:act(:play(:pluck(:komal_dha))))
 expect parse("pluck H") fails :bad_note
 expect parse("pluck Sa Re") fails :bad_pluck

@@ -10,12 +10,20 @@ pub type Game { deal: Deal, notebooks: List<Notebook> }
     book.seat == seat and book.form == @deal.form and book.minute() == @notebooks[0].minute()
   }
 
+  // Each player knows their own part of the melody, and no more of it.
+  claim every book in @notebooks { book.knows_phrase_of(@deal) }
+
 pub type Refusal = not_your_turn | after_sunrise | before_sunrise | wrong_length | already_opened
 
 // Everything, for when the game is over.
 pub data Ending { deal: Deal, notebooks: List<Notebook>, is_won: Bool }
 
 pub fn new(take deal: Deal) -> Game {
+  claim result.deal == deal
+  claim every seat, book in result.notebooks {
+    book.tuning == deal.tunings[seat] and book.entries.is_empty() and book.answer is none
+  }
+
   notebooks = List.filled_by(deal.form.players, seat => {
     Notebook { form: deal.form, seat, phrase: deal.phrase(seat), tuning: deal.tunings[seat] }
   })
@@ -56,24 +64,41 @@ pub spec fn has_recorded(before: Notebook, after: Notebook, move: Move, is_own: 
     and is_stirred
 }
 
+// How many strings answer a pluck: those of the plucker's friends that are tuned to its note, or to
+// one a fifth away.
+pub spec fn Game.strings_in_sympathy(self, plucker: Int, plucked: Note) -> Int {
+  @notebooks.sum(book => if book.seat == plucker {
+    0
+  } else {
+    note.in_sympathy(book.tuning, plucked)
+  })
+}
+
+// What a move does to a game. Every notebook records it, and its player's says what it was.
+pub spec fn has_played(before: Game, after: Game, seat: Int, move: Move) -> Bool {
+  entry = after.notebooks.get(seat)?.entries.last() else return false
+  is_told = match move {
+    :pluck(plucked) => entry.act is :plucked(told, answers)
+      and told == plucked
+      and answers == before.strings_in_sympathy(seat, plucked)
+    :retune(string, to) => entry.act == :retuned(string, to)
+  }
+
+  after.deal == before.deal and is_told and every at, book in after.notebooks {
+    has_recorded(before.notebooks[at], book, move, at == seat)
+  }
+}
+
 pub fn Game.play(edit self, seat: Int, move: Move) fails Refusal {
   require 0 <= seat < @notebooks.size
   claim succeeds == (old @notebooks[seat]).is_my_turn()
   claim if fails { identical(self, old self) }
-  claim @deal == old @deal
-  claim if succeeds {
-    every at, book in @notebooks { has_recorded(old @notebooks[at], book, move, at == seat) }
-  }
-
-  claim if succeeds and move is :pluck(plucked) {
-    @notebooks[seat].entries.last()?.act
-      == :plucked(plucked, count_answers(old @notebooks, seat, plucked))
-  }
+  claim if succeeds { has_played(old self, self, seat, move) }
 
   @check_turn(seat)
 
   act: Act = match move {
-    :pluck(note) => :plucked(note, count_answers(@notebooks, seat, note))
+    :pluck(note) => :plucked(note, @count_answers(seat, note))
     :retune(string, to) => :retuned(string, to)
   }
 
@@ -87,17 +112,35 @@ fn Game.check_turn(self, seat: Int) fails Refusal {
   if not @notebooks[seat].is_my_turn() { fail Refusal.not_your_turn }
 }
 
+pub spec fn Game.due_note(self) -> Note {
+  @deal.melody[@notebooks[0].entries.size % @deal.melody.size]
+}
+
 // Plucks the note whose minute it is.
 pub fn Game.pluck_due_note(edit self, seat: Int) fails Refusal {
+  require 0 <= seat < @notebooks.size
+  claim succeeds == (old @notebooks[seat]).is_my_turn()
+  claim if fails { identical(self, old self) }
+  claim if succeeds {
+    has_played(old self, self, seat, :pluck((old self).due_note()))
+  }
+
+  claim never panics
+
   @check_turn(seat)
   book = @notebooks[seat]
   due = book.dealt_note(book.position()) else panic("a player's turns are their phrase's minutes")
   @play(seat, :pluck(due))
 }
 
-fn count_answers(notebooks: [Notebook], plucker: Int, plucked: Note) -> Int {
-  friends = notebooks.filter(book => book.seat != plucker)
-  friends.sum(book => note.stir(book.tuning, plucked).count(tremble => tremble is not :still))
+fn Game.count_answers(self, plucker: Int, plucked: Note) -> Int {
+  claim result == @strings_in_sympathy(plucker, plucked)
+
+  @notebooks.sum(book => if book.seat == plucker {
+    0
+  } else {
+    note.count_moved(book.tuning, plucked)
+  })
 }
 
 // Retuning makes no sound, so a friend can't tell it from a note that their strings don't answer.
@@ -151,6 +194,12 @@ pub fn Game.ending(self) -> Ending? {
   if not @is_over() { return none }
   is_won = @notebooks.all(book => book.answer == @deal.melody)
   Ending { deal: @deal, notebooks: @notebooks, is_won }
+}
+
+// A game never stalls or lets two share a minute: until sunrise, it's the turn of just one player.
+pub proof fn one_has_the_turn(game: Game) {
+  claim game.notebooks.count(book => book.is_my_turn())
+    == if game.notebooks[0].is_sunrise() { 0 } else { 1 }
 }
 
 // Makes a move in each of two games, whose melodies and other players may be quite different. If a

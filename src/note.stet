@@ -51,6 +51,13 @@ pub fn labels(notes: [Note]) -> Text { notes.map(note => "{note.label}").join(" 
 // A fifth is seven semitones.
 spec fn is_fifth_above(high: Note, low: Note) -> Bool { Int(high) == (Int(low) + 7) % 12 }
 
+// How many of these strings are tuned to the note, or to one a fifth away.
+pub spec fn in_sympathy(tuning: Tuning, plucked: Note) -> Int {
+  tuning.count(string => {
+    string == plucked or is_fifth_above(string, plucked) or is_fifth_above(plucked, string)
+  })
+}
+
 pub fn tremble(string: Note, plucked: Note) -> Tremble {
   claim (result is :shivering) == (string == plucked)
   claim (result is :barely) == (is_fifth_above(string, plucked) or is_fifth_above(plucked, string))
@@ -66,4 +73,10 @@ pub fn stir(tuning: Tuning, plucked: Note) -> Stirring {
   claim every string in 0..3 { result[string] == tremble(tuning[string], plucked) }
 
   [tremble(tuning[0], plucked), tremble(tuning[1], plucked), tremble(tuning[2], plucked)]
+}
+
+pub fn count_moved(tuning: Tuning, plucked: Note) -> Int {
+  claim result == in_sympathy(tuning, plucked)
+
+  stir(tuning, plucked).count(tremble => tremble is not :still)
 }

@@ -1,5 +1,5 @@
 // All that one player knows. Until the notebooks are opened, it's all that they're shown of a game.
-import ./deal { Form }
+import ./deal { Deal, Form }
 import ./note { Note, Stirring, Tuning }
 
 pub type StringIndex = Int where 0 <= it < 3
@@ -24,12 +24,33 @@ pub data Notebook {
 
 pub fn Notebook.minute(self) -> Int { @entries.size }
 
-pub fn Notebook.is_sunrise(self) -> Bool { @minute() >= @form.minutes() }
+pub fn Notebook.is_sunrise(self) -> Bool {
+  claim result == (@entries.size >= if @form is :practice { 30 } else { 60 })
+
+  @minute() >= @form.minutes()
+}
 
 // Returns the place in the melody that the present minute belongs to.
 pub fn Notebook.position(self) -> Int { @minute() % @form.melody_size() }
 
-pub fn Notebook.is_my_turn(self) -> Bool { not @is_sunrise() and @form.owner(@position()) == @seat }
+// The melody goes round five times, a note to a minute, and the minutes of a player's phrase are
+// their turns. This is worked out from the form's columns alone, so that it can judge the helpers.
+pub spec fn is_turn_of(form: Form, seat: Int, minute: Int) -> Bool {
+  size = form.players * form.phrase_size
+  minute < 5 * size and seat * form.phrase_size <= minute % size < (seat + 1) * form.phrase_size
+}
+
+pub fn Notebook.is_my_turn(self) -> Bool {
+  claim result == is_turn_of(@form, @seat, @entries.size)
+
+  not @is_sunrise() and @form.owner(@position()) == @seat
+}
+
+pub spec fn Notebook.knows_phrase_of(self, deal: Deal) -> Bool {
+  start = @seat * @form.phrase_size
+  @phrase.size == @form.phrase_size
+    and every at in 0..@phrase.size { deal.melody.get(start + at) == @phrase[at] }
+}
 
 // Returns the note at this position of the melody, if it's in the player's own phrase.
 pub fn Notebook.dealt_note(self, position: Int) -> Note? {

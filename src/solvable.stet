@@ -87,16 +87,10 @@ spec fn is_on_course(book: Notebook, deal: Deal, minute: Int) -> Bool {
     and 0 <= book.seat < deal.form.players
     and book.minute() == minute
     and book.answer is none
-    and knows_phrase(book, deal)
+    and book.knows_phrase_of(deal)
     and is_tuned_in_time(book, minute)
     and is_never_misled(book, deal)
     and has_heard(book, deal, minute)
-}
-
-spec fn knows_phrase(book: Notebook, deal: Deal) -> Bool {
-  start = book.seat * book.form.phrase_size
-  book.phrase.size == book.form.phrase_size
-    and every at in 0..book.phrase.size { deal.melody.get(start + at) == book.phrase[at] }
 }
 
 // A player's first three turns of a tuning pass are enough for their three strings.
@@ -167,7 +161,7 @@ proof fn stays_on_course(
 
   entry = after.entries[minute]
   plucked = deal.melody[entry.position]
-  prove knows_phrase(after, deal)
+  prove after.knows_phrase_of(deal)
   prove is_tuned_in_time(after, minute + 1) by { cases deal.form }
   prove entry.certain_note() is none or entry.certain_note() == plucked
   prove is_never_misled(after, deal)
