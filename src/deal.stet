@@ -37,7 +37,22 @@ pub type Seed = Int where it >= 0
 pub data Deal { form: Form, seed: Seed, raga: Raga, melody: List<Note>, tunings: List<Tuning> }
   where melody.size == form.melody_size() and tunings.size == form.players
 
-pub fn new(form: Form, seed: Seed) -> Deal {
+// No two phrases open on the same note.
+pub spec fn has_different_openings(melody: [Note], form: Form) -> Bool {
+  every b in 0..form.players {
+    every a in 0..b {
+      melody.get(a * form.phrase_size) != melody.get(b * form.phrase_size)
+    }
+  }
+}
+
+// This uses no port, so nothing but the form and the seed can decide a deal.
+pub fn new(form: Form, seed: Seed) -> Deal uses nothing {
+  claim result.form == form and result.seed == seed
+  claim has_different_openings(result.melody, form)
+  claim every played in result.melody { result.raga.scale.has(played) }
+  claim never panics
+
   var rng = random.stream(seed, Int(form))
   raga = if form is :practice { Raga.bilawal } else { Raga.all[rng.below(Raga.all.size)] }
   melody = invent_melody(edit rng, form, raga)
@@ -53,8 +68,23 @@ pub fn new(form: Form, seed: Seed) -> Deal {
 // Wanders up and down the scale by one or two degrees. No two phrases open on the same note, so no
 // two players know the same phrase.
 fn invent_melody(edit rng: random.Rng, form: Form, raga: Raga) -> List<Note> {
+  claim result.size == form.melody_size() and has_different_openings(result, form)
+  claim every played in result { raga.scale.has(played) }
+  claim never panics
+
   var melody = List<Note>(), openings = List<Int>(), degree = rng.below(7)
   for position in 0..form.melody_size() {
+    invariant melody.size == position and 0 <= degree < 7
+    invariant every played in melody { raga.scale.has(played) }
+    invariant openings.size == position.ceil_div(form.phrase_size)
+    invariant every seat, opening in openings {
+      0 <= opening < 7 and melody.get(seat * form.phrase_size) == raga.scale[opening]
+    }
+
+    invariant every b in 0..openings.size {
+      every a in 0..b { openings[a] != openings[b] }
+    }
+
     is_opening = position % form.phrase_size == 0
     nearby = [-2, -1, -1, 1, 1, 2].map(step => (degree + step).floor_mod(7))
     allowed = nearby.filter(next => not (is_opening and openings.has(next)))
@@ -70,4 +100,9 @@ pub fn Deal.phrase(self, seat: Int) -> List<Note> {
   require 0 <= seat < @form.players
 
   copy @melody[seat * @form.phrase_size..(seat + 1) * @form.phrase_size]
+}
+
+pub proof fn phrases_differ(form: Form, seed: Seed, a: Int, b: Int) {
+  require 0 <= a < b < form.players
+  claim new(form, seed).phrase(a) != new(form, seed).phrase(b)
 }

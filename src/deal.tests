@@ -21,3 +21,19 @@ test "a seed always gives the same deal" {
   expect note.labels(deal.melody) == "Dha- Pa Dha- Sa Re Ga- Re Ga- Re Ma Ga- Pa"
   expect deal.tunings.map(tuning => note.labels(tuning)) == ["Dha- Dha Ma+", "Dha Ni Ga"]
 }
+
+test "so does the largest fresh seed, in every form" {
+  dealt = Form.all.map(form => new(form, 999_999_999_999))
+  expect dealt.map(deal => note.labels(deal.melody)) == [
+    "Ni Dha Pa Ma Dha Ma",
+    "Ma Ga Ma Dha- Ma+ Ma Re- Ga Ma+ Ma Dha- Ma+",
+    "Ga Ma+ Ga Re- Ma Re- Sa Ga Re- Sa Re- Ma",
+    "Ni Sa Re Ga Sa Ga Ma Ga Re Sa Re Ga",
+  ]
+  expect dealt.map(deal => deal.tunings.map(tuning => note.labels(tuning)).join(", ")) == [
+    "Ni- Dha- Re, Ma Pa Ni-",
+    "Pa Ni Ma+, Re- Ni Ni-",
+    "Re Ma+ Ni, Dha- Dha Re-, Re Ni Ga",
+    "Pa Ma+ Re, Ma Pa Dha-, Ni- Re- Pa, Sa Ni- Re",
+  ]
+}
