@@ -158,24 +158,23 @@ fn record(edit book: Notebook, move: Move, act: Act) {
 }
 
 // A player may write again, until the last of them has written.
+pub spec fn Game.may_write(self, seat: Int, melody: [Note]) -> Bool {
+  @notebooks[seat].is_sunrise() and not @is_over() and melody.size == @deal.melody.size
+}
+
+// What writing does to a game: it changes that player's answer, and nothing else.
+pub spec fn has_written(before: Game, after: Game, seat: Int, melody: [Note]) -> Bool {
+  after.deal == before.deal and every at, book in after.notebooks {
+    earlier = before.notebooks[at]
+    book == if at == seat { Notebook { ..earlier, answer: copy melody } } else { earlier }
+  }
+}
+
 pub fn Game.write(edit self, seat: Int, melody: [Note]) fails Refusal {
   require 0 <= seat < @notebooks.size
-  claim succeeds
-    == (@notebooks[seat].is_sunrise()
-      and not (old self).is_over()
-      and melody.size == @deal.melody.size)
+  claim succeeds == (old self).may_write(seat, melody)
   claim if fails { identical(self, old self) }
-  claim @deal == old @deal
-  claim if succeeds {
-    every at, book in @notebooks {
-      book
-        == if at == seat {
-          Notebook { ..old @notebooks[at], answer: copy melody }
-        } else {
-          old @notebooks[at]
-        }
-    }
-  }
+  claim if succeeds { has_written(old self, self, seat, melody) }
 
   if not @notebooks[seat].is_sunrise() { fail Refusal.before_sunrise }
   if @is_over() { fail Refusal.already_opened }

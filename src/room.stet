@@ -9,6 +9,9 @@ import ./teacher
 // Stands for one connection's stay in a seat. No two stays have the same one.
 pub type Ticket = distinct Int
 
+// A key is sixteen random bytes, in hex.
+pub const key_size = 32
+
 // A seat that has been taken has a key, with which its player can get it back.
 type Seat { key: Text? = none, holder: Ticket? = none, is_teacher: Bool = false }
 
@@ -27,6 +30,27 @@ pub type Room {
   chosen_seed: Seed?,
   pub readonly has_begun: Bool = false,
 }
+  claim @seats.size == @game.form().players
+  claim @has_begun == every seat in @seats { seat.is_teacher or seat.key is not none }
+
+  // Whoever sits down has a key of full length, and no key opens the teacher's seat.
+  claim every at, seat in @seats {
+    seat.is_teacher == (@game.form() is :practice and at == teacher.seat)
+      and (if seat.holder is not none { seat.key is not none })
+      and (if seat.key is some(key) { key.size == key_size and not seat.is_teacher })
+  }
+
+  // No connection holds two seats.
+  claim every b, seat in @seats {
+    every a in 0..b { seat.holder is none or @seats[a].holder != seat.holder }
+  }
+
+  // Nothing takes a seat from a player who is away, or from anyone once the game has begun.
+  claim every method {
+    every at, seat in old @seats {
+      if old @has_begun or seat.presence() is :kept { @seats[at].key == seat.key }
+    }
+  }
 
 pub type Refusal = no_such_room | room_is_full | wrong_key | not_seated | not_begun
 
@@ -50,15 +74,21 @@ pub data Sight {
 pub fn new(form: Form, chosen_seed: Seed?, fresh_seed: Seed) -> Room {
   seed = chosen_seed else fresh_seed
   dealt = if form is :practice { teacher.new_deal(seed) } else { deal.new(form, seed) }
-  var room = Room { game: game.new(dealt), seats: List.filled(form.players, Seat {}), chosen_seed }
-  if form is :practice { room.seats[teacher.seat].is_teacher = true }
-  room.let_teacher_play()
-  room
+  var playing = game.new(dealt)
+  let_teacher_play(edit playing)
+  seats = List.filled_by(form.players, at => Seat {
+    is_teacher: form is :practice and at == teacher.seat,
+  })
+
+  Room { game: playing, seats, chosen_seed }
 }
 
-fn Room.let_teacher_play(edit self) {
-  if @game.form() is not :practice { return }
-  teacher.take_turns(edit @game) catch _ { panic("the teacher only does what the rules allow") }
+fn let_teacher_play(edit playing: Game) {
+  claim playing.dealt() == (old playing).dealt()
+  claim if playing.form() is not :practice { identical(playing, old playing) }
+
+  if playing.form() is not :practice { return }
+  teacher.take_turns(edit playing) catch _ { panic("the teacher only does what the rules allow") }
 }
 
 fn Room.seat_of(self, ticket: Ticket) -> Int? { @seats.find_where(seat => seat.holder == ticket) }
@@ -70,8 +100,27 @@ pub fn Room.is_empty(self) -> Bool { @seats.all(seat => seat.holder is none) }
 // Returns whether no key would open a seat here.
 pub fn Room.is_given_up(self) -> Bool { @seats.all(seat => seat.key is none) }
 
+// Nothing is different but this one seat, and perhaps that the game has begun.
+spec fn has_changed_seat(before: Room, after: Room, at: Int, key: Text?, holder: Ticket?) -> Bool {
+  0 <= at < before.seats.size
+    and after.seats == before.seats.with_item_at(at, Seat { key, holder })
+    and identical(after.game, before.game)
+}
+
 // The game begins as the last seat is taken, even if another is being kept.
 pub fn Room.join(edit self, ticket: Ticket, key: Str) fails Refusal {
+  require not @is_seated(ticket)
+  proved require key.size == key_size
+  claim succeeds == any seat in old @seats { seat.is_free() }
+  claim if fails { identical(self, old self) }
+  claim if succeeds {
+    any at, seat in old @seats {
+      seat.is_free() and has_changed_seat(old self, self, at, key, ticket)
+    }
+  }
+
+  claim never panics
+
   if @has_begun { fail Refusal.room_is_full }
   free = @seats.find_where(seat => seat.is_free()) else panic("a full room has begun")
   @seats[free] = Seat { key, holder: ticket }
@@ -80,6 +129,15 @@ pub fn Room.join(edit self, ticket: Ticket, key: Str) fails Refusal {
 
 // This takes the seat from any connection that still holds it, which may have died unnoticed.
 pub fn Room.rejoin(edit self, ticket: Ticket, key: Str) fails Refusal {
+  require not @is_seated(ticket)
+  claim succeeds == any seat in old @seats { seat.key == key }
+  claim if fails { identical(self, old self) }
+  claim if succeeds {
+    any at, seat in old @seats {
+      seat.key == key and has_changed_seat(old self, self, at, key, ticket)
+    }
+  }
+
   seat = @seats.find_where(seat => seat.key is some(own) and sha256.constant_time_eq(own, key))
     else fail Refusal.wrong_key
   @seats[seat].holder = ticket
@@ -87,27 +145,56 @@ pub fn Room.rejoin(edit self, ticket: Ticket, key: Str) fails Refusal {
 
 // The player's connection has ended. Their seat is kept, whether or not the game has begun.
 pub fn Room.cut_off(edit self, ticket: Ticket) {
+  claim if not (old self).is_seated(ticket) { identical(self, old self) }
+  claim every at, seat in old @seats {
+    if seat.holder == ticket { has_changed_seat(old self, self, at, seat.key, none) }
+  }
+
   seat = @seat_of(ticket) else return
   @seats[seat].holder = none
 }
 
 // The player chooses to go. That frees their seat, unless the game has begun.
 pub fn Room.leave(edit self, ticket: Ticket) {
-  claim identical(@game, old @game)
-  claim if @has_begun {
-    every at, seat in @seats { seat.key == old @seats[at].key }
+  claim if not (old self).is_seated(ticket) { identical(self, old self) }
+  claim every at, seat in old @seats {
+    if seat.holder == ticket {
+      has_changed_seat(old self, self, at, if old @has_begun { seat.key } else { none }, none)
+    }
   }
 
   seat = @seat_of(ticket) else return
   if @has_begun { @seats[seat].holder = none } else { @seats[seat] = Seat {} }
 }
 
+spec fn is_allowed(playing: Game, seat: Int, action: Action) -> Bool {
+  match action {
+    :play(_) | :pluck_due_note => playing.notebook(seat).is_my_turn()
+    :write(melody) => playing.may_write(seat, melody)
+  }
+}
+
+spec fn has_acted(before: Game, after: Game, seat: Int, action: Action) -> Bool {
+  match action {
+    :play(move) => game.has_played(before, after, seat, move)
+    :pluck_due_note => game.has_played(before, after, seat, :pluck(before.due_note()))
+    :write(melody) => game.has_written(before, after, seat, melody)
+  }
+}
+
 pub fn Room.act(edit self, ticket: Ticket, action: Action) fails Refusal | game.Refusal {
-  claim if not (old self).is_seated(ticket) { fails }
+  claim succeeds
+    == (old @has_begun and any at, seat in old @seats {
+      seat.holder == ticket and is_allowed(old @game, at, action)
+    })
+
   claim if fails { identical(self, old self) }
-  claim if succeeds and action is :play(_) | :pluck_due_note {
-    any seat, taken in old @seats {
-      taken.holder == ticket and (old @game).notebook(seat).is_my_turn()
+  claim @seats == old @seats
+
+  // In practice, the teacher's moves follow at once.
+  claim if succeeds and @game.form() is not :practice {
+    every at, seat in @seats {
+      if seat.holder == ticket { has_acted(old @game, @game, at, action) }
     }
   }
 
@@ -119,7 +206,7 @@ pub fn Room.act(edit self, ticket: Ticket, action: Action) fails Refusal | game.
     :write(melody) => @game.write(seat, melody)
   }
 
-  @let_teacher_play()
+  let_teacher_play(edit @game)
 }
 
 // Returns none if the ticket doesn't hold a seat here.
@@ -142,4 +229,20 @@ pub fn Room.sight(self, ticket: Ticket) -> Sight? {
     notebook: if @has_begun { @game.notebook(seat) } else { none },
     ending: @game.ending(),
   }
+}
+
+// Cuts a player off and has them rejoin. Unless their key was drawn twice, they see all that they
+// saw.
+pub fn comes_back(take room: Room, ticket: Ticket, next_ticket: Ticket) -> Bool {
+  require not room.is_seated(next_ticket)
+  require every b, seat in room.seats {
+    every a in 0..b { seat.key is none or room.seats[a].key != seat.key }
+  }
+
+  claim result
+
+  before = room.sight(ticket) else return true
+  room.cut_off(ticket)
+  room.rejoin(next_ticket, before.key) catch _ { return false }
+  room.sight(next_ticket) == before
 }

@@ -17,6 +17,8 @@ pub fn new_deal(seed: Seed) -> Deal {
 
 // Does all that she can until it's her pupil's move.
 pub fn take_turns(edit playing: Game) {
+  claim playing.dealt() == (old playing).dealt()
+
   while playing.notebook(seat).is_my_turn() { playing.pluck_due_note(seat) }
   book = playing.notebook(seat)
   if book.is_sunrise() and book.answer is none { playing.write(seat, best_guess(book)) }
