@@ -44,6 +44,12 @@ fn random_code() -> Text {
   code
 }
 
+fn random_key() -> Text {
+  claim any Random.bytes(count) returned drawn { count == 16 and result == codec.hex(drawn) }
+
+  codec.hex(Random.bytes(16))
+}
+
 fn House.new_place(edit self, code: Str) -> Place {
   @tickets_issued += 1
   Place { code, ticket: Ticket(@tickets_issued) }
@@ -58,9 +64,11 @@ pub fn House.host(edit self, edit tx: Tx, take fresh: Room) -> Place fails Refus
 }
 
 pub fn House.join(edit self, edit tx: Tx, code: Str) -> Place fails Refusal {
+  claim before Room.join(_, _, key) { last random_key returned drawn and key == drawn }
+
   place = @new_place(code)
   edit found = @rooms.get_to_edit(code) else fail Refusal.no_such_room
-  found.join(place.ticket, codec.hex(Random.bytes(16)))
+  found.join(place.ticket, random_key())
   @empty_rooms.remove(code)
   tx.wake_all(changes_to(code))
   place

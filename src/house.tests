@@ -50,3 +50,33 @@ test "a key that was given up before the game doesn't open the seat" {
   house.leave(edit tx, guest, :by_choice)
   expect house.rejoin(edit tx, host.code, key) fails :wrong_key
 }
+
+test "every seat has a key of its own, and none of its 32 digits can be guessed" {
+  var house = House {}, tx = Tx.for_test(), keys = List<Text>()
+  for _ in 0..200 {
+    host = house.host(edit tx, room.new(:duet, 7, 7))
+    guest = house.join(edit tx, host.code)
+    for place in [host, guest] {
+      keys.push(house.sight(place)?.key else panic("they're seated"))
+    }
+  }
+
+  expect Set.of(keys).size == 400 and keys.all(key => key.size == 32)
+  for at in 0..32 { expect Set.of(keys.map(key => key[at])).size == 16 }
+}
+
+test "a key opens nothing in another room, or if it's a digit short, long or wrong" {
+  var house = House {}, tx = Tx.for_test()
+  (code, key) = house.abandon_a_game(edit tx)
+  (_, elsewhere) = house.abandon_a_game(edit tx)
+  wrong = each(elsewhere, "", "{key.first_bytes(31)}", "{key}0", "{key.first_bytes(31)}g")
+  expect house.rejoin(edit tx, code, wrong) fails :wrong_key
+}
+
+test "none of the ten letters of a room's code can be guessed" {
+  codes = List.filled_by(400, _ => random_code())
+  expect Set.of(codes).size == 400
+  for at in 0..10 {
+    expect Set.of(codes.map(code => code[at])).size == if at % 2 == 0 { 15 } else { 5 }
+  }
+}
