@@ -7,13 +7,12 @@ import ./room { Action, Refusal, Room, Sight, Ticket }
 
 pub shared port Shared = SharedState<House>
 
-// How many rooms are kept after all of their players have gone. The longest empty goes first.
-const max_empty_rooms = 2000
-
 pub type House {
   rooms: Table<Text, Room> = Table(),
   empty_rooms: KeyQueue<Text> = KeyQueue(),
   tickets_issued: Int = 0,
+  // How many rooms are kept after all of their players have gone. The longest empty goes first.
+  max_empty_rooms: Int = 2000,
 }
 
 // Where a connection is sitting.
@@ -98,7 +97,7 @@ pub fn House.leave(edit self, edit tx: Tx, place: Place, parting: Parting) {
   if found.is_given_up() { return @rooms.remove(place.code) }
 
   @empty_rooms.push_back(place.code)
-  if @empty_rooms.size() > max_empty_rooms and @empty_rooms.pop_front() is some(oldest) {
+  if @empty_rooms.size() > @max_empty_rooms and @empty_rooms.pop_front() is some(oldest) {
     @rooms.remove(oldest)
   }
 }

@@ -1,3 +1,5 @@
+import ./deal { Form }
+
 // Begins a duet and has both players leave. Returns its code and the host's key.
 fn House.abandon_a_game(edit self, edit tx: Tx) -> (Text, Text) {
   host = @host(edit tx, room.new(:duet, none, 7))
@@ -13,12 +15,12 @@ test "only so many empty rooms are kept, and one that a player came back to isn'
   (kept, key) = house.abandon_a_game(edit tx)
   (oldest, _) = house.abandon_a_game(edit tx)
   back = house.rejoin(edit tx, kept, key)
-  for _ in 1..max_empty_rooms { _ = house.abandon_a_game(edit tx) }
+  for _ in 1..2000 { _ = house.abandon_a_game(edit tx) }
   expect house.rooms.has(oldest)
 
   _ = house.abandon_a_game(edit tx)
   expect not house.rooms.has(oldest)
-  expect house.rooms.size() == max_empty_rooms + 1
+  expect house.rooms.size() == 2001
   expect house.sight(back) is not none
 }
 
@@ -27,7 +29,7 @@ test "a room whose host was cut off isn't among the empty ones once a friend has
   host = house.host(edit tx, room.new(:trio, none, 7))
   house.leave(edit tx, host, :cut_off)
   guest = house.join(edit tx, host.code)
-  for _ in 0..=max_empty_rooms { _ = house.abandon_a_game(edit tx) }
+  for _ in 0..=2000 { _ = house.abandon_a_game(edit tx) }
   expect house.sight(guest)?.presences == [:kept, :here, :free]
 }
 
@@ -78,5 +80,97 @@ test "none of the ten letters of a room's code can be guessed" {
   expect Set.of(codes).size == 400
   for at in 0..10 {
     expect Set.of(codes.map(code => code[at])).size == if at % 2 == 0 { 15 } else { 5 }
+  }
+}
+
+// A plain model of who sits where, written from NOTES.md. It keeps two empty rooms.
+data Chair { key: Text? = none, holder: Ticket? = none }
+data Model { rooms: Map<Text, List<Chair>> = Map(), emptied: List<Text> = [] }
+
+fn Model.sit(edit self, place: Place, seat: Int, key: Str) {
+  @rooms[place.code][seat] = Chair { key, holder: place.ticket }
+  @emptied.retain(code => code != place.code)
+}
+
+fn Model.find(self, code: Str, matches: fn(Chair) -> Bool) -> Int? {
+  (try @rooms.get(code)).find_where(matches)
+}
+
+fn Model.leave(edit self, place: Place, parting: Parting) {
+  seat = @find(place.code, chair => chair.holder == place.ticket) else return
+  edit chairs = @rooms[place.code]
+  chairs[seat].holder = none
+  if parting is :by_choice and chairs.any(chair => chair.key is none) { chairs[seat].key = none }
+  if chairs.any(chair => chair.holder is not none) { return }
+  if chairs.all(chair => chair.key is none) {
+    _ = @rooms.swap_remove(place.code)
+    return
+  }
+
+  @emptied.push(place.code)
+  if @emptied.size > 2 { _ = @rooms.swap_remove(@emptied.remove(0)) }
+}
+
+// A step uses the code, the key or the ticket of a recent stay, which may have ended.
+type Recent = Int where 0 <= it < 5
+type Step = host(players: Players) | join(Recent) | rejoin(Recent) | leave(Recent, Parting)
+type Players = Int where 2 <= it <= 4
+data Stay { place: Place, key: Text }
+
+fn pick(stays: [Stay], recent: Recent) -> Stay { stays[stays.size - 1 - recent % stays.size] }
+
+fn take_step(edit house: House, edit model: Model, edit stays: List<Stay>, step: Step) {
+  var tx = Tx.for_test()
+  (entered, seat): (Place?, Int?) = match step {
+    :host(players) => {
+      form = [Form.duet, :trio, :quartet][players - 2]
+      place = house.host(edit tx, room.new(form, none, 7))
+      model.rooms[place.code] = List.filled(players, Chair {})
+      (place, 0)
+    }
+    :join(recent) => {
+      code = pick(stays, recent).place.code
+      (
+        some(house.join(edit tx, code)) catch _ { none },
+        model.find(code, chair => chair.key is none),
+      )
+    }
+    :rejoin(recent) => {
+      Stay { place, key } = pick(stays, recent)
+      back = some(house.rejoin(edit tx, place.code, key)) catch _ { none }
+      (back, model.find(place.code, chair => chair.key == key))
+    }
+    :leave(recent, parting) => {
+      place = pick(stays, recent).place
+      house.leave(edit tx, place, parting)
+      return model.leave(place, parting)
+    }
+  }
+
+  expect (entered is none) == (seat is none)
+  (some(place), some(at)) = (entered, seat) else return
+  key = model.rooms[place.code][at].key else house.sight(place)?.key else panic("they're seated")
+  model.sit(place, at, key)
+  stays.push(Stay { place, key })
+}
+
+test "however players come and go, the house agrees with a plain model" (steps: List<Step>) {
+  var house = House { max_empty_rooms: 2 }, model = Model {}, stays = List<Stay>()
+  for step in [Step.host(3)] + steps {
+    take_step(edit house, edit model, edit stays, step)
+    expect Set.of(house.rooms.keys()) == Set.of(model.rooms.keys())
+    expect house.empty_rooms.keys() == model.emptied
+    for stay in stays {
+      Place { code, ticket } = stay.place
+      seen = house.sight(stay.place)
+      expect seen?.seat == model.find(code, chair => chair.holder == ticket)
+      sight = seen else continue
+      expect sight.key == stay.key
+      expect (sight.notebook is none) == model.rooms[code].any(chair => chair.key is none)
+      for at, chair in model.rooms[code] {
+        expect (sight.presences[at] is :here) == (chair.holder is not none)
+        expect (sight.presences[at] is :free) == (chair.key is none)
+      }
+    }
   }
 }
