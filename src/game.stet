@@ -89,9 +89,14 @@ pub spec fn has_played(before: Game, after: Game, seat: Int, move: Move) -> Bool
   }
 }
 
+pub spec fn Game.why_no_move(self, seat: Int) -> Refusal {
+  if @notebooks[seat].is_sunrise() { :after_sunrise } else { :not_your_turn }
+}
+
 pub fn Game.play(edit self, seat: Int, move: Move) fails Refusal {
   require 0 <= seat < @notebooks.size
   claim succeeds == (old @notebooks[seat]).is_my_turn()
+  claim if fails Refusal(reason) { reason == (old self).why_no_move(seat) }
   claim if fails { identical(self, old self) }
   claim if succeeds { has_played(old self, self, seat, move) }
 
@@ -120,6 +125,7 @@ pub spec fn Game.due_note(self) -> Note {
 pub fn Game.pluck_due_note(edit self, seat: Int) fails Refusal {
   require 0 <= seat < @notebooks.size
   claim succeeds == (old @notebooks[seat]).is_my_turn()
+  claim if fails Refusal(reason) { reason == (old self).why_no_move(seat) }
   claim if fails { identical(self, old self) }
   claim if succeeds {
     has_played(old self, self, seat, :pluck((old self).due_note()))
@@ -162,6 +168,11 @@ pub spec fn Game.may_write(self, seat: Int, melody: [Note]) -> Bool {
   @notebooks[seat].is_sunrise() and not @is_over() and melody.size == @deal.melody.size
 }
 
+pub spec fn Game.why_no_writing(self, seat: Int) -> Refusal {
+  if not @notebooks[seat].is_sunrise() { return :before_sunrise }
+  if @is_over() { :already_opened } else { :wrong_length }
+}
+
 // What writing does to a game: it changes that player's answer, and nothing else.
 pub spec fn has_written(before: Game, after: Game, seat: Int, melody: [Note]) -> Bool {
   after.deal == before.deal and every at, book in after.notebooks {
@@ -173,6 +184,7 @@ pub spec fn has_written(before: Game, after: Game, seat: Int, melody: [Note]) ->
 pub fn Game.write(edit self, seat: Int, melody: [Note]) fails Refusal {
   require 0 <= seat < @notebooks.size
   claim succeeds == (old self).may_write(seat, melody)
+  claim if fails Refusal(reason) { reason == (old self).why_no_writing(seat) }
   claim if fails { identical(self, old self) }
   claim if succeeds { has_written(old self, self, seat, melody) }
 
@@ -189,6 +201,8 @@ pub fn Game.ending(self) -> Ending? {
   claim if result is some(ending) {
     ending.is_won == every book in @notebooks { book.answer == @deal.melody }
   }
+
+  claim if result is some(ending) { ending.deal == @deal and ending.notebooks == @notebooks }
 
   if not @is_over() { return none }
   is_won = @notebooks.all(book => book.answer == @deal.melody)

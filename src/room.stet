@@ -1,8 +1,10 @@
 // One group of friends: who sits where, and what each of them may see of their game.
+part secrecy
+
 import sha256
 import ./deal { Form, Seed }
 import ./game { Ending, Game }
-import ./note { Note }
+import ./note { Note, Stirring }
 import ./notebook { Move, Notebook }
 import ./teacher
 
@@ -45,6 +47,11 @@ pub type Room {
     every a in 0..b { seat.holder is none or @seats[a].holder != seat.holder }
   }
 
+  // A seed that's shown from the start is only ever the one that the host chose.
+  claim every method {
+    @chosen_seed == old @chosen_seed and @game.dealt() == (old @game).dealt()
+  }
+
   // Nothing takes a seat from a player who is away, or from anyone once the game has begun.
   claim every method {
     every at, seat in old @seats {
@@ -72,6 +79,14 @@ pub data Sight {
 
 // Only a seed that the host chose is shown before the end, since a seed gives the melody away.
 pub fn new(form: Form, chosen_seed: Seed?, fresh_seed: Seed) -> Room {
+  claim result.chosen_seed == chosen_seed
+  claim result.game.form() == form and result.game.dealt().seed == (chosen_seed else fresh_seed)
+  claim if form is not :practice {
+    result.game == game.new(deal.new(form, chosen_seed else fresh_seed))
+  }
+
+  claim every seat in result.seats { seat.key is none }
+
   seed = chosen_seed else fresh_seed
   dealt = if form is :practice { teacher.new_deal(seed) } else { deal.new(form, seed) }
   var playing = game.new(dealt)
@@ -174,6 +189,10 @@ spec fn is_allowed(playing: Game, seat: Int, action: Action) -> Bool {
   }
 }
 
+spec fn why_not(playing: Game, seat: Int, action: Action) -> game.Refusal {
+  if action is :write(_) { playing.why_no_writing(seat) } else { playing.why_no_move(seat) }
+}
+
 spec fn has_acted(before: Game, after: Game, seat: Int, action: Action) -> Bool {
   match action {
     :play(move) => game.has_played(before, after, seat, move)
@@ -190,6 +209,13 @@ pub fn Room.act(edit self, ticket: Ticket, action: Action) fails Refusal | game.
 
   claim if fails { identical(self, old self) }
   claim @seats == old @seats
+  claim if fails Refusal(reason) {
+    if @is_seated(ticket) { reason is :not_begun and not @has_begun } else { reason is :not_seated }
+  }
+
+  claim if fails game.Refusal(reason) {
+    @has_begun and @seat_of(ticket) is some(seat) and reason == why_not(@game, seat, action)
+  }
 
   // In practice, the teacher's moves follow at once.
   claim if succeeds and @game.form() is not :practice {
@@ -214,8 +240,10 @@ pub fn Room.sight(self, ticket: Ticket) -> Sight? {
   claim (result is not none) == @is_seated(ticket)
   claim if result is some(sight) {
     @seats[sight.seat].holder == ticket
-      and (sight.notebook is none or sight.notebook == @game.notebook(sight.seat))
-      and (sight.ending is none or @game.is_over())
+      and @seats[sight.seat].key == sight.key
+      and sight.chosen_seed == @chosen_seed
+      and sight.notebook == (if @has_begun { some(@game.notebook(sight.seat)) } else { none })
+      and sight.ending == @game.ending()
   }
 
   seat = try @seat_of(ticket)

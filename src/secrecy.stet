@@ -1,0 +1,165 @@
+// The proof that a player learns only what their strings tell them. It compares two rooms whose
+// secrets differ: they start out alike to that player, stay alike while their strings do the same
+// in both, and while they're alike the player is told the same. The server never calls this.
+part of room
+
+import ./news
+
+// This lists all that the player in seat `me` may know. So the rooms may differ in a fresh seed,
+// the raga, and in friends' phrases, strings, moves, answers and keys.
+spec fn look_alike(a: Room, b: Room, me: Int) -> Bool {
+  read_alike(a.game, b.game, me)
+    and a.chosen_seed == b.chosen_seed
+    and a.has_begun == b.has_begun
+    and a.seats[me] == b.seats[me]
+    and every at in 0..a.game.form().players {
+      a.seats[at].holder == b.seats[at].holder and a.seats[at].presence() == b.seats[at].presence()
+    }
+}
+
+spec fn read_alike(a: Game, b: Game, me: Int) -> Bool {
+  a.form() == b.form()
+    and 0 <= me < a.form().players
+    and a.notebook(me) == b.notebook(me)
+    and every at in 0..a.form().players {
+      (a.notebook(at).answer is none) == (b.notebook(at).answer is none)
+    }
+}
+
+pub proof fn fresh_seeds_look_alike(form: Form, a: Seed, b: Seed, me: Int) {
+  require form is not :practice and 0 <= me < form.players
+  require deal.new(form, a).phrase(me) == deal.new(form, b).phrase(me)
+  require deal.new(form, a).tunings[me] == deal.new(form, b).tunings[me]
+  claim look_alike(new(form, none, a), new(form, none, b), me)
+}
+
+// `shown` is whatever the player saw last, and `position` is any note that they ask about.
+pub proof fn is_told_the_same(
+  a: Room,
+  b: Room,
+  me: Int,
+  ticket: Ticket,
+  code: Str,
+  shown: Sight,
+  position: Int,
+) {
+  require look_alike(a, b, me) and a.seats[me].holder == ticket and not a.game.is_over()
+  claim a.sight(ticket) == b.sight(ticket)
+  claim (a.sight(ticket), b.sight(ticket)) is (some(in_a), some(in_b))
+    and news.arrival(code, in_a) == news.arrival(code, in_b)
+    and news.between(shown, in_a) == news.between(shown, in_b)
+    and news.status(in_a) == news.status(in_b)
+    and news.about(in_a, position) == news.about(in_b, position)
+}
+
+// Returns none for writing, which isn't a move.
+spec fn move_of(playing: Game, action: Action) -> Move? {
+  match action {
+    :play(move) => move
+    :pluck_due_note => :pluck(playing.due_note())
+    :write(_) => none
+  }
+}
+
+// The player does the same in both rooms, and if that's a pluck, as many strings answer it.
+spec fn is_same_own_action(a: Game, b: Game, me: Int, actions: (Action, Action)) -> Bool {
+  actions.0 == actions.1
+    and if move_of(a, actions.0) is some(:pluck(plucked)) {
+      a.strings_in_sympathy(me, plucked) == b.strings_in_sympathy(me, plucked)
+    }
+}
+
+spec fn stirring(playing: Game, me: Int, action: Action) -> Stirring {
+  some(:pluck(plucked)) = move_of(playing, action) else return note.stillness
+  note.stir(playing.notebook(me).tuning, plucked)
+}
+
+// A friend makes any two moves that stir the player's strings alike, or writes any two melodies.
+spec fn sound_alike(a: Game, b: Game, me: Int, actions: (Action, Action)) -> Bool {
+  match actions {
+    (:write(in_a), :write(in_b)) => in_a.size == in_b.size
+    (:write(_), _) | (_, :write(_)) => false
+    else => stirring(a, me, actions.0) == stirring(b, me, actions.1)
+  }
+}
+
+type Outcome = done | kept_out(Refusal) | refused(game.Refusal)
+
+spec fn expected(room: Room, ticket: Ticket, action: Action) -> Outcome {
+  seat = room.seat_of(ticket) else return :kept_out(:not_seated)
+  if not room.has_begun { return :kept_out(:not_begun) }
+  if is_allowed(room.game, seat, action) {
+    :done
+  } else {
+    :refused(why_not(room.game, seat, action))
+  }
+}
+
+fn outcome(edit room: Room, ticket: Ticket, action: Action) -> Outcome {
+  claim result == expected(old room, ticket, action)
+
+  room.act(ticket, action) catch refusal {
+    return match refusal {
+      Refusal(reason) => :kept_out(reason)
+      game.Refusal(reason) => :refused(reason)
+    }
+  }
+
+  :done
+}
+
+// Anyone acts in both rooms. They still look alike, and a refusal is the same in both.
+pub fn stay_alike(
+  take a: Room,
+  take b: Room,
+  me: Int,
+  actor: Ticket,
+  actions: (Action, Action),
+) -> ProofOnly<Bool> {
+  proved require look_alike(a, b, me) and a.game.form() is not :practice
+  proved require if a.seats[me].holder == actor {
+    is_same_own_action(a.game, b.game, me, actions)
+  } else {
+    sound_alike(a.game, b.game, me, actions)
+  }
+
+  claim result
+
+  spec before = (a.game, b.game)
+  spec seat = a.seat_of(actor)
+  prove a.game.is_over() == b.game.is_over() and b.seat_of(actor) == seat
+  prove every at in 0..a.seats.size { a.game.notebook(at).minute() == b.game.notebook(at).minute() }
+  prove expected(a, actor, actions.0) == expected(b, actor, actions.1)
+  in_a = outcome(edit a, actor, actions.0)
+  in_b = outcome(edit b, actor, actions.1)
+  prove if in_a is :done { read_alike(a.game, b.game, me) } by {
+    acts_alike(before.0, a.game, before.1, b.game, me, seat else 0, actions)
+  }
+
+  proof_only(in_a == in_b and look_alike(a, b, me))
+}
+
+proof fn acts_alike(
+  a: Game,
+  next_a: Game,
+  b: Game,
+  next_b: Game,
+  me: Int,
+  seat: Int,
+  actions: (Action, Action),
+) {
+  require read_alike(a, b, me) and 0 <= seat < a.form().players
+  require has_acted(a, next_a, seat, actions.0) and has_acted(b, next_b, seat, actions.1)
+  require if seat == me {
+    is_same_own_action(a, b, me, actions) and is_allowed(a, me, actions.0)
+  } else {
+    sound_alike(a, b, me, actions)
+  }
+
+  claim read_alike(next_a, next_b, me)
+
+  prove if seat == me { move_of(a, actions.0) == move_of(b, actions.1) }
+  prove next_a.notebook(me).tuning == next_b.notebook(me).tuning
+  prove next_a.notebook(me).entries.last() == next_b.notebook(me).entries.last()
+  prove next_a.notebook(me) == next_b.notebook(me)
+}
