@@ -1,6 +1,8 @@
 // These tests run the real main on a simulated network and clock.
 import tasks
 import server/scenarios { checkpoint, close, send_sigterm, wait, write_bytes }
+import ./deal
+import ./note
 
 fn with_server(scenario: fn()) {
   scenarios.run(main, settings: ["--listen", "127.0.0.1:8090"], scenario)
@@ -328,5 +330,104 @@ test "the teacher plays her part of a practice round, and nobody can take her se
     expect send("a", "r 1 Sa\nr 2 Re\nr 3 Ga\n").contains("So it must be Dha.")
     _ = send("a", "p\n".repeat(12))
     expect send("a", "write Dha Pa Dha Pa Ma Ga\n").contains("You all win.")
+  })
+}
+
+// All that one player was sent before the last page, with their code and key blanked out, and the
+// seed that the last page gave.
+data Transcript { text: Text, seed: Text }
+
+// Plays a whole game, and follows the player in the last seat, who is cut off once at sunrise.
+// `turns` gives what a seat types in one pass, and the friends write `answer`.
+fn follow_game(players: Int, seed: Str, answer: Str, turns: fn(Int, Int) -> Text) -> Transcript {
+  me = "seat-{players - 1}"
+  code = host("seat-0", "{players} {seed}")
+  for seat in 1..players - 1 { _ = send("seat-{seat}", "join {code}\n") }
+  var text = send(me, "join {code}\n")
+  rejoin = way_back(text).1
+  for pass in 0..5 {
+    for seat in 0..players - 1 { _ = send("seat-{seat}", turns(pass, seat)) }
+    text.add(receive(me))
+    text.add(send(me, "{turns(pass, players - 1)}notebook\nnotebook 1\npluck\nwrite Sa\n"))
+  }
+
+  for seat in 0..players - 1 { _ = send("seat-{seat}", "write {answer}\n") }
+  text.add(receive(me))
+  close(me)
+  text.add(send(me, rejoin))
+  expect text.contains("6.00, sunrise.")
+
+  last_page = send(me, "write {duet_melody}\n")
+  for seat in 0..players { close("seat-{seat}") }
+  Transcript {
+    text: text.replace(rejoin, "REJOIN\n").replace(code, "CODE"),
+    seed: after(", from seed ", last_page).trim_suffix("."),
+  }
+}
+
+fn Transcript.without_request(self) -> Text {
+  @text.replace("This deal is from seed {@seed}, by request.\n", "")
+}
+
+test "a fresh seed is shown only on the last page, and then deals the same game again"
+    with scenarios {
+  players = each(2, 3, 4)
+  with_server(() => {
+    fresh = follow_game(players, "", duet_melody, (_, _) => "p\n".repeat(12 / players))
+    expect not fresh.text.contains(fresh.seed) and not fresh.text.contains("seed")
+
+    again = follow_game(players, fresh.seed, duet_melody, (_, _) => "p\n".repeat(12 / players))
+    expect again.text.contains("This deal is from seed {fresh.seed}, by request.")
+    expect again.without_request() == fresh.text
+  })
+}
+
+test "fresh seeds don't repeat, are too many to try, and are hidden in practice too"
+    with scenarios {
+  with_server(() => {
+    seeds = List.filled_by(12, _ => {
+      before_the_end = send("a", "practice\n{"p\n".repeat(15)}notebook\n")
+      seed = after(", from seed ", send("a", "write Sa Sa Sa Sa Sa Sa\n")).trim_suffix(".")
+      expect not before_the_end.contains(seed)
+      copy seed
+    })
+
+    expect Set.of(seeds).size == 12
+    expect seeds.count(seed => seed.size == 12) > 6
+  })
+}
+
+// Returns two seeds that deal Dev the same phrase and strings.
+fn seeds_alike_to_dev() -> (Int, Int) {
+  var seen = Map<Text, Int>()
+  for seed in 0..5000 {
+    dealt = deal.new(:quartet, seed)
+    hand = note.labels(dealt.phrase(3) + dealt.tunings[3])
+    if seen.get(hand) is some(earlier) { return (earlier, seed) }
+    seen[hand] = seed
+  }
+
+  panic("no two seeds are alike")
+}
+
+test "a player is sent the same in two games that differ in all that their strings can't tell"
+    with scenarios {
+  (one, other) = seeds_alike_to_dev()
+  expect deal.new(:quartet, one).melody != deal.new(:quartet, other).melody
+
+  // Everyone first tunes to Sa Re Ga, to which Ni- and Re- are silent. Then Dev plays his phrase.
+  tune_up = "r 1 Sa\nr 2 Re\nr 3 Ga\n"
+  with_server(() => {
+    a = follow_game(4, "{one}", duet_melody, (pass, seat) => {
+      if pass == 0 { tune_up } else if seat == 3 { "p\np\np\n" } else { "p Pa\np Ni-\np Re-\n" }
+    })
+
+    b = follow_game(4, "{other}", "Sa ".repeat(12), (pass, seat) => {
+      chatter = "my first note is Pa\nnotebook\nhint\nwrite Pa\npluck Hello\n"
+      if pass == 0 { return tune_up }
+      if seat == 3 { "p\np\np\n" } else { "{chatter}p Pa\nr 1 Ma\nr 1 Sa\n" }
+    })
+
+    expect a.without_request() == b.without_request()
   })
 }

@@ -68,6 +68,11 @@ fn wait_at_door(edit connection: Connection) -> Stay? {
 }
 
 fn enter(entrance: Entrance) -> Place fails room.Refusal {
+  // The seed that a room shows is the one that its host typed, and the one that it hides is new.
+  claim before room.new(form, chosen, fresh) {
+    entrance == :host(form, chosen) and last fresh_seed returned fresh
+  }
+
   shared_state.change(Shared, (house, tx) => match entrance {
     :host(form, seed) => house.host(edit tx, room.new(form, seed, fresh_seed()))
     :join(code) => house.join(edit tx, code)
@@ -75,7 +80,11 @@ fn enter(entrance: Entrance) -> Place fails room.Refusal {
   })
 }
 
-fn fresh_seed() -> Seed { clock.random_id(1_000_000_000_000) }
+fn fresh_seed() -> Seed {
+  claim any clock.random_id(limit) returned drawn { result == drawn and limit >= 1_000_000_000_000 }
+
+  clock.random_id(1_000_000_000_000)
+}
 
 fn stay_in_room(edit connection: Connection, place: Place) -> Exit {
   connection.idle_timeout = forever  // Friends may think for as long as they like.
