@@ -21,3 +21,31 @@ expect parse("notebook 12") == :in_room(:notebook_about(11))
 expect parse("notebook -9223372036854775808") fails :bad_position
 expect parse("write sa Re- GA") == :in_room(:act(:write([:sa, :komal_re, :ga])))
 expect parse("write Sa ? Ga") fails :bad_note
+
+// Each of these is a word of a move, or a slip of the finger away from one.
+const verbs: List<Text> = [
+  "p", "pluck", "r", "retune", "pp", "pluc", "plucks", "pluckSa", "r1", "n",
+]
+
+const words: List<Text> = ["", "Sa", "Ga-", "1", "third", "0", "4", "Sa-", "Ga+", "G", "-", "Sa,"]
+
+test "a line is a move only if every word of it is right" {
+  verb = each(verbs)
+  is_pluck = verb == "p" or verb == "pluck"
+  is_retune = verb == "r" or verb == "retune"
+  for first in words {
+    for second in words {
+      for third in words {
+        line = "{verb} {first} {second} {third}"
+        is_right = match line.words().list()[1..] {
+          [] | ["Sa" | "Ga-"] => is_pluck
+          ["1" | "third", "Sa" | "Ga-"] => is_retune
+          else => false
+        }
+
+        is_move = (parse(line) is :in_room(:act(_))) catch _ { false }
+        expect is_move == is_right
+      }
+    }
+  }
+}

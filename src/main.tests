@@ -150,6 +150,7 @@ test "a line that's refused costs no turn, and reaches nobody else" with scenari
     expect receive("a") == ""
 
     _ = send("a", "pluck X\nretune 0 Sa\nmy first note is Dha-\n{"p".repeat(999)}\nrules\n")
+    _ = send("a", "pluck{" ".repeat(999)}X\nX{" ".repeat(999)}pluck\n")
     expect receive("b") == ""
     expect send("a", "notebook\n").contains("> 5.00, your turn.")
   })

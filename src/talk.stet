@@ -87,6 +87,16 @@ fn fresh_seed() -> Seed {
 }
 
 fn stay_in_room(edit connection: Connection, place: Place) -> Exit {
+  // Only a line that's read as an action can spend a turn, and only the player's own.
+  claim before act(_, acting, action) {
+    acting == place and last understand returned line and line == :in_room(:act(action))
+  }
+
+  // Only leave and quit can give up a seat.
+  claim before leave(leaving, _) {
+    leaving == place and last understand returned line and line is some(:quit | :in_room(:leave))
+  }
+
   connection.idle_timeout = forever  // Friends may think for as long as they like.
   var shown = look(place) else return lose_seat(edit connection)
   say_lines(edit connection, news.arrival(place.code, shown))
