@@ -35,7 +35,11 @@ pub spec fn Game.dealt(self) -> Deal { @deal }
 
 pub fn Game.form(self) -> Form { @deal.form }
 
-pub fn Game.notebook(self, seat: Int) -> read Notebook { @notebooks[seat] }
+pub fn Game.notebook(self, seat: Int) -> read Notebook {
+  claim result.seat == seat
+
+  @notebooks[seat]
+}
 
 // What a move does to one notebook: it gains one entry, and only its owner can retune its strings.
 pub spec fn has_recorded(before: Notebook, after: Notebook, move: Move, is_own: Bool) -> Bool {

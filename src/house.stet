@@ -67,6 +67,8 @@ pub fn House.join(edit self, edit tx: Tx, code: Str) -> Place fails Refusal {
 
   place = @new_place(code)
   edit found = @rooms.get_to_edit(code) else fail Refusal.no_such_room
+
+  // allow(slow-guard): checking that the ticket is new looks at four seats at most.
   found.join(place.ticket, random_key())
   @empty_rooms.remove(code)
   tx.wake_all(changes_to(code))
@@ -76,6 +78,8 @@ pub fn House.join(edit self, edit tx: Tx, code: Str) -> Place fails Refusal {
 pub fn House.rejoin(edit self, edit tx: Tx, code: Str, key: Str) -> Place fails Refusal {
   place = @new_place(code)
   edit found = @rooms.get_to_edit(code) else fail Refusal.no_such_room
+
+  // allow(slow-guard): checking that the ticket is new looks at four seats at most.
   found.rejoin(place.ticket, key)
   @empty_rooms.remove(code)
   tx.wake_all(changes_to(code))

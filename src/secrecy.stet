@@ -30,7 +30,9 @@ pub proof fn fresh_seeds_look_alike(form: Form, a: Seed, b: Seed, me: Int) {
   require form is not :practice and 0 <= me < form.players
   require deal.new(form, a).phrase(me) == deal.new(form, b).phrase(me)
   require deal.new(form, a).tunings[me] == deal.new(form, b).tunings[me]
-  claim look_alike(new(form, none, a), new(form, none, b), me)
+  claim if new(form, none, a) returns from_a {
+    if new(form, none, b) returns from_b { look_alike(from_a, from_b, me) }
+  }
 }
 
 // `shown` is whatever the player saw last, and `position` is any note that they ask about.
