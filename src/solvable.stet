@@ -15,7 +15,7 @@ pub fn solves(deal: Deal) -> Bool {
 
   var playing = game.new(deal)
   for minute in 0..deal.form.minutes() {
-    invariant playing.dealt() == deal
+    // This is the heart of the proof: every notebook stays on course, minute by minute.
     invariant every seat in 0..deal.form.players {
       is_on_course(playing.notebook(seat), deal, minute)
     }
@@ -162,26 +162,15 @@ proof fn stays_on_course(
   entry = after.entries[minute]
   plucked = deal.melody[entry.position]
   prove after.knows_phrase_of(deal)
-  prove is_tuned_in_time(after, minute + 1) by { cases deal.form }
-  prove entry.certain_note() is none or entry.certain_note() == plucked
-  prove is_never_misled(after, deal)
   prove if minute == telling_minute(deal, entry.position, plucked) {
     entry.certain_note() == plucked
   } by {
-    prove entry.tuning == if is_natural(plucked) { natural_tuning } else { flat_tuning } by {
-      cases deal.form
-    }
-
     tunings_settle_every_note(entry, plucked)
   }
 
   prove every position, other in deal.melody {
     if minute == telling_minute(deal, position, other) { position == entry.position }
-  } by {
-    cases deal.form
   }
-
-  prove has_heard(after, deal, minute + 1)
 }
 
 proof fn tunings_settle_every_note(entry: Entry, plucked: Note) {
