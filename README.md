@@ -32,21 +32,26 @@ The melody goes round five times between 5.00 and 6.00, a note to a minute, and 
 
 ## What's proved
 
-- A string shivers at just its own note, and barely moves at just those a fifth away (src/note.stet).
-- A move adds one entry to each notebook, with what that player's strings did, and retunes nobody else's strings. What a listener's notebook gains depends on the move only through their strings, so a retuning is the same to them as a note that they don't answer (src/game.stet).
-- Every deal is won by sunrise if everyone plays as `hint` says, each choosing their moves and their answer from their own notebook alone. That covers any melody and any starting tunings, for two, three or four players (src/solvable.stet).
-- A game is won exactly when every player wrote the melody, and has no ending until all have written (src/game.stet).
-- A move is accepted only from the holder of the seat whose turn it is, and a move that's refused changes nothing. The notebook that a room gives a player is their own, and it gives out the ending only once the game is over (src/room.stet, src/game.stet).
+The numbers are those of the rules in NOTES.md.
+
+1. **Strings.** A string shivers at just its own note, and barely moves at just those a fifth away. A move adds one entry to each notebook, with what that player's strings did, and retunes nobody else's strings. A pluck's count is of the friends' strings that are tuned to its note or a fifth away (src/note, game). *Putting an entry into words is only tested.*
+2. **Secrets.** Take two rooms that differ in a fresh seed, or in friends' phrases, strings, moves, answers and keys. A player with the same hand in both has the same notebook and refusals in both, for as long as their strings and their plucks' counts do the same. While that's so, and the same friends are present and have written, src/news has the same text for them until the game is over (src/secrecy). A seed that a room shows before then is the one in its host's command, and a fresh one is drawn from a trillion (src/room, talk). *It's only tested that a connection is sent that text and nothing more. The steps of the proof are a deal, a move and a writing, so it leaves out the practice teacher's moves, and what friends could signal by their timing or by coming and going.*
+3. **Solving.** Every seed deals without a panic. Every deal is won by sunrise if everyone plays the sure way, each choosing their moves and their answer from their own notebook alone. That covers any melody and any starting tunings, for two, three or four players (src/deal, solvable). Until sunrise each minute is the turn of just the player whose phrase it falls in, and a pluck with no note plays the melody's note for that minute (src/notebook, game). *That `hint` describes the sure way, and that a pupil can win with the teacher, are only tested.*
+4. **Deals.** A deal depends on nothing but its seed and its number of players, or its being practice. Its phrases all differ, and each player holds just their own. A room of friends plays the deal of its seed (src/deal, game, room). *That a seed deals as it did in earlier versions is only tested.*
+5. **Winning.** A game is won exactly when every player wrote the melody, and has no ending until all have written. Writing changes only the writer's answer (src/game). *The last page's words are only tested.*
+6. **Turns.** A move is accepted exactly when the game has begun and it comes from the holder of the seat whose turn it is. One that's refused changes nothing. Joining takes only a free seat, and gives it a key of sixteen newly drawn random bytes. Rejoining succeeds exactly when the key is a seat's, and takes that seat (src/room, house). A connection acts only on a line that was read as an action (src/talk). *Which lines are read as actions is only tested.*
+7. **Seats.** Nothing that's done to a room changes the key of a player who is away, or anyone's once the game has begun. A player who is cut off and rejoins sees just what they saw before, whether or not the room is full, unless two of its keys were drawn alike (src/room). *It's only tested that a dropped connection counts as being cut off, and that the room itself is kept, within the limit that NOTES.md gives.*
+
+The proofs are about calls that return, and trust the system's random numbers. That a ticket, which stands for a connection's stay in a seat, isn't already seated in the room is checked at run time, on every join and rejoin.
 
 ## What's only tested
 
-- Which minutes are whose turns, and the count of strings that answered a pluck.
-- That a seed repeats its deal, and that its phrases differ.
-- Reading commands, and all of the wording, including that the text of `hint` is the way that's proved.
-- Joining, leaving and rejoining, with several players acting at once, and the practice teacher.
+Besides what's in italics above: finding a room by its code, telling friends of a change, several players acting at once, all of the wording, and the practice teacher.
 
-test/friends.py plays 300 games at once against the built server. Its players read only the text that they're sent, and it checks each line about their strings against what was really plucked.
+- src/main.tests runs the real server on a simulated network. It follows whole games from fresh seeds, and compares all that a player is sent in two games with different secrets.
+- src/house.tests compares any order of hosting, joining, leaving, being cut off and rejoining with a plain model.
+- test/friends.py plays 330 games at once against the built server, and cuts off some of their hosts. Its players read only the text that they're sent, and it checks each line about their strings, and each count, against what was really plucked.
 
 ## The code
 
-The rules, in src/note, deal, notebook and game, use no ports. src/room and house seat the players, and src/talk serves a connection. The words are in src/voice, sunrise, news and guide. NOTES.md has the rules that must hold, and the choices made where SPEC.md is silent.
+The rules, in src/note, deal, notebook and game, use no ports. src/solvable and secrecy are proofs, which the server never runs. src/room and house seat the players, and src/talk serves a connection. The words are in src/voice, sunrise, news and guide. NOTES.md has the rules that must hold, and the choices made where SPEC.md is silent.
