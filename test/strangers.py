@@ -1,0 +1,94 @@
+#!/usr/bin/env python3
+"""Checks what a stranger can do to friends, at the built server's real limits."""
+import contextlib
+import os
+import re
+import socket
+import subprocess
+import sys
+
+PORT = int(os.environ["PORT"])
+FRIEND, STRANGER = "127.0.0.1", "127.0.0.2"
+
+
+@contextlib.contextmanager
+def server():
+    command = [os.environ["PROGRAM"], "--listen", f"127.0.0.1:{PORT}"]
+    with subprocess.Popen(command, stdout=subprocess.PIPE) as process:
+        try:
+            assert process.stdout.readline().startswith(b"listening on"), "the server didn't start"
+            yield
+        finally:
+            process.terminate()
+    assert process.returncode == 0, "the server didn't stop cleanly"
+
+
+class Caller:
+    def __init__(self, address):
+        self.socket = socket.create_connection(("127.0.0.1", PORT), 30, (address, 0))
+        self.reader = self.socket.makefile()
+
+    def ask(self, line, pattern):
+        """Sends a line, and returns what the pattern matches in the first line back that fits it."""
+        self.socket.sendall(f"{line}\n".encode())
+        for reply in self.reader:
+            if found := re.search(pattern, reply):
+                return found[0]
+        raise AssertionError(f"the server hung up after {line!r}")
+
+    def enter(self, line):
+        """Returns the code of the room, and the line that gets the seat back."""
+        way_back = self.ask(line, r"rejoin \w+ \w+")
+        return way_back.split()[1], way_back
+
+    def hang_up(self):
+        """Returns once the server has noticed."""
+        self.socket.shutdown(socket.SHUT_WR)
+        self.reader.read()
+        self.reader.close()
+        self.socket.close()
+
+
+def pause_a_game():
+    """Returns the line that gets its host back in."""
+    host, guest = Caller(FRIEND), Caller(FRIEND)
+    code, way_back = host.enter("host 2")
+    guest.enter(f"join {code}")
+    host.hang_up()
+    guest.hang_up()
+    return way_back
+
+
+def is_kept(way_back):
+    return Caller(FRIEND).ask(way_back, "You are Asha|No room") == "You are Asha"
+
+
+def practice_rounds_push_out_no_game(address):
+    way_back, pupil = pause_a_game(), Caller(address)
+    for _ in range(2500):
+        pupil.ask("practice\nleave", "You step out")
+    assert is_kept(way_back), "practice rounds pushed out a game"
+
+
+def abandoned_games_push_out_no_others():
+    way_back, one, other = pause_a_game(), Caller(STRANGER), Caller(STRANGER)
+    for _ in range(2500):
+        code, _ = one.enter("host 2")
+        other.enter(f"join {code}")
+        one.ask("leave", "You step out")
+        other.ask("leave", "You step out")
+    assert is_kept(way_back), "a stranger's games pushed out the friends'"
+
+
+try:
+    socket.create_server((STRANGER, 0)).close()
+except OSError:
+    with open(os.environ["SKIP_FILE"], "w") as reason:
+        reason.write("this machine has only one loopback address")
+    sys.exit()
+
+for address in [STRANGER, FRIEND]:
+    with server():
+        practice_rounds_push_out_no_game(address)
+with server():
+    abandoned_games_push_out_no_others()
