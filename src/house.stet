@@ -7,8 +7,13 @@ import ./room { Action, Refusal, Room, Sight, Ticket }
 
 pub shared port Shared = SharedState<House>
 
+// Where a caller is, as far as the listener can tell callers apart.
+pub type Address = distinct u64
+
+data Booking { room: Room, host: Address }
+
 pub type House {
-  rooms: Table<Text, Room> = Table(),
+  rooms: Table<Text, Booking> = Table(),
   empty_rooms: KeyQueue<Text> = KeyQueue(),
   tickets_issued: Int = 0,
   // How many rooms are kept after all of their players have gone. The longest empty goes first.
@@ -55,10 +60,10 @@ fn House.new_place(edit self, code: Str) -> Place {
 }
 
 // Adds a room, and seats its host.
-pub fn House.host(edit self, edit tx: Tx, take fresh: Room) -> Place fails Refusal {
+pub fn House.host(edit self, edit tx: Tx, host: Address, take fresh: Room) -> Place fails Refusal {
   var code = random_code()
   while @rooms.has(code) { code = random_code() }
-  @rooms.put(code, fresh)
+  @rooms.put(code, Booking { room: fresh, host })
   @join(edit tx, code)
 }
 
@@ -69,7 +74,7 @@ pub fn House.join(edit self, edit tx: Tx, code: Str) -> Place fails Refusal {
   edit found = @rooms.get_to_edit(code) else fail Refusal.no_such_room
 
   // allow(slow-guard): checking that the ticket is new looks at four seats at most.
-  found.join(place.ticket, random_key())
+  found.room.join(place.ticket, random_key())
   @empty_rooms.remove(code)
   tx.wake_all(changes_to(code))
   place
@@ -80,7 +85,7 @@ pub fn House.rejoin(edit self, edit tx: Tx, code: Str, key: Str) -> Place fails 
   edit found = @rooms.get_to_edit(code) else fail Refusal.no_such_room
 
   // allow(slow-guard): checking that the ticket is new looks at four seats at most.
-  found.rejoin(place.ticket, key)
+  found.room.rejoin(place.ticket, key)
   @empty_rooms.remove(code)
   tx.wake_all(changes_to(code))
   place
@@ -90,15 +95,15 @@ pub type Parting = by_choice | cut_off
 
 pub fn House.leave(edit self, edit tx: Tx, place: Place, parting: Parting) {
   edit found = @rooms.get_to_edit(place.code) else return
-  if not found.is_seated(place.ticket) { return }
+  if not found.room.is_seated(place.ticket) { return }
   match parting {
-    :by_choice => found.leave(place.ticket)
-    :cut_off => found.cut_off(place.ticket)
+    :by_choice => found.room.leave(place.ticket)
+    :cut_off => found.room.cut_off(place.ticket)
   }
 
   tx.wake_all(changes_to(place.code))
-  if not found.is_empty() { return }
-  if found.is_given_up() { return @rooms.remove(place.code) }
+  if not found.room.is_empty() { return }
+  if found.room.is_given_up() { return @rooms.remove(place.code) }
 
   @empty_rooms.push_back(place.code)
   if @empty_rooms.size() > @max_empty_rooms and @empty_rooms.pop_front() is some(oldest) {
@@ -108,10 +113,10 @@ pub fn House.leave(edit self, edit tx: Tx, place: Place, parting: Parting) {
 
 pub fn House.act(edit self, edit tx: Tx, place: Place, action: Action) {
   edit found = @rooms.get_to_edit(place.code) else fail Refusal.not_seated
-  found.act(place.ticket, action)
+  found.room.act(place.ticket, action)
   tx.wake_all(changes_to(place.code))
 }
 
 pub fn House.sight(self, place: Place) -> Sight? {
-  (try @rooms.get(place.code)).sight(place.ticket)
+  (try @rooms.get(place.code)).room.sight(place.ticket)
 }

@@ -1,8 +1,12 @@
 import ./deal { Form }
+import ./note { Note }
+
+const home = Address(1)
+const elsewhere = Address(2)
 
 // Begins a duet and has both players leave. Returns its code and the host's key.
 fn House.abandon_a_game(edit self, edit tx: Tx) -> (Text, Text) {
-  host = @host(edit tx, room.new(:duet, none, 7))
+  host = @host(edit tx, home, room.new(:duet, none, 7))
   guest = @join(edit tx, host.code)
   key = @sight(host)?.key else panic("the host is seated")
   @leave(edit tx, host, :by_choice)
@@ -26,11 +30,70 @@ test "only so many empty rooms are kept, and one that a player came back to isn'
 
 test "a room whose host was cut off isn't among the empty ones once a friend has come in" {
   var house = House {}, tx = Tx.for_test()
-  host = house.host(edit tx, room.new(:trio, none, 7))
+  host = house.host(edit tx, home, room.new(:trio, none, 7))
   house.leave(edit tx, host, :cut_off)
   guest = house.join(edit tx, host.code)
   for _ in 0..=2000 { _ = house.abandon_a_game(edit tx) }
   expect house.sight(guest)?.presences == [:kept, :here, :free]
+}
+
+// One way to leave a room empty. Its players get no further than the friends who come allow.
+data Visit { form: Form, guests: Guests, is_played_out: Bool, parting: Parting }
+type Guests = Int where 0 <= it <= 3
+
+// Returns the room's code and its host's key.
+fn House.pay_visit(edit self, edit tx: Tx, address: Address, visit: Visit) -> (Text, Text) {
+  Visit { form, guests, is_played_out, parting } = visit
+  host = @host(edit tx, address, room.new(form, none, 7))
+  key = @sight(host)?.key else panic("the host is seated")
+  friends = if form is :practice { 0 } else { form.players - 1 }
+  var places: List<Place> = [host]
+  for _ in 0..min(guests, friends) { places.push(@join(edit tx, host.code)) }
+  if is_played_out and guests >= friends {
+    for _ in 0..5 {
+      for place in places {
+        for _ in 0..form.phrase_size { @act(edit tx, place, :pluck_due_note) }
+      }
+    }
+
+    for place in places {
+      @act(edit tx, place, :write(List.filled(form.melody_size(), Note.sa)))
+    }
+  }
+
+  for place in places { @leave(edit tx, place, parting) }
+  (host.code, key)
+}
+
+test "whatever rooms a stranger leaves empty, a player who was cut off gets back in" (
+  mine: Visit,
+  theirs: [Visit; 3],
+) {
+  var house = House { max_empty_rooms: 3 }, tx = Tx.for_test()
+  (code, key) = house.pay_visit(edit tx, home, Visit { ..mine, parting: :cut_off })
+  for visit in theirs.list() + theirs.list() {
+    _ = house.pay_visit(edit tx, elsewhere, visit)
+    expect house.rooms.has(code) and house.rooms.size() <= 3
+  }
+
+  _ = house.rejoin(edit tx, code, key)
+}
+
+test "practice rounds and finished games push out no unfinished game, even from one address" {
+  var house = House { max_empty_rooms: 2 }, tx = Tx.for_test()
+  unfinished = Visit { form: :trio, guests: each(0, 2), is_played_out: false, parting: :cut_off }
+  (code, key) = house.pay_visit(edit tx, home, unfinished)
+  (form, is_played_out) = each((Form.practice, false), (Form.practice, true), (Form.duet, true))
+  for _ in 0..3 {
+    _ = house.pay_visit(edit tx, home, Visit {
+      form,
+      guests: 1,
+      is_played_out,
+      parting: :by_choice,
+    })
+  }
+
+  _ = house.rejoin(edit tx, code, key)
 }
 
 test "a connection whose seat was taken back can't move, look or give the seat up" {
@@ -46,7 +109,7 @@ test "a connection whose seat was taken back can't move, look or give the seat u
 
 test "a key that was given up before the game doesn't open the seat" {
   var house = House {}, tx = Tx.for_test()
-  host = house.host(edit tx, room.new(:trio, none, 7))
+  host = house.host(edit tx, home, room.new(:trio, none, 7))
   guest = house.join(edit tx, host.code)
   key = house.sight(guest)?.key else panic("the guest is seated")
   house.leave(edit tx, guest, :by_choice)
@@ -56,7 +119,7 @@ test "a key that was given up before the game doesn't open the seat" {
 test "every seat has a key of its own, and none of its 32 digits can be guessed" {
   var house = House {}, tx = Tx.for_test(), keys = List<Text>()
   for _ in 0..200 {
-    host = house.host(edit tx, room.new(:duet, 7, 7))
+    host = house.host(edit tx, home, room.new(:duet, 7, 7))
     guest = house.join(edit tx, host.code)
     for place in [host, guest] {
       keys.push(house.sight(place)?.key else panic("they're seated"))
@@ -70,8 +133,8 @@ test "every seat has a key of its own, and none of its 32 digits can be guessed"
 test "a key opens nothing in another room, or if it's a digit short, long or wrong" {
   var house = House {}, tx = Tx.for_test()
   (code, key) = house.abandon_a_game(edit tx)
-  (_, elsewhere) = house.abandon_a_game(edit tx)
-  wrong = each(elsewhere, "", "{key.first_bytes(31)}", "{key}0", "{key.first_bytes(31)}g")
+  (_, other_key) = house.abandon_a_game(edit tx)
+  wrong = each(other_key, "", "{key.first_bytes(31)}", "{key}0", "{key.first_bytes(31)}g")
   expect house.rejoin(edit tx, code, wrong) fails :wrong_key
 }
 
@@ -124,7 +187,7 @@ fn take_step(edit house: House, edit model: Model, edit stays: List<Stay>, step:
   (entered, seat): (Place?, Int?) = match step {
     :host(players) => {
       form = [Form.duet, :trio, :quartet][players - 2]
-      place = house.host(edit tx, room.new(form, none, 7))
+      place = house.host(edit tx, home, room.new(form, none, 7))
       model.rooms[place.code] = List.filled(players, Chair {})
       (place, 0)
     }

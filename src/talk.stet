@@ -8,7 +8,7 @@ import ./command { Command, Entrance }
 import ./deal { Seed }
 import ./game
 import ./guide
-import ./house { Parting, Place, Shared }
+import ./house { Address, Parting, Place, Shared }
 import ./news
 import ./note
 import ./room { Action, Sight }
@@ -55,7 +55,7 @@ fn wait_at_door(edit connection: Connection) -> Stay? {
       :in_room(_) => say(edit connection, guide.not_in_a_room)
       :quit => return none
       :enter(entrance) => {
-        place = enter(entrance) catch refusal {
+        place = enter(entrance, Address(connection.source())) catch refusal {
           say(edit connection, guide.room_refusal(refusal))
           if refusal is :wrong_key { return none }
           continue
@@ -67,14 +67,14 @@ fn wait_at_door(edit connection: Connection) -> Stay? {
   }
 }
 
-fn enter(entrance: Entrance) -> Place fails room.Refusal {
+fn enter(entrance: Entrance, address: Address) -> Place fails room.Refusal {
   // The seed that a room shows is the one that its host typed, and the one that it hides is new.
   claim before room.new(form, chosen, fresh) {
     entrance == :host(form, chosen) and last fresh_seed returned fresh
   }
 
   shared_state.change(Shared, (house, tx) => match entrance {
-    :host(form, seed) => house.host(edit tx, room.new(form, seed, fresh_seed()))
+    :host(form, seed) => house.host(edit tx, address, room.new(form, seed, fresh_seed()))
     :join(code) => house.join(edit tx, code)
     :rejoin(code, key) => house.rejoin(edit tx, code, key)
   })
