@@ -40,7 +40,7 @@ The numbers are those of the rules in NOTES.md.
 4. **Deals.** A deal depends on nothing but its seed and its number of players, or its being practice. Its phrases all differ, and each player holds just their own. A room of friends plays the deal of its seed (src/deal, game, room). *That a seed deals as it did in earlier versions is only tested.*
 5. **Winning.** A game is won exactly when every player wrote the melody, and has no ending until all have written. Writing changes only the writer's answer (src/game). *The last page's words are only tested.*
 6. **Turns.** A move is accepted exactly when the game has begun and it comes from the holder of the seat whose turn it is. One that's refused changes nothing. Joining takes only a free seat, and gives it a key of sixteen newly drawn random bytes. Rejoining succeeds exactly when the key is a seat's, and takes that seat (src/room, house). A connection acts only on a line that was read as an action (src/talk). *Which lines are read as actions is only tested.*
-7. **Seats.** Nothing that's done to a room changes the key of a player who is away, or anyone's once the game has begun. A player who is cut off and rejoins sees just what they saw before, whether or not the room is full, unless two of its keys were drawn alike (src/room). *It's only tested that a dropped connection counts as being cut off, and that the room itself is kept, within the limit that NOTES.md gives.*
+7. **Seats.** Nothing that's done to a room changes the key of a player who is away, or anyone's once the game has begun. A player who is cut off and rejoins sees just what they saw before, whether or not the room is full, unless two of its keys were drawn alike (src/room). When there are too many empty rooms, an address that keeps to its share never has one chosen for closing while another is over its share (src/crowding). *It's only tested that a dropped connection counts as being cut off, that a room is counted against its host's address, and that no room is closed but the chosen one.*
 
 The proofs are about calls that return, and trust the system's random numbers. That a ticket, which stands for a connection's stay in a seat, isn't already seated in the room is checked at run time, on every join and rejoin.
 
@@ -51,7 +51,8 @@ Besides what's in italics above: finding a room by its code, telling friends of 
 - src/main.tests runs the real server on a simulated network. It follows whole games from fresh seeds, and compares all that a player is sent in two games with different secrets.
 - src/house.tests compares any order of hosting, joining, leaving, being cut off and rejoining with a plain model.
 - test/friends.py plays 330 games at once against the built server, and cuts off some of their hosts. Its players read only the text that they're sent, and it checks each line about their strings, and each count, against what was really plucked.
+- test/strangers.py has a stranger crowd the built server with empty rooms.
 
 ## The code
 
-The rules, in src/note, deal, notebook and game, use no ports. src/solvable and secrecy are proofs, which the server never runs. src/room and house seat the players, and src/talk serves a connection. The words are in src/voice, sunrise, news and guide. NOTES.md has the rules that must hold, and the choices made where SPEC.md is silent.
+The rules, in src/note, deal, notebook and game, use no ports. src/solvable and secrecy are proofs, which the server never runs. src/room and house seat the players, src/crowding chooses an empty room to close, and src/talk serves a connection. The words are in src/voice, sunrise, news and guide. NOTES.md has the rules that must hold, and the choices made where SPEC.md is silent.

@@ -3,20 +3,22 @@ import clock
 import codec
 import shared_state { KeyQueue, SharedState, Table, Tx, Visitor }
 import tasks
+import ./crowding { Address, Group }
 import ./room { Action, Refusal, Room, Sight, Ticket }
 
 pub shared port Shared = SharedState<House>
 
-// Where a caller is, as far as the listener can tell callers apart.
-pub type Address = distinct u64
-
 data Booking { room: Room, host: Address }
+
+fn Booking.group(self) -> Group {
+  Group { host: @host, has_friends_to_finish: @room.has_friends_to_finish() }
+}
 
 pub type House {
   rooms: Table<Text, Booking> = Table(),
   empty_rooms: KeyQueue<Text> = KeyQueue(),
   tickets_issued: Int = 0,
-  // How many rooms are kept after all of their players have gone. The longest empty goes first.
+  // How many rooms are kept after all of their players have gone.
   max_empty_rooms: Int = 2000,
 }
 
@@ -106,9 +108,16 @@ pub fn House.leave(edit self, edit tx: Tx, place: Place, parting: Parting) {
   if found.room.is_given_up() { return @rooms.remove(place.code) }
 
   @empty_rooms.push_back(place.code)
-  if @empty_rooms.size() > @max_empty_rooms and @empty_rooms.pop_front() is some(oldest) {
-    @rooms.remove(oldest)
-  }
+  if @empty_rooms.size() > @max_empty_rooms { @close_an_empty_room() }
+}
+
+// A group's share is a fortieth of the empty rooms that are kept.
+fn House.close_an_empty_room(edit self) {
+  codes = @empty_rooms.keys()
+  groups = codes.map(code => @rooms.at(code).group())
+  closed = codes[crowding.choose_to_close(groups, @max_empty_rooms / 40)]
+  @empty_rooms.remove(closed)
+  @rooms.remove(closed)
 }
 
 pub fn House.act(edit self, edit tx: Tx, place: Place, action: Action) {

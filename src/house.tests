@@ -28,6 +28,21 @@ test "only so many empty rooms are kept, and one that a player came back to isn'
   expect house.sight(back) is not none
 }
 
+test "a club can keep 50 paused games in a house that's full of older ones" {
+  var house = House {}, tx = Tx.for_test()
+  waiting = Visit { form: :duet, guests: 0, is_played_out: false, parting: :cut_off }
+  for other in 0..2000 {
+    _ = house.pay_visit(edit tx, Address(u64(other + 10)), waiting)
+  }
+
+  club = List.filled_by(50, _ => house.pay_visit(edit tx, home, waiting).0)
+  expect club.all(code => house.rooms.has(code))
+
+  _ = house.pay_visit(edit tx, home, waiting)
+  expect club.filter(code => not house.rooms.has(code)) == [club[0]]
+  expect house.rooms.size() == 2000
+}
+
 test "a room whose host was cut off isn't among the empty ones once a friend has come in" {
   var house = House {}, tx = Tx.for_test()
   host = house.host(edit tx, home, room.new(:trio, none, 7))
@@ -76,7 +91,8 @@ test "whatever rooms a stranger leaves empty, a player who was cut off gets back
     expect house.rooms.has(code) and house.rooms.size() <= 3
   }
 
-  _ = house.rejoin(edit tx, code, key)
+  back = house.rejoin(edit tx, code, key)
+  expect house.sight(back)?.key == key
 }
 
 test "practice rounds and finished games push out no unfinished game, even from one address" {
@@ -93,7 +109,8 @@ test "practice rounds and finished games push out no unfinished game, even from 
     })
   }
 
-  _ = house.rejoin(edit tx, code, key)
+  back = house.rejoin(edit tx, code, key)
+  expect house.sight(back)?.key == key
 }
 
 test "a connection whose seat was taken back can't move, look or give the seat up" {

@@ -115,6 +115,11 @@ pub fn Room.is_empty(self) -> Bool { @seats.all(seat => seat.holder is none) }
 // Returns whether no key would open a seat here.
 pub fn Room.is_given_up(self) -> Bool { @seats.all(seat => seat.key is none) }
 
+// This is true from when the room is opened until its game is over, unless it's for practice.
+pub fn Room.has_friends_to_finish(self) -> Bool {
+  @game.form() is not :practice and not @game.is_over()
+}
+
 // Nothing is different but this one seat, and perhaps that the game has begun.
 spec fn has_changed_seat(before: Room, after: Room, at: Int, key: Text?, holder: Ticket?) -> Bool {
   0 <= at < before.seats.size

@@ -5,10 +5,11 @@ import shared_state
 import tasks
 import server/listener { Connection }
 import ./command { Command, Entrance }
+import ./crowding { Address }
 import ./deal { Seed }
 import ./game
 import ./guide
-import ./house { Address, Parting, Place, Shared }
+import ./house { Parting, Place, Shared }
 import ./news
 import ./note
 import ./room { Action, Sight }
