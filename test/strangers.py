@@ -1,7 +1,9 @@
 #!/usr/bin/env python3
 """Checks what a stranger can do to friends, at the built server's real limits."""
 import contextlib
+import itertools
 import os
+import random
 import re
 import socket
 import subprocess
@@ -80,6 +82,29 @@ def abandoned_games_push_out_no_others():
     assert is_kept(way_back), "a stranger's games pushed out the friends'"
 
 
+def host_and_hang_up(address):
+    host = Caller(address)
+    code, _ = host.enter("host 2")
+    host.hang_up()
+    return code
+
+
+def guessing_wins_no_seat():
+    """Learns what codes look like, and tries eight million on 1,500 rooms that have a free seat."""
+    examples = [host_and_hang_up(STRANGER) for _ in range(300)]
+    letters = [sorted(set(column)) for column in zip(*examples)]
+    endings = ["".join(ending) for ending in itertools.product(*letters[-4:])]
+    for _ in range(1500):
+        host_and_hang_up(FRIEND)
+
+    guesser, refusals = Caller(STRANGER), "No room has that code.\n" * len(endings)
+    guesser.ask("", "for the commands")
+    for _ in range(8_000_000 // len(endings)):
+        start = "join " + "".join(map(random.choice, letters[:-4]))
+        guesser.socket.sendall((start + f"\n{start}".join(endings) + "\n").encode())
+        assert guesser.reader.read(len(refusals)) == refusals, "a stranger guessed a room's code"
+
+
 try:
     socket.create_server((STRANGER, 0)).close()
 except OSError:
@@ -92,3 +117,5 @@ for address in [STRANGER, FRIEND]:
         practice_rounds_push_out_no_game(address)
 with server():
     abandoned_games_push_out_no_others()
+with server():
+    guessing_wins_no_seat()
