@@ -163,6 +163,18 @@ test "none of the ten letters of a room's code can be guessed" {
   }
 }
 
+// Nothing slows a guesser, and one connection has been seen to try 1.6 million codes a second.
+test "two million guesses a second would take a year to find one of ten waiting rooms" {
+  codes = List.filled_by(1200, _ => random_code())
+  var possible = 1
+  for at in 0..codes[0].size by 2 {
+    possible *= Set.of(codes.map(code => (code[at], code[at + 1]))).size
+  }
+
+  expect Set.of(codes).size == codes.size
+  expect possible / 10 / 2_000_000 >= 365 * 24 * 60 * 60
+}
+
 // A plain model of who sits where, written from NOTES.md. It keeps two empty rooms.
 data Chair { key: Text? = none, holder: Ticket? = none }
 data Model { rooms: Map<Text, List<Chair>> = Map(), emptied: List<Text> = [] }
