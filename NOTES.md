@@ -19,6 +19,7 @@
 - The clock is the game's own, and moves only when someone takes a turn. Nobody in a room is ever timed out, but 30 minutes of silence outside one ends the connection.
 - Players are Asha, Bilal, Chitra and Dev, by seat. A chosen name could carry a message.
 - A phrase has 6, 4 or 3 notes, for two, three or four players. No two phrases open on the same note.
+- A room's code is eight syllables, so that a stranger can't guess it. Anyone who has it can take a free seat.
 - Nothing is dealt until the room is full. Typing `leave` or `quit` before then frees the seat, and the room closes when all of its seats are free.
 - A seat that's kept for a player who was cut off counts as taken, so the game can begin without them, and then waits.
 - Once a game has begun, a seat is only ever its player's, and the game waits for them, even at sunrise.

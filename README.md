@@ -46,12 +46,12 @@ The proofs are about calls that return, and trust the system's random numbers. T
 
 ## What's only tested
 
-Besides what's in italics above: finding a room by its code, telling friends of a change, several players acting at once, all of the wording, and the practice teacher.
+Besides what's in italics above: finding a room by its code, that codes are too many to guess, telling friends of a change, several players acting at once, all of the wording, and the practice teacher.
 
 - src/main.tests runs the real server on a simulated network. It follows whole games from fresh seeds, and compares all that a player is sent in two games with different secrets.
 - src/house.tests compares any order of hosting, joining, leaving, being cut off and rejoining with a plain model.
 - test/friends.py plays 330 games at once against the built server, and cuts off some of their hosts. Its players read only the text that they're sent, and it checks each line about their strings, and each count, against what was really plucked.
-- test/strangers.py has a stranger crowd the built server with empty rooms.
+- test/strangers.py has a stranger crowd the built server with empty rooms, and guess at eight million codes.
 
 ## The code
 

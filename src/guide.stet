@@ -96,7 +96,7 @@ pub table mistake(mistake: Mistake) -> Str {
   :too_long        => "That line is too long to be a command."
   :bad_host        => "Say how many will play, from 2 to 4, as in: host 3"
   :bad_seed        => "A seed is a whole number from 0 to 9223372036854775807."
-  :bad_join        => "Give the code that your host was shown, as in: join tavolikemu"
+  :bad_join        => "Give the code that your host was shown, as in: join tavolikemusarido"
   :bad_rejoin      => "Give the code and the key that you were shown as you sat down."
   :bad_note        => "The notes are Sa Re- Re Ga- Ga Ma Ma+ Pa Dha- Dha Ni- Ni."
   :bad_pluck       => "Pluck one note at a time, as in: pluck Ga-"

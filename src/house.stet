@@ -37,12 +37,13 @@ fn House.visit_tables(edit self, edit visitor: Visitor) {
 
 pub fn new() -> SharedState<House> { shared_state.new(House {}, House.visit_tables) }
 
-// Five syllables, which are easy to say to a friend and hard for a stranger to guess.
+// Eight syllables, which can be said to a friend. Nothing slows a stranger who guesses at codes, so
+// there have to be too many to try: about 10^15.
 fn random_code() -> Text {
   consonants = "bdghjklmnprstvz"
   vowels = "aeiou"
   var code = ""
-  for _ in 0..5 {
+  for _ in 0..8 {
     code.push(consonants[clock.random_id(consonants.size)])
     code.push(vowels[clock.random_id(vowels.size)])
   }

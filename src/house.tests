@@ -155,10 +155,10 @@ test "a key opens nothing in another room, or if it's a digit short, long or wro
   expect house.rejoin(edit tx, code, wrong) fails :wrong_key
 }
 
-test "none of the ten letters of a room's code can be guessed" {
+test "none of the sixteen letters of a room's code can be guessed" {
   codes = List.filled_by(400, _ => random_code())
   expect Set.of(codes).size == 400
-  for at in 0..10 {
+  for at in 0..16 {
     expect Set.of(codes.map(code => code[at])).size == if at % 2 == 0 { 15 } else { 5 }
   }
 }
