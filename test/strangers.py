@@ -1,10 +1,11 @@
 #!/usr/bin/env python3
-"""Checks what a stranger can do to friends, at the built server's real limits."""
+"""Checks what a stranger or a crowd can do to friends, at the built server's real limits."""
 import contextlib
 import itertools
 import os
 import random
 import re
+import resource
 import socket
 import subprocess
 import sys
@@ -14,9 +15,9 @@ FRIEND, STRANGER = "127.0.0.1", "127.0.0.2"
 
 
 @contextlib.contextmanager
-def server():
+def server(**settings):
     command = [os.environ["PROGRAM"], "--listen", f"127.0.0.1:{PORT}"]
-    with subprocess.Popen(command, stdout=subprocess.PIPE) as process:
+    with subprocess.Popen(command, stdout=subprocess.PIPE, env=os.environ | settings) as process:
         try:
             assert process.stdout.readline().startswith(b"listening on"), "the server didn't start"
             yield
@@ -105,12 +106,36 @@ def guessing_wins_no_seat():
         assert guesser.reader.read(len(refusals)) == refusals, "a stranger guessed a room's code"
 
 
+def let_in():
+    """Returns a new caller, or None if the house is full."""
+    caller = Caller(STRANGER)
+    return None if caller.ask("", "for the commands|is full") == "is full" else caller
+
+
+def everyone_let_in_reaches_sunrise():
+    players = []
+    while all(quartet := [let_in() for _ in range(4)]):
+        code, _ = quartet[0].enter("host 4")
+        for guest in quartet[1:]:
+            guest.enter(f"join {code}")
+        for minute in range(60):
+            quartet[minute % 12 // 3].ask("pluck", "I plucked")
+        players += quartet
+
+    assert len(players) >= 100, "the house is too small"
+    for player in players:
+        player.ask("notebook", "6.00, sunrise")
+
+
 try:
     socket.create_server((STRANGER, 0)).close()
 except OSError:
     with open(os.environ["SKIP_FILE"], "w") as reason:
         reason.write("this machine has only one loopback address")
     sys.exit()
+
+_, most_files = resource.getrlimit(resource.RLIMIT_NOFILE)
+resource.setrlimit(resource.RLIMIT_NOFILE, (min(most_files, 8192), most_files))
 
 for address in [STRANGER, FRIEND]:
     with server():
@@ -119,3 +144,5 @@ with server():
     abandoned_games_push_out_no_others()
 with server():
     guessing_wins_no_seat()
+with server(STET_MEMORY="64M"):
+    everyone_let_in_reaches_sunrise()
