@@ -9,6 +9,7 @@ import resource
 import socket
 import subprocess
 import sys
+import tempfile
 
 PORT = int(os.environ["PORT"])
 FRIEND, STRANGER = "127.0.0.1", "127.0.0.2"
@@ -16,13 +17,19 @@ FRIEND, STRANGER = "127.0.0.1", "127.0.0.2"
 
 @contextlib.contextmanager
 def server(**settings):
-    command = [os.environ["PROGRAM"], "--listen", f"127.0.0.1:{PORT}"]
-    with subprocess.Popen(command, stdout=subprocess.PIPE, env=os.environ | settings) as process:
-        try:
-            assert process.stdout.readline().startswith(b"listening on"), "the server didn't start"
-            yield
-        finally:
-            process.terminate()
+    """Whatever callers do meanwhile, no connection may be stopped by a panic or for lack of memory."""
+    command, env = [os.environ["PROGRAM"], "--listen", f"127.0.0.1:{PORT}"], os.environ | settings
+    with tempfile.TemporaryFile("w+") as log:
+        with subprocess.Popen(command, stdout=subprocess.PIPE, stderr=log, env=env) as process:
+            try:
+                assert process.stdout.readline().startswith(b"listening on"), "it didn't start"
+                yield
+            finally:
+                process.terminate()
+                process.wait()
+                log.seek(0)
+                trouble = re.search(".*(task stopped|memory is short).*", log.read())
+                assert not trouble, trouble[0]
     assert process.returncode == 0, "the server didn't stop cleanly"
 
 
@@ -127,6 +134,18 @@ def everyone_let_in_reaches_sunrise():
         player.ask("notebook", "6.00, sunrise")
 
 
+def callers_who_never_read_cut_off_nobody():
+    """These hold the most that a connection can: a whole notebook, and full buffers both ways."""
+    pupil, hoarders = Caller(FRIEND), []
+    pupil.enter("practice")
+    while hoarder := let_in():
+        hoarder.socket.setsockopt(socket.SOL_SOCKET, socket.SO_RCVBUF, 4096)
+        hoarder.socket.sendall(b"practice\n" + b"p\n" * 15 + b"n\n" * 10_000)
+        hoarders.append(hoarder)
+    for _ in range(15):
+        pupil.ask("pluck", "I plucked")
+
+
 try:
     socket.create_server((STRANGER, 0)).close()
 except OSError:
@@ -144,5 +163,6 @@ with server():
     abandoned_games_push_out_no_others()
 with server():
     guessing_wins_no_seat()
-with server(STET_MEMORY="64M"):
-    everyone_let_in_reaches_sunrise()
+for crowd in [callers_who_never_read_cut_off_nobody, everyone_let_in_reaches_sunrise]:
+    with server(STET_MEMORY="64M"):
+        crowd()
