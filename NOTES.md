@@ -25,6 +25,7 @@
 - Once a game has begun, a seat is only ever its player's, and the game waits for them, even at sunrise.
 - Rejoining takes the seat from any connection that still holds it. A wrong key ends the connection.
 - Up to 2,000 rooms with nobody connected are kept, until the server stops. Past that, one is closed: the longest empty of the host's address that has the most, if that's over 50, or else the longest empty of all. An address's practice rounds and finished games are counted apart from its other rooms.
+- The server lets in about three connections for each MB of its memory, if it has the file descriptors, and tells the rest that the house is full.
 - A fresh seed is shown only at the end. A seed that the host chose is shown to all from the start. The same seed deals differently for each number of players.
 - Retuning a string to the note that it already has is allowed, and is a way to stay silent.
 - A player can write again until the last has written. Friends are told who has written, and who has come or gone.

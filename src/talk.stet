@@ -20,6 +20,8 @@ const idle_timeout_at_door = 30m
 pub const options: listener.Options = listener.Options {
   idle_timeout: idle_timeout_at_door,
   shutdown_timeout: 4s,
+  // A player needs about 40 KB, and one who asks a lot and reads nothing can hold 140 KB.
+  memory_per_connection: 160 << 10,
   limits: tasks.Limits { cpu: :per_slice(10s), memory: 1 << 20 },
 }
 
