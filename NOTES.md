@@ -4,7 +4,9 @@
 - **Do players move one at a time?** SPEC.md doesn't say. Here they do, so a notebook's line is always about one move. The melody goes round five times, a note to a minute, and the minutes of your phrase are your turns.
 - **Is "a fifth away" up or down?** Both, and octaves don't count. So a string answers faintly to two of the twelve notes.
 - **Do your own strings count among those that answered your pluck?** No. They move, and your notebook records that, but the count is of your friends' strings.
-- **Is a seat kept for a player who is cut off before the room is full?** Yes, as rule 7 and their greeting promise. So if they never come back, or come back by `join` and not `rejoin`, the game waits for an empty seat, and the friends have to host another room.
+- **Is a seat kept for a player who is cut off before the room is full?** Yes, as rule 7 and their greeting promise. So if they never come back, or come back by `join` and not `rejoin`, the game waits for an empty seat, and the friends have to host another room. By `join` they also take a second seat, which shuts out the last friend. The alternative is to free a kept seat after some minutes, which rule 7 would have to allow.
+- **Does coming and going count as chat?** Here it doesn't. Friends are told of each `leave` and `rejoin`, which cost no turn, so a player can spell out a note with them, or by how long they wait. The alternative is to say nothing of who is away once the game has begun, which leaves friends waiting without knowing why.
+- **May a kept room ever be closed?** Here it may, past the limit below, since memory is finite. So a stranger who shares the host's address, as everyone does behind a tunnel or a proxy, or who has twenty or more addresses, can still cost a paused game its room. The alternative is to refuse new rooms when the house is full, which lets that stranger stop everyone from hosting.
 
 ## Rules that must always hold
 1. My strings tell the truth: each shivers at its own note, barely moves at one a fifth away, and is otherwise still, every time.
