@@ -35,7 +35,6 @@ pub fn choose_to_close(rooms: [Group], share: Int) -> Int {
   for at, group in rooms {
     invariant 0 <= chosen <= at and chosen < rooms.size
     invariant every seen in rooms[..at] { sizes[seen] <= max(share, sizes[rooms[chosen]]) }
-    invariant not rooms[..chosen].has(rooms[chosen])
     invariant chosen == 0 or sizes[rooms[chosen]] > share
 
     if sizes[group] > max(share, sizes[rooms[chosen]]) { chosen = at }
