@@ -159,7 +159,7 @@ test "a line that's refused costs no turn, and reaches nobody else" with scenari
 test "there's no playing before the room is full" with scenarios {
   with_server(() => {
     _ = host("a", "2")
-    expect send("a", "pluck\n") == "The game hasn't begun. There are friends still to come.\n"
+    expect send("a", "pluck\n") == not_begun
     expect send("a", "notebook\nnotebook 1\n") == "Waiting for 1 more friend.\n".repeat(2)
   })
 }
@@ -272,6 +272,96 @@ test "a host who rejoins just as friends arrive still has the first seat" with s
     expect replies[0].contains("You are Asha") and replies[0].contains("> 5.00, your turn.")
     expect replies[1..].count(reply => reply.contains("You are Bilal")) == 1
     expect replies[1..].count(reply => reply.ends_with("That room's game has begun.\n")) == 1
+  })
+}
+
+const not_begun = "The game hasn't begun. There are friends still to come.\n"
+const hung_up_on = "That key fits no seat in the room.\nGoodbye.\n"
+
+fn has_phrase(text: Str) -> Bool { text.contains("I know these") }
+
+test "a host who drops and comes back by join shuts out no friend" with scenarios {
+  with_server(() => {
+    (code, first_rejoin) = way_back(send("a", "host 3 42\n"))
+    close("a")
+    a = send("a", "join {code}\n")
+    expect a.contains("You are Bilal") and not has_phrase(a)
+    b = send("b", "join {code}\n")
+    expect b.contains("You are Chitra") and not has_phrase(b)
+    expect a.ends_with("Waiting for 2 more friends.\n")
+    expect b.ends_with("Waiting for 1 more friend.\n")
+    expect send("b", "pluck\n") == not_begun
+
+    c = send("c", "join {code}\n")
+    expect c.contains("You are Asha") and way_back(c).1 != first_rejoin
+    expect c.contains("\n  Pa Ni Re Sa ? ? ? ? ? ? ? ?\n") and c.contains("> 5.00, your turn.")
+    expect receive("a").contains("Bilal's notebook.")
+      and receive("b").contains("Chitra's notebook.")
+
+    _ = receive("d")
+    reply = write_bytes("d", first_rejoin, 1s)
+    expect reply.bytes() == hung_up_on and reply.is_closed()
+  })
+}
+
+test "a game waits for a kept seat, and begins when its player rejoins" with scenarios {
+  with_server(() => {
+    (code, rejoin) = way_back(send("a", "host 2 42\n"))
+    close("a")
+    b = send("b", "join {code}\n")
+    expect b.contains("You are Bilal") and not has_phrase(b)
+    expect b.ends_with("Waiting for 1 more friend.\n")
+    wait(24h)
+
+    a = send("a", rejoin)
+    expect a.contains("You are Asha") and a.contains("\n  Pa Ni Dha- Pa Ma+ Ga- ? ? ? ? ? ?\n")
+    expect receive("b").starts_with("Asha is here.\n\nBilal's notebook.")
+  })
+}
+
+test "a free seat goes before a kept one" with scenarios {
+  with_server(() => {
+    (code, a_rejoin) = way_back(send("a", "host 3\n"))
+    close("a")
+    b_rejoin = way_back(send("b", "join {code}\n")).1
+    _ = send("c", "join {code}\n")
+    _ = send("b", "leave\n")
+    expect receive("c") == "Bilal has stepped out.\nWaiting for 2 more friends.\n"
+    d = send("d", "join {code}\n")
+    expect d.contains("You are Bilal") and not has_phrase(d)
+
+    a = send("a", a_rejoin)
+    expect a.contains("You are Asha") and a.contains("> 5.00, your turn.")
+    expect has_phrase(receive("c")) and has_phrase(receive("d"))
+    expect send("b", b_rejoin) == hung_up_on
+  })
+}
+
+test "once a game has begun, nobody takes a kept seat, even before the first move" with scenarios {
+  with_server(() => {
+    (code, rejoin) = way_back(send("a", "host 2 42\n"))
+    _ = send("b", "join {code}\n")
+    close("a")
+    expect send("c", "join {code}\n").ends_with("That room's game has begun.\n")
+    back = send("a", rejoin)
+    expect back.contains("You are Asha") and back.contains("> 5.00, your turn.")
+  })
+}
+
+test "of a rejoin and a join that arrive together, just one gets the kept seat" with scenarios {
+  with_server(() => {
+    (code, rejoin) = way_back(send("a", "host 2\n"))
+    close("a")
+    _ = send("b", "join {code}\n")
+    for player in ["a", "c"] { _ = receive(player) }
+    lines: List<(Text, Text)> = [("a", rejoin), ("c", "join {code}\n")]
+    replies = simulate(only: [], () => tasks.map(lines, ((player, line)) => send(player, line)))
+
+    winner = replies.find_where(reply => reply.starts_with("You are Asha")) else panic("nobody won")
+    expect replies[winner].count("> 5.00, your turn.") == 1
+    expect replies[1 - winner]
+      == if winner == 0 { "That room's game has begun.\n" } else { hung_up_on }
+    expect receive("b").count("Bilal's notebook.") == 1
   })
 }
 
