@@ -177,22 +177,33 @@ test "two million guesses a second would take a year to find one of ten waiting 
 
 // A plain model of who sits where, written from NOTES.md. It keeps two empty rooms.
 data Chair { key: Text? = none, holder: Ticket? = none }
-data Model { rooms: Map<Text, List<Chair>> = Map(), emptied: List<Text> = [] }
+
+data Model {
+  rooms: Map<Text, List<Chair>> = Map(),
+  begun: Set<Text> = Set(),
+  emptied: List<Text> = [],
+}
 
 fn Model.sit(edit self, place: Place, seat: Int, key: Str) {
   @rooms[place.code][seat] = Chair { key, holder: place.ticket }
   @emptied.retain(code => code != place.code)
+  if @rooms[place.code].all(chair => chair.holder is not none) { @begun.add(place.code) }
 }
 
 fn Model.find(self, code: Str, matches: fn(Chair) -> Bool) -> Int? {
   (try @rooms.get(code)).find_where(matches)
 }
 
+fn Model.seat_to_join(self, code: Str) -> Int? {
+  if @begun.has(code) { return none }
+  @find(code, chair => chair.key is none) else @find(code, chair => chair.holder is none)
+}
+
 fn Model.leave(edit self, place: Place, parting: Parting) {
   seat = @find(place.code, chair => chair.holder == place.ticket) else return
   edit chairs = @rooms[place.code]
   chairs[seat].holder = none
-  if parting is :by_choice and chairs.any(chair => chair.key is none) { chairs[seat].key = none }
+  if parting is :by_choice and not @begun.has(place.code) { chairs[seat].key = none }
   if chairs.any(chair => chair.holder is not none) { return }
   if chairs.all(chair => chair.key is none) {
     _ = @rooms.swap_remove(place.code)
@@ -222,10 +233,7 @@ fn take_step(edit house: House, edit model: Model, edit stays: List<Stay>, step:
     }
     :join(recent) => {
       code = pick(stays, recent).place.code
-      (
-        some(house.join(edit tx, code)) catch _ { none },
-        model.find(code, chair => chair.key is none),
-      )
+      (some(house.join(edit tx, code)) catch _ { none }, model.seat_to_join(code))
     }
     :rejoin(recent) => {
       Stay { place, key } = pick(stays, recent)
@@ -241,14 +249,20 @@ fn take_step(edit house: House, edit model: Model, edit stays: List<Stay>, step:
 
   expect (entered is none) == (seat is none)
   (some(place), some(at)) = (entered, seat) else return
-  key = model.rooms[place.code][at].key else house.sight(place)?.key else panic("they're seated")
+  key = house.sight(place)?.key else panic("they're seated")
+  if step is :rejoin(recent) {
+    expect key == pick(stays, recent).key
+  } else {
+    expect stays.all(stay => stay.key != key)
+  }
+
   model.sit(place, at, key)
   stays.push(Stay { place, key })
 }
 
-test "however players come and go, the house agrees with a plain model" (steps: List<Step>) {
+fn compare_with_model(steps: [Step]) {
   var house = House { max_empty_rooms: 2 }, model = Model {}, stays = List<Stay>()
-  for step in [Step.host(3)] + steps {
+  for step in steps {
     take_step(edit house, edit model, edit stays, step)
     expect Set.of(house.rooms.keys()) == Set.of(model.rooms.keys())
     expect house.empty_rooms.keys() == model.emptied
@@ -258,11 +272,25 @@ test "however players come and go, the house agrees with a plain model" (steps: 
       expect seen?.seat == model.find(code, chair => chair.holder == ticket)
       sight = seen else continue
       expect sight.key == stay.key
-      expect (sight.notebook is none) == model.rooms[code].any(chair => chair.key is none)
+      expect (sight.notebook is not none) == model.begun.has(code)
       for at, chair in model.rooms[code] {
         expect (sight.presences[at] is :here) == (chair.holder is not none)
         expect (sight.presences[at] is :free) == (chair.key is none)
       }
     }
   }
+}
+
+test "however players come and go, the house agrees with a plain model" (steps: List<Step>) {
+  compare_with_model([Step.host(3)] + steps)
+}
+
+// Few drawn lists fill a room while its seats are being kept, so these all start close to that.
+test "however players come and go after a drop, the house agrees with the model" (
+  players: Players,
+  steps: List<Step>,
+) {
+  var opening: List<Step> = [:host(players), :leave(0, :cut_off)]
+  for _ in 2..players { opening.push(:join(0)) }
+  compare_with_model(opening + steps)
 }

@@ -26,6 +26,10 @@ fn Seat.presence(self) -> Presence {
 
 fn Seat.is_free(self) -> Bool { @presence() is :free }
 
+spec fn has_everyone(seats: [Seat]) -> Bool {
+  every seat in seats { seat.is_teacher or seat.holder is not none }
+}
+
 pub type Room {
   game: Game,
   seats: List<Seat>,
@@ -33,7 +37,14 @@ pub type Room {
   pub readonly has_begun: Bool = false,
 }
   claim @seats.size == @game.form().players
-  claim @has_begun == every seat in @seats { seat.is_teacher or seat.key is not none }
+  claim if @has_begun {
+    every seat in @seats { seat.is_teacher or seat.key is not none }
+  } else {
+    not has_everyone(@seats)
+  }
+
+  // The game begins at the moment when every seat has a player connected, and stays begun.
+  claim every method { @has_begun == (old @has_begun or has_everyone(@seats)) }
 
   // Whoever sits down has a key of full length, and no key opens the teacher's seat.
   claim every at, seat in @seats {
@@ -52,10 +63,17 @@ pub type Room {
     @chosen_seed == old @chosen_seed and @game.dealt() == (old @game).dealt()
   }
 
-  // Nothing takes a seat from a player who is away, or from anyone once the game has begun.
+  // Nothing takes a seat from anyone once the game has begun.
+  claim every method {
+    if old @has_begun { every at, seat in old @seats { @seats[at].key == seat.key } }
+  }
+
+  // A player who is away loses their seat only to someone who sits down in it, with none free.
   claim every method {
     every at, seat in old @seats {
-      if old @has_begun or seat.presence() is :kept { @seats[at].key == seat.key }
+      if seat.presence() is :kept and @seats[at].key != seat.key {
+        @seats[at].holder is not none and every other in old @seats { not other.is_free() }
+      }
     }
   }
 
@@ -127,15 +145,21 @@ spec fn has_changed_seat(before: Room, after: Room, at: Int, key: Text?, holder:
     and identical(after.game, before.game)
 }
 
-// The game begins as the last seat is taken, even if another is being kept.
+spec fn is_first(seats: [Seat], at: Int, presence: Presence) -> Bool {
+  0 <= at < seats.size
+    and seats[at].presence() == presence
+    and every earlier in 0..at { seats[earlier].presence() != presence }
+}
+
 pub fn Room.join(edit self, ticket: Ticket, key: Str) fails Refusal {
   require not @is_seated(ticket)
   proved require key.size == key_size
-  claim succeeds == any seat in old @seats { seat.is_free() }
+  claim succeeds == not old @has_begun
   claim if fails { identical(self, old self) }
   claim if succeeds {
-    any at, seat in old @seats {
-      seat.is_free() and has_changed_seat(old self, self, at, key, ticket)
+    any at in 0..@seats.size {
+      is_first(old @seats, at, if (old @seats).any(seat => seat.is_free()) { :free } else { :kept })
+        and has_changed_seat(old self, self, at, key, ticket)
     }
   }
 
