@@ -4,7 +4,6 @@
 - **Do players move one at a time?** SPEC.md doesn't say. Here they do, so a notebook's line is always about one move. The melody goes round five times, a note to a minute, and the minutes of your phrase are your turns.
 - **Is "a fifth away" up or down?** Both, and octaves don't count. So a string answers faintly to two of the twelve notes.
 - **Do your own strings count among those that answered your pluck?** No. They move, and your notebook records that, but the count is of your friends' strings.
-- **Is a seat kept for a player who is cut off before the room is full?** Yes, as rule 7 and their greeting promise. So if they never come back, or come back by `join` and not `rejoin`, the game waits for an empty seat, and the friends have to host another room. By `join` they also take a second seat, which shuts out the last friend. The alternative is to free a kept seat after some minutes, which rule 7 would have to allow.
 - **Does coming and going count as chat?** Here it doesn't. Friends are told of each `leave` and `rejoin`, which cost no turn, so a player can spell out a note with them, or by how long they wait. The alternative is to say nothing of who is away once the game has begun, which leaves friends waiting without knowing why.
 - **May a kept room ever be closed?** Here it may, past the limit below, since memory is finite. So a stranger who shares the host's address, as everyone does behind a tunnel or a proxy, or who has twenty or more addresses, can still cost a paused game its room. The alternative is to refuse new rooms when the house is full, which lets that stranger stop everyone from hosting.
 
@@ -15,15 +14,19 @@
 4. The same seed gives the same deal, in which each of us knows a different part.
 5. We win together, and only if every one of us wrote the whole melody.
 6. Nobody else can play my turn, and a mistyped line never costs me one.
-7. A dropped connection doesn't cost me my seat or my notebook.
+7. A dropped connection doesn't cost me my seat or my notebook. There's one way to lose a seat: before the game has begun, while I'm away, someone joins and finds no seat free.
+8. No game begins with an empty seat, and until it begins, nobody who joins with its code is turned away.
+9. Nobody sees a phrase before the game begins, and from then on nobody can take my seat without my key.
 
 ## Other rules
 - The clock is the game's own, and moves only when someone takes a turn. Nobody in a room is ever timed out, but 30 minutes of silence outside one ends the connection.
 - Players are Asha, Bilal, Chitra and Dev, by seat. A chosen name could carry a message.
 - A phrase has 6, 4 or 3 notes, for two, three or four players. No two phrases open on the same note.
-- A room's code is eight syllables, so that a stranger can't guess it. Anyone who has it can take a free seat.
-- Nothing is dealt until the room is full. Typing `leave` or `quit` before then frees the seat, and the room closes when all of its seats are free.
-- A seat that's kept for a player who was cut off counts as taken, so the game can begin without them, and then waits.
+- A room's code is eight syllables, so that a stranger can't guess it.
+- A game begins at the moment when every seat has a player connected, whether the last came by `join` or by `rejoin`. A practice round begins at once.
+- Until then nothing is dealt, and `leave` or `quit` frees the seat. The room closes when all of its seats are free.
+- "Waiting for N more friends." counts every seat with nobody connected, free or kept.
+- `join` takes the first free seat, or else, before the game, the first kept one, with a new key. The old key then fits nothing. A kept seat that nobody has taken is still its player's, however long they were away.
 - Once a game has begun, a seat is only ever its player's, and the game waits for them, even at sunrise.
 - Rejoining takes the seat from any connection that still holds it. A wrong key ends the connection.
 - Up to 2,000 rooms with nobody connected are kept, until the server stops. Past that, one is closed: the longest empty of the host's address that has the most, if that's over 50, or else the longest empty of all. An address's practice rounds and finished games are counted apart from its other rooms.

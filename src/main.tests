@@ -71,7 +71,7 @@ test "a shutdown doesn't wait for an idle player" with scenarios {
   })
 }
 
-test "the game begins when the room is full, and each is shown only their own phrase"
+test "the game begins when everyone is there, and each is shown only their own phrase"
     with scenarios {
   with_server(() => {
     code = host("a", "3 7")
@@ -242,36 +242,44 @@ test "a seat is kept for a player who is cut off before the room is full" with s
     _ = send("b", "join {code}\n")
     close("a")
     expect receive("b")
-      == "Asha has stepped out, and their seat is kept.\nWaiting for 1 more friend.\n"
+      == "Asha has stepped out, and their seat is kept.\nWaiting for 2 more friends.\n"
     expect send("a", rejoin).contains("You are Asha")
     expect receive("b") == "Asha is here.\nWaiting for 1 more friend.\n"
   })
 }
 
-test "friends can fill the room of a host who was cut off, and the game waits" with scenarios {
+test "friends can take the free seats of a host who was cut off, and the game waits"
+    with scenarios {
   with_server(() => {
     (code, rejoin) = way_back(send("a", "host 3 7\n"))
     close("a")
     expect send("b", "join {code}\n")
-      .ends_with("Asha has stepped out, and their seat is kept.\nWaiting for 1 more friend.\n")
+      .ends_with("Asha has stepped out, and their seat is kept.\nWaiting for 2 more friends.\n")
     _ = send("b", "leave\n")
     expect send("b", "join {code}\n").starts_with("You are Bilal")
-    expect send("c", "join {code}\n").contains("their seat is kept.\nIt's 5.00, and Asha's turn.")
-    expect send("d", "join {code}\n").ends_with("That room's game has begun.\n")
+    expect send("c", "join {code}\n").ends_with("their seat is kept.\nWaiting for 1 more friend.\n")
     expect send("a", rejoin).contains("\n  Sa Re Sa Re ? ? ? ? ? ? ? ?\n")
+    expect send("d", "join {code}\n").ends_with("That room's game has begun.\n")
     expect send("a", "p\n").contains("I plucked Sa,")
   })
 }
 
-test "a host who rejoins just as friends arrive still has the first seat" with scenarios {
+test "a host who rejoins just as friends arrive has the first seat, unless both came sooner"
+    with scenarios {
   with_server(() => {
     (code, rejoin) = way_back(send("a", "host 2\n"))
     close("a")
     lines: List<Text> = [rejoin, "join {code}\n", "join {code}\n"]
     replies = simulate(only: [], () => tasks.map_index(3, i => send("player-{i}", lines[i])))
-    expect replies[0].contains("You are Asha") and replies[0].contains("> 5.00, your turn.")
+    expect replies.count(reply => reply.contains("You are Asha")) == 1
     expect replies[1..].count(reply => reply.contains("You are Bilal")) == 1
-    expect replies[1..].count(reply => reply.ends_with("That room's game has begun.\n")) == 1
+    asha = replies.find_where(reply => reply.contains("You are Asha")) else panic("she's counted")
+    expect replies[asha].contains("> 5.00, your turn.")
+    if asha == 0 {
+      expect replies[1..].count(reply => reply.ends_with("That room's game has begun.\n")) == 1
+    } else {
+      expect replies[0].ends_with(hung_up_on)
+    }
   })
 }
 

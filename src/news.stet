@@ -55,7 +55,7 @@ pub fn about(sight: Sight, position: Int) -> List<Text> {
 }
 
 fn waiting_for_friends(sight: Sight) -> Text {
-  missing = sight.presences.count(presence => presence is :free)
+  missing = sight.presences.count(presence => presence is not :here)
   "Waiting for {missing.with_noun("more friend", "more friends")}."
 }
 

@@ -26,6 +26,8 @@ fn Seat.presence(self) -> Presence {
 
 fn Seat.is_free(self) -> Bool { @presence() is :free }
 
+fn is_everyone_here(seats: [Seat]) -> Bool { seats.all(seat => seat.presence() is :here) }
+
 spec fn has_everyone(seats: [Seat]) -> Bool {
   every seat in seats { seat.is_teacher or seat.holder is not none }
 }
@@ -65,7 +67,9 @@ pub type Room {
 
   // Nothing takes a seat from anyone once the game has begun.
   claim every method {
-    if old @has_begun { every at, seat in old @seats { @seats[at].key == seat.key } }
+    if old @has_begun {
+      every at, seat in old @seats { @seats[at].key == seat.key }
+    }
   }
 
   // A player who is away loses their seat only to someone who sits down in it, with none free.
@@ -126,6 +130,10 @@ fn let_teacher_play(edit playing: Game) {
 
 fn Room.seat_of(self, ticket: Ticket) -> Int? { @seats.find_where(seat => seat.holder == ticket) }
 
+fn Room.first_seat(self, presence: Presence) -> Int? {
+  @seats.find_where(seat => seat.presence() == presence)
+}
+
 pub fn Room.is_seated(self, ticket: Ticket) -> Bool { @seat_of(ticket) is not none }
 
 pub fn Room.is_empty(self) -> Bool { @seats.all(seat => seat.holder is none) }
@@ -151,6 +159,8 @@ spec fn is_first(seats: [Seat], at: Int, presence: Presence) -> Bool {
     and every earlier in 0..at { seats[earlier].presence() != presence }
 }
 
+// Nobody can tell whether a newcomer is the player who dropped, so a kept seat is given away rather
+// than shut a friend out.
 pub fn Room.join(edit self, ticket: Ticket, key: Str) fails Refusal {
   require not @is_seated(ticket)
   proved require key.size == key_size
@@ -166,9 +176,9 @@ pub fn Room.join(edit self, ticket: Ticket, key: Str) fails Refusal {
   claim never panics
 
   if @has_begun { fail Refusal.room_is_full }
-  free = @seats.find_where(seat => seat.is_free()) else panic("a full room has begun")
-  @seats[free] = Seat { key, holder: ticket }
-  @has_begun = @seats.all(seat => not seat.is_free())
+  empty = @first_seat(:free) else @first_seat(:kept) else panic("a full room has begun")
+  @seats[empty] = Seat { key, holder: ticket }
+  @has_begun = is_everyone_here(@seats)
 }
 
 // This takes the seat from any connection that still holds it, which may have died unnoticed.
@@ -185,6 +195,7 @@ pub fn Room.rejoin(edit self, ticket: Ticket, key: Str) fails Refusal {
   seat = @seats.find_where(seat => seat.key is some(own) and sha256.constant_time_eq(own, key))
     else fail Refusal.wrong_key
   @seats[seat].holder = ticket
+  if is_everyone_here(@seats) { @has_begun = true }
 }
 
 // The player's connection has ended. Their seat is kept, whether or not the game has begun.
