@@ -28,7 +28,7 @@
 - "Waiting for N more friends." counts every seat with nobody connected, free or kept.
 - `join` takes the first free seat, or else, before the game, the first kept one, with a new key. The old key then fits nothing. A kept seat that nobody has taken is still its player's, however long they were away.
 - Once a game has begun, a seat is only ever its player's, and the game waits for them, even at sunrise.
-- Rejoining takes the seat from any connection that still holds it. A wrong key ends the connection.
+- Rejoining takes the seat from any connection that still holds it. A wrong key ends the connection once the game has begun. Before then, the player is told that they can still come in by `join`, and stays connected.
 - Up to 2,000 rooms with nobody connected are kept, until the server stops. Past that, one is closed: the longest empty of the host's address that has the most, if that's over 50, or else the longest empty of all. An address's practice rounds and finished games are counted apart from its other rooms.
 - The server lets in about three connections for each MB of its memory, if it has the file descriptors, and tells the rest that the house is full.
 - A fresh seed is shown only at the end. A seed that the host chose is shown to all from the start. The same seed deals differently for each number of players.

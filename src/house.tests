@@ -130,7 +130,7 @@ test "a key that was given up before the game doesn't open the seat" {
   guest = house.join(edit tx, host.code)
   key = house.sight(guest)?.key else panic("the guest is seated")
   house.leave(edit tx, guest, :by_choice)
-  expect house.rejoin(edit tx, host.code, key) fails :wrong_key
+  expect house.rejoin(edit tx, host.code, key) fails :join_instead(host.code)
 }
 
 test "every seat has a key of its own, and none of its 32 digits can be guessed" {
@@ -199,6 +199,11 @@ fn Model.seat_to_join(self, code: Str) -> Int? {
   @find(code, chair => chair.key is none) else @find(code, chair => chair.holder is none)
 }
 
+fn Model.why_no_rejoin(self, code: Str) -> Refusal {
+  if not @rooms.has(code) { return :no_such_room }
+  if @begun.has(code) { :wrong_key } else { :join_instead(code) }
+}
+
 fn Model.leave(edit self, place: Place, parting: Parting) {
   seat = @find(place.code, chair => chair.holder == place.ticket) else return
   edit chairs = @rooms[place.code]
@@ -237,7 +242,11 @@ fn take_step(edit house: House, edit model: Model, edit stays: List<Stay>, step:
     }
     :rejoin(recent) => {
       Stay { place, key } = pick(stays, recent)
-      back = some(house.rejoin(edit tx, place.code, key)) catch _ { none }
+      back = some(house.rejoin(edit tx, place.code, key)) catch refusal {
+        expect refusal == model.why_no_rejoin(place.code)
+        none
+      }
+
       (back, model.find(place.code, chair => chair.key == key))
     }
     :leave(recent, parting) => {

@@ -48,6 +48,11 @@ fn play_duet_to_sunrise() {
 
 const duet_melody = "Dha- Pa Dha- Sa Re Ga- Re Ga- Re Ma Ga- Pa"
 
+const not_begun = "The game hasn't begun. There are friends still to come.\n"
+const hung_up_on = "That key fits no seat in the room.\nGoodbye.\n"
+
+fn has_phrase(text: Str) -> Bool { text.contains("I know these") }
+
 test "a visitor is welcomed, can mistype, and can look up the notes" with scenarios {
   with_server(() => {
     expect receive("a").starts_with("NOTES ON UNTOUCHED STRINGS\n")
@@ -283,11 +288,6 @@ test "a host who rejoins just as friends arrive has the first seat, unless both 
   })
 }
 
-const not_begun = "The game hasn't begun. There are friends still to come.\n"
-const hung_up_on = "That key fits no seat in the room.\nGoodbye.\n"
-
-fn has_phrase(text: Str) -> Bool { text.contains("I know these") }
-
 test "a host who drops and comes back by join shuts out no friend" with scenarios {
   with_server(() => {
     (code, first_rejoin) = way_back(send("a", "host 3 42\n"))
@@ -324,6 +324,23 @@ test "a game waits for a kept seat, and begins when its player rejoins" with sce
     a = send("a", rejoin)
     expect a.contains("You are Asha") and a.contains("\n  Pa Ni Dha- Pa Ma+ Ga- ? ? ? ? ? ?\n")
     expect receive("b").starts_with("Asha is here.\n\nBilal's notebook.")
+  })
+}
+
+test "a player whose seat was taken before the game is told to join, and can" with scenarios {
+  with_server(() => {
+    (code, rejoin) = way_back(send("a", "host 3\n"))
+    _ = send("b", "join {code}\n")
+    for player in ["a", "b"] { close(player) }
+    expect send("c", "join {code}\n").contains("You are Chitra")
+    expect send("b", "join {code}\n").contains("You are Asha")
+
+    _ = receive("a")
+    expect send("a", rejoin)
+      == "That key fits no seat in the room. You can still come in with: join {code}\n"
+    a = send("a", "join {code}\n")
+    expect a.starts_with("You are Bilal") and has_phrase(a)
+    expect receive("b").contains("> 5.00, your turn.") and has_phrase(receive("c"))
   })
 }
 
@@ -383,12 +400,12 @@ test "half a line from a connection that drops costs no turn" with scenarios {
   })
 }
 
-test "a wrong key gets nothing but the door" with scenarios {
+test "once a game has begun, a wrong key gets nothing but the door" with scenarios {
   with_server(() => {
     code = begin_duet().words().list()[1]
     _ = receive("c")
     reply = write_bytes("c", "rejoin {code} {"0".repeat(32)}\nnotebook\n", 1s)
-    expect reply.bytes() == "That key fits no seat in the room.\nGoodbye.\n"
+    expect reply.bytes() == hung_up_on
     expect reply.is_closed()
     expect receive("b") == ""
   })

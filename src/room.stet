@@ -81,7 +81,13 @@ pub type Room {
     }
   }
 
-pub type Refusal = no_such_room | room_is_full | wrong_key | not_seated | not_begun
+pub type Refusal =
+  | no_such_room
+  | room_is_full
+  | wrong_key
+  | join_instead(code: Text)  // The key is wrong, but the game hasn't begun.
+  | not_seated
+  | not_begun
 
 // What a player can do to the game.
 pub type Action = play(Move) | pluck_due_note | write(List<Note>)

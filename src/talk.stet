@@ -43,7 +43,7 @@ pub fn handle_connection(edit connection: Connection) {
   say(edit connection, "Goodbye.")
 }
 
-// Returns none if the player quits, or gives a wrong key.
+// Returns none if the player quits, or gives a wrong key to a game that has begun.
 fn wait_at_door(edit connection: Connection) -> Stay? {
   connection.idle_timeout = idle_timeout_at_door
   loop {
