@@ -449,6 +449,19 @@ test "the teacher plays her part of a practice round, and nobody can take her se
   })
 }
 
+test "a pupil retunes the string that they name, and plucks the note that they name"
+    with scenarios {
+  with_server(() => {
+    expect send("a", "practice 5\n").contains("Your strings are Ni Ga- Ma.")
+    retuned = send("a", "retune 2 Pa\n")
+    expect retuned.starts_with("5.33, I retuned the second string to Pa.")
+    expect retuned.contains("Your strings are Ni Pa Ma.")
+    plucked = send("a", "pluck Ni-\n")
+    expect plucked.starts_with("5.34, third string barely, first and second still.")
+    expect plucked.contains("I plucked Ni-, and far away no strings answered.")
+  })
+}
+
 // All that one player was sent before the last page, with their code and key blanked out, and the
 // seed that the last page gave.
 data Transcript { text: Text, seed: Text }
