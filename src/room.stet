@@ -127,7 +127,7 @@ pub fn new(form: Form, chosen_seed: Seed?, fresh_seed: Seed) -> Room {
 }
 
 fn let_teacher_play(edit playing: Game) {
-  claim playing.dealt() == (old playing).dealt()
+  claim teacher.has_left_pupil_alone(old playing, playing)
   claim if playing.form() is not :practice { identical(playing, old playing) }
 
   if playing.form() is not :practice { return }
@@ -263,10 +263,20 @@ pub fn Room.act(edit self, ticket: Ticket, action: Action) fails Refusal | game.
     @has_begun and @seat_of(ticket) is some(seat) and reason == why_not(@game, seat, action)
   }
 
-  // In practice, the teacher's moves follow at once.
   claim if succeeds and @game.form() is not :practice {
     every at, seat in @seats {
       if seat.holder == ticket { has_acted(old @game, @game, at, action) }
+    }
+  }
+
+  // In practice it has just the same effect, and then the teacher's moves follow at once.
+  claim if succeeds {
+    every at, seat in @seats {
+      if seat.holder == ticket {
+        any acted: Game {
+          has_acted(old @game, acted, at, action) and teacher.has_left_pupil_alone(acted, @game)
+        }
+      }
     }
   }
 

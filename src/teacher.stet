@@ -15,11 +15,32 @@ pub fn new_deal(seed: Seed) -> Deal {
   dealt
 }
 
+// All that her turns may do to a game. No line of either notebook is changed, and her pupil only
+// listens, so their strings and their answer stay as they were.
+pub spec fn has_left_pupil_alone(before: Game, after: Game) -> Bool {
+  after.dealt() == before.dealt() and every at in 0..before.form().players {
+    (earlier, book) = (before.notebook(at), after.notebook(at))
+    earlier.entries.size <= book.entries.size
+      and book.entries[..earlier.entries.size] == earlier.entries
+      and if at != seat {
+        book == Notebook { ..earlier, entries: book.entries }
+          and every minute in earlier.entries.size..book.entries.size {
+            book.entries[minute].act is :listened
+          }
+      }
+  }
+}
+
 // Does all that she can until it's her pupil's move.
 pub fn take_turns(edit playing: Game) {
-  claim playing.dealt() == (old playing).dealt()
+  claim has_left_pupil_alone(old playing, playing)
 
-  while playing.notebook(seat).is_my_turn() { playing.pluck_due_note(seat) }
+  while playing.notebook(seat).is_my_turn() {
+    invariant has_left_pupil_alone(old playing, playing)
+
+    playing.pluck_due_note(seat)
+  }
+
   book = playing.notebook(seat)
   if book.is_sunrise() and book.answer is none { playing.write(seat, best_guess(book)) }
 }
