@@ -17,6 +17,7 @@
 7. A dropped connection doesn't cost me my seat or my notebook. There's one way to lose a seat: before the game has begun, while I'm away, someone joins and finds no seat free.
 8. No game begins with an empty seat, and until it begins, nobody who joins with its code is turned away.
 9. Nobody sees a phrase before the game begins, and from then on nobody can take my seat without my key.
+10. In practice, as with friends, the move that's played is the one that I typed.
 
 ## Other rules
 - The clock is the game's own, and moves only when someone takes a turn. Nobody in a room is ever timed out, but 30 minutes of silence outside one ends the connection.

@@ -41,18 +41,19 @@ The numbers are those of the rules in NOTES.md.
 3. **Solving.** Every seed deals without a panic. Every deal is won by sunrise if everyone plays the sure way, each choosing their moves and their answer from their own notebook alone. That covers any melody and any starting tunings, for two, three or four players (src/deal, solvable). Until sunrise each minute is the turn of just the player whose phrase it falls in, and a pluck with no note plays the melody's note for that minute (src/notebook, game). *That `hint` describes the sure way, and that a pupil can win with the teacher, are only tested.*
 4. **Deals.** A deal depends on nothing but its seed and its number of players, or its being practice. Its phrases all differ, and each player holds just their own. A room of friends plays the deal of its seed (src/deal, game, room). *That a seed deals as it did in earlier versions is only tested.*
 5. **Winning.** A game is won exactly when every player wrote the melody, and has no ending until all have written. Writing changes only the writer's answer (src/game). *The last page's words are only tested.*
-6. **Turns.** A move is accepted exactly when the game has begun and it comes from the holder of the seat whose turn it is. One that's refused changes nothing. Joining gives a seat a key of sixteen newly drawn random bytes. Rejoining succeeds exactly when the key is a seat's, and takes that seat (src/room, house). A connection acts only on a line that was read as an action (src/talk). *It's only tested which lines are read as actions, that each acts just once, and that an action or a key reaches its room as it was typed.*
+6. **Turns.** A move is accepted exactly when the game has begun and it comes from the holder of the seat whose turn it is. One that's refused changes nothing. Joining gives a seat a key of sixteen newly drawn random bytes. Rejoining succeeds exactly when the key is a seat's, and takes that seat (src/room, house). A connection acts only on a line that was read as an action (src/talk). *It's only tested which lines are read as actions, that each acts just once, and that a key reaches its room as it was typed.*
 7. **Seats.** Nothing that's done to a room changes the key of a player who is away, unless someone sits down in that seat before the game, when none is free. A player who is cut off and rejoins sees just what they saw before, whether or not the room is full, unless two of its keys were drawn alike (src/room). When there are too many empty rooms, one that's within its host's share is never chosen for closing while another is over (src/crowding). *It's only tested that a dropped connection counts as being cut off, that the shares are as NOTES.md gives them, and that no kept room is closed but the chosen one.*
 8. **Beginning.** A game begins exactly when every seat has a player connected, and stays begun. Joining a room succeeds exactly until then, and takes the first free seat, or else the first kept one (src/room). *The count of friends still to come is only tested.*
 9. **Before and after.** A player has no notebook until the game has begun, and from then on no seat's key changes (src/room).
+10. **My move.** A room is given no action but the one that a line was read as (src/talk, house). If it's accepted, that very move is played or that very answer is written, in practice as with friends. The teacher's turns that follow change no line of a notebook, and only add minutes in which the pupil listens, with the same strings and the same answer (src/room, teacher). *Reading a line as a move or an answer is only tested.*
 
 The proofs are about calls that return, and trust the system's random numbers. That a ticket, which stands for a connection's stay in a seat, isn't already seated in the room is checked at run time, on every join and rejoin.
 
 ## What's only tested
 
-Besides what's in italics above: finding a room by its code, that codes are too many to guess, telling friends of a change, several players acting at once, all of the wording, and what's played in a practice round, by the teacher or the pupil.
+Besides what's in italics above: finding a room by its code, that codes are too many to guess, telling friends of a change, several players acting at once, all of the wording, and what the teacher plays and writes in a practice round.
 
-- src/main.tests runs the real server on a simulated network. It follows whole games from fresh seeds, and compares all that a player is sent in two games with different secrets.
+- src/main.tests runs the real server on a simulated network. It follows whole games from fresh seeds, plays practice rounds of drawn moves and answers, and compares all that a player is sent in two games with different secrets.
 - src/house.tests compares any order of hosting, joining, leaving, being cut off and rejoining with a plain model.
 - test/friends.py plays 330 games at once against the built server, and cuts off some of their hosts. Its players read only the text that they're sent, and it checks each line about their strings, and each count, against what was really plucked.
 - test/strangers.py has a stranger crowd the built server with empty rooms, and guess at eight million codes. It also fills a server that has 64 MB, and checks that nobody is cut off.

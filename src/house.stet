@@ -125,6 +125,10 @@ fn House.close_an_empty_room(edit self) {
 }
 
 pub fn House.act(edit self, edit tx: Tx, place: Place, action: Action) {
+  claim before Room.act(_, ticket, given) { ticket == place.ticket and given == action }
+  claim Room.act.calls.size <= 1
+  claim if succeeds { Room.act returned _ }
+
   edit found = @rooms.get_to_edit(place.code) else fail Refusal.not_seated
   found.room.act(place.ticket, action)
   tx.wake_all(changes_to(place.code))

@@ -2,7 +2,8 @@
 import tasks
 import server/scenarios { checkpoint, close, send_sigterm, wait, write_bytes }
 import ./deal
-import ./note
+import ./note { Note }
+import ./notebook { Move }
 
 fn with_server(scenario: fn()) {
   scenarios.run(main, settings: ["--listen", "127.0.0.1:8090"], scenario)
@@ -461,6 +462,43 @@ test "a pupil retunes the string that they name, and plucks the note that they n
     expect plucked.contains("I plucked Ni-, and far away no strings answered.")
   })
 }
+
+// A turn of none is a bare pluck.
+test "a practice round plays every move and answer as it was typed" (
+  seed: u16,
+  turns: [Move?; 15],
+  answer: [Note; 6],
+) with scenarios {
+  dealt = deal.new(:practice, seed)
+  with_server(() => {
+    _ = send("a", "practice {seed}\n")
+    var strings = copy dealt.tunings[1]
+    for at, turn in turns {
+      position = 3 + at % 3
+      (typed, told): (Text, Text) = match turn {
+        none => ("pluck", "I plucked {dealt.melody[position].label},")
+        some(:pluck(plucked)) => ("pluck {plucked.label}", "I plucked {plucked.label},")
+        some(:retune(string, to)) => {
+          strings[string] = to
+          ordinal = ["first", "second", "third"][string]
+          ("retune {string + 1} {to.label}", "I retuned the {ordinal} string to {to.label}.")
+        }
+      }
+
+      reply = send("a", "{typed}\n")
+      expect reply.starts_with("5.{30 + at / 3 * 6 + position}, ")
+      expect after("[note ", reply) == "{position + 1}; {note.labels(strings)}]"
+      expect reply.contains(told) and reply.count("I plucked") + reply.count("I retuned") == 1
+    }
+
+    expect send("a", "write {note.labels(answer[1..])}\n").starts_with("Write the whole melody")
+    last_page = send("a", "write {note.labels(answer)}\n")
+    written = after("Pupil wrote", last_page).words().map(word => "{word.trim_chars(brackets)}")
+    expect written.join(" ") == note.labels(answer)
+  })
+}
+
+const brackets = ascii_set("()")
 
 // All that one player was sent before the last page, with their code and key blanked out, and the
 // seed that the last page gave.

@@ -150,6 +150,8 @@ fn lose_seat(edit connection: Connection) -> Exit {
 
 // What comes of an action that's allowed reaches the player as news, as it does their friends.
 fn act(edit connection: Connection, place: Place, action: Action) {
+  claim before house.House.act(_, _, acting, given) { acting == place and given == action }
+
   shared_state.change(Shared, (house, tx) => house.act(edit tx, place, action)) catch refusal {
     say(edit connection, match refusal {
       room.Refusal(reason) => guide.room_refusal(reason)
