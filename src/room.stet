@@ -42,7 +42,7 @@ pub type Room {
   claim if @has_begun {
     every seat in @seats { seat.is_teacher or seat.key is not none }
   } else {
-    not has_everyone(@seats)
+    not has_everyone(@seats) and not @game.is_over()
   }
 
   // The game begins at the moment when every seat has a player connected, and stays begun.
@@ -294,6 +294,10 @@ pub fn Room.act(edit self, ticket: Ticket, action: Action) fails Refusal | game.
 // Returns none if the ticket doesn't hold a seat here.
 pub fn Room.sight(self, ticket: Ticket) -> Sight? {
   claim (result is not none) == @is_seated(ticket)
+  claim if result is some(sight) and not @has_begun {
+    sight.notebook is none and sight.ending is none
+  }
+
   claim if result is some(sight) {
     @seats[sight.seat].holder == ticket
       and @seats[sight.seat].key == sight.key
