@@ -55,7 +55,7 @@ Besides what's in italics above: finding a room by its code, that codes are too 
 
 - src/main.tests runs the real server on a simulated network. It follows whole games from fresh seeds, plays practice rounds of drawn moves and answers, and compares all that a player is sent in two games with different secrets.
 - src/house.tests compares any order of hosting, joining, leaving, being cut off and rejoining with a plain model.
-- test/friends.py plays 330 games at once against the built server, and cuts off some of their hosts. Its players read only the text that they're sent, and it checks each line about their strings, and each count, against what was really plucked.
+- test/friends.py plays 330 games at once against the built server, and cuts off some of their hosts, who come back by `rejoin` or by `join`. Its players read only the text that they're sent, and it checks each line about their strings, and each count, against what was really plucked.
 - test/strangers.py has a stranger crowd the built server with empty rooms, and guess at eight million codes. It also fills a server that has 64 MB, and checks that nobody is cut off.
 
 ## The code

@@ -3,7 +3,8 @@
 
 Each player knows only the text that its own connection is sent, and shares no code with the
 server. Half of the rooms follow the hint. In the rest, players go their own ways, and may lose.
-Some deals are fresh, and some hosts are cut off while they wait for their friends.
+Some deals are fresh, and some hosts are cut off while they wait for their friends. They come
+back by their key, or by joining as anyone else would.
 """
 import asyncio
 import os
@@ -52,6 +53,14 @@ class Player:
         await self.connect()
         self.send(self.way_back)
         assert await self.find("(You are Asha|No room|fits no seat)") == "You are Asha", "a seat was lost"
+
+    async def drop_and_join(self, code):
+        self.writer.write_eof()
+        await self.reader.read()  # The server has noticed once it hangs up too.
+        self.writer.close()
+        await self.connect()
+        self.send(f"join {code}")
+        assert await self.find(r"You are (\w+)") == "Bilal", "a kept seat went before a free one"
 
     def send(self, line):
         self.writer.write(line.encode() + b"\n")
@@ -130,6 +139,8 @@ async def play_room(number):
     code = await players[0].find(r"by typing: join (\w+)")
     if number % 5 < 2:
         await players[0].drop_and_rejoin(is_reset=number % 5 == 0)
+    elif number % 5 == 2:
+        await players[0].drop_and_join(code)
     for guest in players[1:]:
         guest.send(f"join {code}")
 
