@@ -1,15 +1,11 @@
 # Notes
 
 ## Open questions
-- **Do players move one at a time?** SPEC.md doesn't say. Here they do, so a notebook's line is always about one move. The melody goes round five times, a note to a minute, and the minutes of your phrase are your turns.
-- **Is "a fifth away" up or down?** Both, and octaves don't count. So a string answers faintly to two of the twelve notes.
-- **Do your own strings count among those that answered your pluck?** No. They move, and your notebook records that, but the count is of your friends' strings.
-- **Does coming and going count as chat?** Here it doesn't. Friends are told of each `leave` and `rejoin`, which cost no turn, so a player can spell out a note with them, or by how long they wait. The alternative is to say nothing of who is away once the game has begun, which leaves friends waiting without knowing why.
-- **May a kept room ever be closed?** Here it may, past the limit below, since memory is finite. So a stranger who shares the host's address, as everyone does behind a tunnel or a proxy, or who has twenty or more addresses, can still cost a paused game its room. The alternative is to refuse new rooms when the house is full, which lets that stranger stop everyone from hosting.
+None.
 
 ## Rules that must always hold
-1. My strings tell the truth: each shivers at its own note, barely moves at one a fifth away, and is otherwise still, every time.
-2. Until everyone has written the melody down, I learn a friend's notes and moves only from my strings, and from how many strings answered my pluck. Nothing that a friend types reaches me.
+1. My strings tell the truth: each shivers at its own note, barely moves at one a fifth away, up or down, and is otherwise still, every time.
+2. Until everyone has written the melody down, I learn a friend's notes and moves only from my strings, and from how many strings answered my pluck. Nothing that a friend types reaches me. Being told who has come, gone or written isn't chat, and nor is how long a friend takes.
 3. Whatever the seed, we can all work out the melody by sunrise, each from our own notebook.
 4. The same seed gives the same deal, in which each of us knows a different part.
 5. We win together, and only if every one of us wrote the whole melody.
@@ -20,6 +16,9 @@
 10. In practice, as with friends, the move that's played is the one that I typed.
 
 ## Other rules
+- Players move one at a time. The melody goes round five times, a note to a minute, and the minutes of your phrase are your turns.
+- Octaves don't count, so a string answers faintly to two of the twelve notes.
+- A pluck's count leaves out your own strings, though they move and your notebook records that.
 - The clock is the game's own, and moves only when someone takes a turn. Nobody in a room is ever timed out, but 30 minutes of silence outside one ends the connection.
 - Players are Asha, Bilal, Chitra and Dev, by seat. A chosen name could carry a message.
 - A phrase has 6, 4 or 3 notes, for two, three or four players. No two phrases open on the same note.
@@ -30,7 +29,7 @@
 - `join` takes the first free seat, or else, before the game, the first kept one, with a new key. The old key then fits nothing. A kept seat that nobody has taken is still its player's, however long they were away.
 - Once a game has begun, a seat is only ever its player's, and the game waits for them, even at sunrise.
 - Rejoining takes the seat from any connection that still holds it. A wrong key ends the connection once the game has begun. Before then, the player is told that they can still come in by `join`, and stays connected.
-- Up to 2,000 rooms with nobody connected are kept, until the server stops. Past that, one is closed: the longest empty of the host's address that has the most, if that's over 50, or else the longest empty of all. An address's practice rounds and finished games are counted apart from its other rooms.
+- Up to 2,000 rooms with nobody connected are kept, until the server stops. Past that, one is closed: the longest empty of the host's address that has the most, if that's over 50, or else the longest empty of all. An address's practice rounds and finished games are counted apart from its other rooms. Rules 7 and 8 are about a room that hasn't been closed.
 - The server lets in about three connections for each MB of its memory, if it has the file descriptors, and tells the rest that the house is full.
 - A fresh seed is shown only at the end. A seed that the host chose is shown to all from the start. The same seed deals differently for each number of players.
 - Retuning a string to the note that it already has is allowed, and is a way to stay silent.

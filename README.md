@@ -30,19 +30,19 @@ Each player then connects, with `nc 127.0.0.1 7000` or telnet. To let in friends
 
 The melody goes round five times between 5.00 and 6.00, a note to a minute, and the minutes of your phrase are your turns. Every turn that you spend retuning is a note that your friends don't get.
 
-A game begins at the moment when every seat has a player connected. If you're cut off before then, your seat is kept for `rejoin`, and if you've lost your key you can `join` again. The limit is that the server can't tell you from a newcomer. So until the game begins, anyone with the code who finds no free seat takes the first kept one, and its old key fits nothing. Nor can the server know of a drop before the network reports it, and until then you count as connected. Once the game has begun, only your key opens your seat.
+A game begins at the moment when every seat has a player connected. If you're cut off before then, your seat is kept for `rejoin`, and if you've lost your key you can `join` again. The limit is that the server can't tell you from a newcomer. So until the game begins, anyone with the code who finds no free seat takes the first kept one, and its old key fits nothing. Nor can the server know of a drop before the network reports it, and until then you count as connected. Once the game has begun, only your key opens your seat. Up to 2,000 rooms with nobody connected are kept, and past that one is closed, as NOTES.md says.
 
 ## What's proved
 
 The numbers are those of the rules in NOTES.md.
 
 1. **Strings.** A string shivers at just its own note, and barely moves at just those a fifth away. A move adds one entry to each notebook, with what that player's strings did, and retunes nobody else's strings. A pluck's count is of the friends' strings that are tuned to its note or a fifth away (src/note, game). *Putting an entry into words is only tested.*
-2. **Secrets.** Take two rooms that differ in a fresh seed, or in friends' phrases, strings, moves, answers and keys. A player with the same hand in both has the same notebook and refusals in both, for as long as their strings and their plucks' counts do the same. While that's so, and the same friends are present and have written, src/news has the same text for them until the game is over (src/secrecy). A seed that a room shows before then is the one in its host's command, and a fresh one is drawn from a trillion (src/room, talk). *It's only tested that a connection is sent that text and nothing more. The steps of the proof are a deal, a move and a writing, so it leaves out the practice teacher's moves, and what friends could signal by their timing or by coming and going.*
+2. **Secrets.** Take two rooms that differ in a fresh seed, or in friends' phrases, strings, moves, answers and keys. A player with the same hand in both has the same notebook and refusals in both, for as long as their strings and their plucks' counts do the same. While that's so, and the same friends are present and have written, src/news has the same text for them until the game is over (src/secrecy). A seed that a room shows before then is the one in its host's command, and a fresh one is drawn from a trillion (src/room, talk). *It's only tested that a connection is sent that text and nothing more. The steps of the proof are a deal, a move and a writing, so it leaves out the practice teacher's moves, and friends' timing, comings and goings, which rule 2 doesn't count as chat.*
 3. **Solving.** Every seed deals without a panic. Every deal is won by sunrise if everyone plays the sure way, each choosing their moves and their answer from their own notebook alone. That covers any melody and any starting tunings, for two, three or four players (src/deal, solvable). Until sunrise each minute is the turn of just the player whose phrase it falls in, and a pluck with no note plays the melody's note for that minute (src/notebook, game). *That `hint` describes the sure way, and that a pupil can win with the teacher, are only tested.*
 4. **Deals.** A deal depends on nothing but its seed and its number of players, or its being practice. Its phrases all differ, and each player holds just their own. A room of friends plays the deal of its seed (src/deal, game, room). *That a seed deals as it did in earlier versions is only tested.*
 5. **Winning.** A game is won exactly when every player wrote the melody, and has no ending until all have written. Writing changes only the writer's answer (src/game). *The last page's words are only tested.*
 6. **Turns.** A move is accepted exactly when the game has begun and it comes from the holder of the seat whose turn it is. One that's refused changes nothing. Joining gives a seat a key of sixteen newly drawn random bytes. Rejoining succeeds exactly when the key is a seat's, and takes that seat (src/room, house). A connection acts only on a line that was read as an action (src/talk). *It's only tested which lines are read as actions, that each acts just once, and that a key reaches its room as it was typed.*
-7. **Seats.** Nothing that's done to a room changes the key of a player who is away, unless someone sits down in that seat before the game, when none is free. A player who is cut off and rejoins sees just what they saw before, whether or not the room is full, unless two of its keys were drawn alike (src/room). When there are too many empty rooms, one that's within its host's share is never chosen for closing while another is over (src/crowding). *It's only tested that a dropped connection counts as being cut off, that the shares are as NOTES.md gives them, and that no kept room is closed but the chosen one.*
+7. **Seats.** Nothing that's done to a room changes the key of a player who is away, unless someone sits down in that seat before the game, when none is free. A player who is cut off and rejoins, with nothing done in between, sees just what they saw before, whether or not the game has begun, unless two of its keys were drawn alike (src/room). When there are too many empty rooms, one that's within its host's share is never chosen for closing while another is over (src/crowding). *It's only tested that a dropped connection counts as being cut off, that the shares are as NOTES.md gives them, and that no kept room is closed but the chosen one.*
 8. **Beginning.** A game begins exactly when every seat has a player connected, and stays begun. Joining a room succeeds exactly until then, and takes the first free seat, or else the first kept one (src/room). *The count of friends still to come is only tested.*
 9. **Before and after.** Until the game has begun, a player's view of the room has no notebook and no last page, which are all that hold a phrase. From then on `join` is refused and no seat's key changes, so only its key opens a seat (src/room). *What a wrong key is told, and whether it ends the connection, is only tested.*
 10. **My move.** A room is given no action but the one that a line was read as (src/talk, house). If it's accepted, that very move is played or that very answer is written, in practice as with friends. The teacher's turns that follow change no line of a notebook, and only add minutes in which the pupil listens, with the same strings and the same answer (src/room, teacher). *Reading a line as a move or an answer is only tested.*
