@@ -45,7 +45,7 @@ The numbers are those of the rules in NOTES.md.
 7. **Seats.** Nothing that's done to a room changes the key of a player who is away, unless someone sits down in that seat before the game, when none is free. A player who is cut off and rejoins, with nothing done in between, sees just what they saw before, whether or not the game has begun, unless two of its keys were drawn alike (src/room). When there are too many empty rooms, one that's within its host's share is never chosen for closing while another is over (src/crowding). *It's only tested that a dropped connection counts as being cut off, that the shares are as NOTES.md gives them, and that no kept room is closed but the chosen one.*
 8. **Beginning.** A game begins exactly when every seat has a player connected, and stays begun. Joining a room succeeds exactly until then, and takes the first free seat, or else the first kept one (src/room). *The count of friends still to come is only tested.*
 9. **Before and after.** Until the game has begun, a player's view of the room has no notebook and no last page, which are all that hold a phrase. From then on `join` is refused and no seat's key changes, so only its key opens a seat (src/room). *What a wrong key is told, and whether it ends the connection, is only tested.*
-10. **My move.** A room is given no action but the one that a line was read as (src/talk, house). If it's accepted, that very move is played or that very answer is written, in practice as with friends. The teacher's turns that follow change no line of a notebook, and only add minutes in which the pupil listens, with the same strings and the same answer (src/room, teacher). *Reading a line as a move or an answer is only tested.*
+10. **My move.** The action that a line was read as is passed to the player's room unchanged (src/talk, house). If it's accepted, that very move is played or that very answer is written, in practice as with friends. The teacher's turns that follow change no line of a notebook, and only add minutes in which the pupil listens, with the same strings and the same answer (src/room, teacher). *Reading a line as a move or an answer is only tested.*
 
 The proofs are about calls that return, and trust the system's random numbers. That a ticket, which stands for a connection's stay in a seat, isn't already seated in the room is checked at run time, on every join and rejoin.
 
