@@ -9,11 +9,14 @@ None.
 3. Whatever the seed, we can all work out the melody by sunrise, each from our own notebook.
 4. The same seed gives the same deal, in which each of us knows a different part.
 5. We win together, and only if every one of us wrote the whole melody.
-6. Nobody else can play my turn, and a mistyped line never costs me one.
+6. Nobody else can play my turn, except a stand-in that was called while I wasn't connected, and a mistyped line never costs me one.
 7. A dropped connection doesn't cost me my seat or my notebook. There's one way to lose a seat: before the game has begun, while I'm away, someone joins and finds no seat free.
-8. No game begins with an empty seat, and until it begins, nobody who joins with its code is turned away.
+8. No game begins with an empty seat: each has a player connected, or a stand-in. Until it begins, nobody who joins with its code is turned away.
 9. Nobody sees a phrase before the game begins, and from then on nobody can take my seat without my key.
 10. In practice, as with friends, the move that's played is the one that I typed.
+11. A stand-in knows only what's in its seat's notebook, and I learn its notes and moves only as I would a friend's.
+12. Whatever the seed, and whenever stand-ins come and go, following the hint lets us all win.
+13. A stand-in never plays or writes for me while I'm connected, and my key always gets my seat back from it.
 
 ## Other rules
 - Players move one at a time. The melody goes round five times, a note to a minute, and the minutes of your phrase are your turns.
@@ -23,16 +26,23 @@ None.
 - Players are Asha, Bilal, Chitra and Dev, by seat. A chosen name could carry a message.
 - A phrase has 6, 4 or 3 notes, for two, three or four players. No two phrases open on the same note.
 - A room's code is eight syllables, so that a stranger can't guess it.
-- A game begins at the moment when every seat has a player connected, whether the last came by `join` or by `rejoin`. A practice round begins at once.
+- A game begins at the moment when every seat has a player connected or a stand-in, whether by `join`, `rejoin` or `standin`. A practice round begins at once.
 - Until then nothing is dealt, and `leave` or `quit` frees the seat. The room closes when all of its seats are free.
 - "Waiting for N more friends." counts every seat with nobody connected, free or kept.
 - `join` takes the first free seat, or else, before the game, the first kept one, with a new key. The old key then fits nothing. A kept seat that nobody has taken is still its player's, however long they were away.
-- Once a game has begun, a seat is only ever its player's, and the game waits for them, even at sunrise.
+- Once a game has begun, a seat is only ever its player's, and the game waits for them, even at sunrise, unless someone calls a stand-in.
 - Rejoining takes the seat from any connection that still holds it. A wrong key ends the connection once the game has begun. Before then, the player is told that they can still come in by `join`, and stays connected.
-- Up to 2,000 rooms with nobody connected are kept, until the server stops. Past that, one is closed: the longest empty of the host's address that has the most, if that's over 50, or else the longest empty of all. An address's practice rounds and finished games are counted apart from its other rooms. Rules 7 and 8 are about a room that hasn't been closed.
+- Up to 2,000 rooms with nobody connected are kept, until the server stops. Past that, one is closed: the longest empty of the host's address that has the most, if that's over 50, or else the longest empty of all. An address's practice rounds and finished games are counted apart from its other rooms. A room with only stand-ins has nobody connected. Rules 7, 8 and 13 are about a room that hasn't been closed.
 - The server lets in about three connections for each MB of its memory, if it has the file descriptors, and tells the rest that the house is full.
 - A fresh seed is shown only at the end. A seed that the host chose is shown to all from the start. The same seed deals differently for each number of players.
 - Retuning a string to the note that it already has is allowed, and is a way to stay silent.
 - A player can write again until the last has written. Friends are told who has written, and who has come or gone.
+- Any seated player may type `standin`, before or during the game, and it costs no turn. It puts a stand-in in every seat that has neither a player connected nor a stand-in, and is refused if there's none. A stand-in never comes uncalled.
+- A seat that was free is its stand-in's to the end. A kept seat keeps its key, and `rejoin` sends the stand-in away and undoes nothing.
+- Everyone connected is told of each new stand-in, in seat order, even if its answer ends the game. As with all comings and goings, a player who has fallen behind is told only what's different by the time that they catch up.
+- A stand-in moves at once. The first time round it wants Sa, Re and Ga, and the third time round Re-, Ga- and Ma, on any strings. If one is missing, it retunes the first string that is unwanted or repeats an earlier one, to the first missing note. On every other turn it plucks the minute's note.
+- From sunrise on, a stand-in writes at once, unless its seat has an answer. It writes its own phrase as dealt. For each other place it takes the note that fits the most of that place's lines in which a string moved, then the most in which none did, and then the lowest, from Sa. Its answer counts like anyone's.
+- An answer is the stand-in's until the player writes again, even the same notes. The last page says so, and counts the turns that stand-ins took in each seat.
+- Players are reminded of `standin` while they wait for someone who isn't connected: before the game, on that friend's turn, and from sunrise until that friend has an answer.
 - The practice round has six natural notes and begins at 5.30. The teacher never retunes, and writes Sa for a note of yours that she never heard.
 - Commands and notes may be in either case. A line of over 256 bytes is refused.
