@@ -66,6 +66,7 @@ fn hint() -> Text {
       The first time round, tune to {note.labels(sure_way.natural_tuning)}.
       The third time round, tune to {note.labels(sure_way.flat_tuning)}.
       On all your other turns, pluck the note whose minute it is.
+    The order of the strings doesn't matter, so keep any that's already right.
     Each note then gets a line in your notebook that no other note would fit.
     """
 }

@@ -62,6 +62,7 @@ test "a visitor is welcomed, can mistype, and can look up the notes" with scenar
     expect send("a", "{"x".repeat(5000)}\nleave\n")
       == "That line is too long to be a command.\nYou aren't in a room. Type practice, host or join.\n"
     expect send("a", "hint\n").contains("The third time round, tune to Re- Ga- Ma.")
+    expect send("a", "hint\n").contains("The order of the strings doesn't matter")
     expect write_bytes("a", "quit\n", 1s).is_closed()
   })
 }
