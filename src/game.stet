@@ -2,7 +2,7 @@
 // notebook until everyone has written the melody down.
 import ./deal { Deal, Form }
 import ./note { Note, Stirring, Tuning }
-import ./notebook { Act, Entry, Move, Notebook }
+import ./notebook { Act, Entry, Hand, Move, Notebook }
 
 pub type Game { deal: Deal, notebooks: List<Notebook> }
   claim @notebooks.size == @deal.form.players
@@ -21,7 +21,10 @@ pub data Ending { deal: Deal, notebooks: List<Notebook>, is_won: Bool }
 pub fn new(take deal: Deal) -> Game {
   claim result.deal == deal
   claim every seat, book in result.notebooks {
-    book.tuning == deal.tunings[seat] and book.entries.is_empty() and book.answer is none
+    book.tuning == deal.tunings[seat]
+      and book.entries.is_empty()
+      and book.answer is none
+      and not book.is_answer_by_stand_in
   }
 
   notebooks = List.filled_by(deal.form.players, seat => {
@@ -61,9 +64,11 @@ pub spec fn has_recorded(before: Notebook, after: Notebook, move: Move, is_own: 
   after.entries == before.entries + [entry]
     and after.phrase == before.phrase
     and after.answer == before.answer
+    and after.is_answer_by_stand_in == before.is_answer_by_stand_in
     and entry.position == before.position()
     and entry.tuning == after.tuning
     and (entry.act is :listened) == not is_own
+    and (is_own or not entry.is_by_stand_in)
     and is_tuned
     and is_stirred
 }
@@ -78,8 +83,9 @@ pub spec fn Game.strings_in_sympathy(self, plucker: Int, plucked: Note) -> Int {
   })
 }
 
-// What a move does to a game. Every notebook records it, and its player's says what it was.
-pub spec fn has_played(before: Game, after: Game, seat: Int, move: Move) -> Bool {
+// What a move does to a game. Every notebook records it, and its player's says what it was, and
+// whose hand made it.
+pub spec fn has_played(before: Game, after: Game, seat: Int, move: Move, hand: Hand) -> Bool {
   entry = after.notebooks.get(seat)?.entries.last() else return false
   is_told = match move {
     :pluck(plucked) => entry.act is :plucked(told, answers)
@@ -88,21 +94,24 @@ pub spec fn has_played(before: Game, after: Game, seat: Int, move: Move) -> Bool
     :retune(string, to) => entry.act == :retuned(string, to)
   }
 
-  after.deal == before.deal and is_told and every at, book in after.notebooks {
-    has_recorded(before.notebooks[at], book, move, at == seat)
-  }
+  after.deal == before.deal
+    and is_told
+    and entry.is_by_stand_in == (hand is :stand_in)
+    and every at, book in after.notebooks {
+      has_recorded(before.notebooks[at], book, move, at == seat)
+    }
 }
 
 pub spec fn Game.why_no_move(self, seat: Int) -> Refusal {
   if @notebooks[seat].is_sunrise() { :after_sunrise } else { :not_your_turn }
 }
 
-pub fn Game.play(edit self, seat: Int, move: Move) fails Refusal {
+pub fn Game.play(edit self, seat: Int, move: Move, hand: Hand = :player) fails Refusal {
   require 0 <= seat < @notebooks.size
   claim succeeds == (old @notebooks[seat]).is_my_turn()
   claim if fails Refusal(reason) { reason == (old self).why_no_move(seat) }
   claim if fails { identical(self, old self) }
-  claim if succeeds { has_played(old self, self, seat, move) }
+  claim if succeeds { has_played(old self, self, seat, move, hand) }
 
   @check_turn(seat)
 
@@ -112,7 +121,7 @@ pub fn Game.play(edit self, seat: Int, move: Move) fails Refusal {
   }
 
   for edit book in @notebooks {
-    record(edit book, move, if book.seat == seat { act } else { :listened })
+    record(edit book, move, if book.seat == seat { act } else { :listened }, hand)
   }
 }
 
@@ -132,7 +141,7 @@ pub fn Game.pluck_due_note(edit self, seat: Int) fails Refusal {
   claim if fails Refusal(reason) { reason == (old self).why_no_move(seat) }
   claim if fails { identical(self, old self) }
   claim if succeeds {
-    has_played(old self, self, seat, :pluck((old self).due_note()))
+    has_played(old self, self, seat, :pluck((old self).due_note()), :player)
   }
 
   claim never panics
@@ -161,10 +170,17 @@ fn sound(move: Move, tuning: Tuning) -> Stirring {
   }
 }
 
-fn record(edit book: Notebook, move: Move, act: Act) {
+fn record(edit book: Notebook, move: Move, act: Act, hand: Hand) {
   if act is :retuned(string, to) { book.tuning[string] = to }
   stirring = sound(move, book.tuning)
-  book.entries.push(Entry { position: book.position(), tuning: book.tuning, stirring, act })
+  is_by_stand_in = hand is :stand_in and act is not :listened
+  book.entries.push(Entry {
+    position: book.position(),
+    tuning: book.tuning,
+    stirring,
+    act,
+    is_by_stand_in,
+  })
 }
 
 // A player may write again, until the last of them has written.
@@ -178,24 +194,30 @@ pub spec fn Game.why_no_writing(self, seat: Int) -> Refusal {
 }
 
 // What writing does to a game: it changes that player's answer, and nothing else.
-pub spec fn has_written(before: Game, after: Game, seat: Int, melody: [Note]) -> Bool {
+pub spec fn has_written(before: Game, after: Game, seat: Int, melody: [Note], hand: Hand) -> Bool {
   after.deal == before.deal and every at, book in after.notebooks {
     earlier = before.notebooks[at]
-    book == if at == seat { Notebook { ..earlier, answer: copy melody } } else { earlier }
+    book
+      == if at == seat {
+        Notebook { ..earlier, answer: copy melody, is_answer_by_stand_in: hand is :stand_in }
+      } else {
+        earlier
+      }
   }
 }
 
-pub fn Game.write(edit self, seat: Int, melody: [Note]) fails Refusal {
+pub fn Game.write(edit self, seat: Int, melody: [Note], hand: Hand = :player) fails Refusal {
   require 0 <= seat < @notebooks.size
   claim succeeds == (old self).may_write(seat, melody)
   claim if fails Refusal(reason) { reason == (old self).why_no_writing(seat) }
   claim if fails { identical(self, old self) }
-  claim if succeeds { has_written(old self, self, seat, melody) }
+  claim if succeeds { has_written(old self, self, seat, melody, hand) }
 
   if not @notebooks[seat].is_sunrise() { fail Refusal.before_sunrise }
   if @is_over() { fail Refusal.already_opened }
   if melody.size != @deal.melody.size { fail Refusal.wrong_length }
   @notebooks[seat].answer = copy melody
+  @notebooks[seat].is_answer_by_stand_in = hand is :stand_in
 }
 
 pub fn Game.is_over(self) -> Bool { @notebooks.all(book => book.answer is not none) }

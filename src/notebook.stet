@@ -6,12 +6,21 @@ pub type StringIndex = Int where 0 <= it < 3
 
 pub type Move = pluck(Note) | retune(string: StringIndex, to: Note)
 
+// Who makes a seat's move, or writes its answer.
+pub type Hand = player | stand_in
+
 // What the notebook's owner did in one minute. `answers` counts the friends' strings that moved.
 pub type Act = listened | plucked(note: Note, answers: Int) | retuned(string: StringIndex, to: Note)
 
 // One minute. `position` is the place in the melody whose minute it was, and `tuning` is how the
 // owner's strings were tuned as it ended.
-pub data Entry { position: Int, tuning: Tuning, stirring: Stirring, act: Act }
+pub data Entry {
+  position: Int,
+  tuning: Tuning,
+  stirring: Stirring,
+  act: Act,
+  is_by_stand_in: Bool = false,  // A stand-in made the owner's move for them.
+}
 
 pub data Notebook {
   form: Form,
@@ -20,6 +29,7 @@ pub data Notebook {
   tuning: Tuning,
   entries: List<Entry> = [],  // one for each minute that has passed
   answer: List<Note>? = none,
+  is_answer_by_stand_in: Bool = false,
 }
 
 pub fn Notebook.minute(self) -> Int { @entries.size }

@@ -241,9 +241,9 @@ spec fn why_not(playing: Game, seat: Int, action: Action) -> game.Refusal {
 
 spec fn has_acted(before: Game, after: Game, seat: Int, action: Action) -> Bool {
   match action {
-    :play(move) => game.has_played(before, after, seat, move)
-    :pluck_due_note => game.has_played(before, after, seat, :pluck(before.due_note()))
-    :write(melody) => game.has_written(before, after, seat, melody)
+    :play(move) => game.has_played(before, after, seat, move, :player)
+    :pluck_due_note => game.has_played(before, after, seat, :pluck(before.due_note()), :player)
+    :write(melody) => game.has_written(before, after, seat, melody, :player)
   }
 }
 

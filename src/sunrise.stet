@@ -43,7 +43,9 @@ fn answers_table(ending: Ending) -> Text {
   for book in ending.notebooks {
     answer = book.answer else panic("a game ends only when everyone has written")
     cells = List.filled_by(melody.size, at => marked(answer[at], melody[at]))
-    rows.push(["{voice.name(book.form, book.seat)} wrote"] + cells)
+    name = voice.name(book.form, book.seat)
+    heading = if book.is_answer_by_stand_in { "{name}'s stand-in wrote" } else { "{name} wrote" }
+    rows.push([heading] + cells)
   }
 
   unicode.format_table(rows, [])
@@ -51,6 +53,19 @@ fn answers_table(ending: Ending) -> Text {
 
 fn marked(written: Note, truth: Note) -> Text {
   if written == truth { written.label } else { "({written.label})" }
+}
+
+// A line for each seat in which stand-ins took any turns.
+fn stand_in_credits(ending: Ending) -> Text {
+  var lines = ""
+  for book in ending.notebooks {
+    turns = book.entries.count(entry => entry.is_by_stand_in)
+    if turns > 0 {
+      lines.add("A stand-in played {turns} of {voice.name(book.form, book.seat)}'s turns.\n")
+    }
+  }
+
+  lines
 }
 
 fn verdict(ending: Ending) -> Text {
@@ -68,7 +83,7 @@ pub fn page(ending: Ending) -> Text {
     After a pluck is the number of friends' strings that answered.
     {notebooks_table(ending)}
     {answers_table(ending)}
-    {verdict(ending)}
+    {stand_in_credits(ending)}{verdict(ending)}
     It was in raga {ending.deal.raga.title}, from seed {ending.deal.seed}.
     """
 }

@@ -37,3 +37,36 @@ test "a wrong note is pointed out" {
     It was in raga Jaunpuri, from seed 7.
     """
 }
+
+test "the page says which turns and answers were a stand-in's" {
+  dealt = deal.new(:trio, 42)
+  var playing = game.new(dealt)
+  for minute in 0..60 {
+    hand: notebook.Hand = if minute == 0 or 7 < minute < 12 or 55 < minute < 59 {
+      :stand_in
+    } else {
+      :player
+    }
+
+    playing.play(dealt.form.owner(minute % 12), :pluck(:sa), hand)
+  }
+
+  playing.write(0, dealt.melody, :stand_in)
+  expect voice.prompt(playing.notebook(0)).starts_with("Your stand-in wrote Pa Ni Re Sa ")
+  playing.write(0, dealt.melody)
+  expect voice.prompt(playing.notebook(0)).starts_with("You wrote Pa Ni Re Sa ")
+  playing.write(1, dealt.melody, :stand_in)
+  playing.write(2, dealt.melody)
+  expect page(playing.ending() else panic("all have written")).lines().last_items(9).join("\n")
+    == """
+      The melody              Pa  Ni  Re  Sa  Re  Sa  Ni  Sa  Ni  Sa  Ni  Re
+      Asha wrote              Pa  Ni  Re  Sa  Re  Sa  Ni  Sa  Ni  Sa  Ni  Re
+      Bilal's stand-in wrote  Pa  Ni  Re  Sa  Re  Sa  Ni  Sa  Ni  Sa  Ni  Re
+      Chitra wrote            Pa  Ni  Re  Sa  Re  Sa  Ni  Sa  Ni  Sa  Ni  Re
+
+      A stand-in played 1 of Asha's turns.
+      A stand-in played 7 of Chitra's turns.
+      Every notebook has it, and nobody heard a note. You all win.
+      It was in raga Nat Bhairav, from seed 42.
+      """
+}

@@ -131,7 +131,8 @@ fn known_notes(book: Notebook) -> Text {
 // What the player is to do now, or whose turn it is.
 pub fn prompt(book: Notebook) -> Text {
   if book.answer is some(answer) {
-    return "You wrote {note.labels(answer)}.\nYou can write again until everyone has written."
+    writer = if book.is_answer_by_stand_in { "Your stand-in" } else { "You" }
+    return "{writer} wrote {note.labels(answer)}.\nYou can write again until everyone has written."
   }
 
   if book.is_sunrise() {
