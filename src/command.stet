@@ -12,7 +12,7 @@ pub type Page = help | rules | notes | hint
 pub type Entrance = host(form: Form, seed: Seed?) | join(code: Text) | rejoin(code: Text, key: Text)
 
 // What only a player in a room can ask for.
-pub type Request = act(Action) | notebook | notebook_about(position: Int) | leave
+pub type Request = act(Action) | notebook | notebook_about(position: Int) | call_stand_ins | leave
 
 // Why a line isn't a command.
 pub type Mistake =
@@ -55,6 +55,7 @@ pub fn parse(line: Str) -> Command fails Mistake {
     ["notebook" | "n"] => :in_room(:notebook)
     ["notebook" | "n", number] => :in_room(:notebook_about(parse_position(number)))
     ["notebook" | "n", ..] => fail Mistake.bad_position
+    ["standin"] => :in_room(:call_stand_ins)
     ["leave"] => :in_room(:leave)
     ["quit"] => :quit
     else => fail Mistake.unknown_command

@@ -21,6 +21,8 @@ expect parse("notebook 12") == :in_room(:notebook_about(11))
 expect parse("notebook -9223372036854775808") fails :bad_position
 expect parse("write sa Re- GA") == :in_room(:act(:write([:sa, :komal_re, :ga])))
 expect parse("write Sa ? Ga") fails :bad_note
+expect parse("StandIn") == :in_room(:call_stand_ins)
+expect parse("standin Bilal") fails :unknown_command
 
 // Each of these is a word of a move, or a slip of the finger away from one.
 const verbs: List<Text> = [

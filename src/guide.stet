@@ -106,12 +106,13 @@ pub table mistake(mistake: Mistake) -> Str {
 }
 
 pub table room_refusal(refusal: room.Refusal) -> Text {
-  :no_such_room       => "No room has that code."
-  :room_is_full       => "That room's game has begun."
-  :wrong_key          => "That key fits no seat in the room."
-  :join_instead(code) => "That key fits no seat in the room. You can still come in with: join {code}"
-  :not_seated         => "Your seat has moved to the connection that rejoined with your key."
-  :not_begun          => "The game hasn't begun. There are friends still to come."
+  :no_such_room         => "No room has that code."
+  :room_is_full         => "That room's game has begun."
+  :wrong_key            => "That key fits no seat in the room."
+  :join_instead(code)   => "That key fits no seat in the room. You can still come in with: join {code}"
+  :not_seated           => "Your seat has moved to the connection that rejoined with your key."
+  :not_begun            => "The game hasn't begun. There are friends still to come."
+  :no_seat_for_stand_in => "There's no seat for a stand-in."
 }
 
 pub table game_refusal(refusal: game.Refusal) -> Str {

@@ -134,6 +134,12 @@ pub fn House.act(edit self, edit tx: Tx, place: Place, action: Action) {
   tx.wake_all(changes_to(place.code))
 }
 
+pub fn House.call_stand_ins(edit self, edit tx: Tx, place: Place) fails Refusal {
+  edit found = @rooms.get_to_edit(place.code) else fail Refusal.not_seated
+  found.room.call_stand_ins(place.ticket)
+  tx.wake_all(changes_to(place.code))
+}
+
 pub fn House.sight(self, place: Place) -> Sight? {
   (try @rooms.get(place.code)).room.sight(place.ticket)
 }

@@ -599,3 +599,124 @@ test "a player is sent the same in two games that differ in all that their strin
     expect a.without_request() == b.without_request()
   })
 }
+
+const for_bilal = "A stand-in is playing for Bilal.\n"
+const for_chitra = "A stand-in is playing for Chitra.\n"
+const no_seat = "There's no seat for a stand-in.\n"
+
+// Has each guest join in turn, and returns the lines that get their seats back.
+fn seat_guests(code: Str, guests: [Text]) -> List<Text> {
+  guests.map(guest => way_back(send(guest, "join {code}\n")).1)
+}
+
+test "a stand-in fills a free seat for good, and plays its turns at once" with scenarios {
+  with_server(() => {
+    code = host("a", "2 42")
+    begun = send("a", "standin\n")
+    expect begun.starts_with(for_bilal) and begun.count(for_bilal) == 1
+    expect begun.contains("> 5.00, your turn.")
+    expect send("b", "join {code}\n").ends_with("That room's game has begun.\n")
+    expect send("b", "rejoin {code} {"0".repeat(32)}\n") == hung_up_on
+
+    for count in ["1 string", "no strings", "1 string", "1 string", "no strings"] {
+      expect after("far away ", send("a", "pluck\n")) == "{count} answered."
+    }
+
+    reply = send("a", "pluck\n")
+    expect after("far away ", reply) == "1 string answered."
+    for minute in 6..10 {
+      expect reply.contains("5.0{minute}, all three strings still.")
+    }
+
+    expect reply.contains("5.10, second and third strings barely, first still.")
+    expect reply.contains("5.11, third string barely, first and second still.")
+    expect reply.contains("> 5.12, your turn.")
+    expect not reply.contains("I retuned") and reply.count("I plucked") == 1
+  })
+}
+
+test "rejoining sends a stand-in away, and none comes back uncalled" with scenarios {
+  with_server(() => {
+    rejoin = seat_guests(host("a", "3 42"), ["b"])[0]
+    close("b")
+    _ = receive("a")
+    expect send("a", "standin\n").starts_with("{for_bilal}{for_chitra}")
+    expect send("a", "pluck\n".repeat(4)).contains("> 5.12, your turn.")
+    reread = send("a", "notebook\n")
+    expect reread.contains("{for_bilal}{for_chitra}> 5.12,") and not reread.contains("stepped out")
+
+    back = send("b", rejoin)
+    expect receive("a") == "Bilal is here.\n"
+    expect back.contains("5.04, I retuned the first string to Ga.")
+    expect back.lines()
+        .filter_map(line => line.trim().strip_prefix("I plucked ")?.cut(',').0)
+        .join(" ")
+      == "Sa Ni Sa"
+    expect back.ends_with("{for_chitra}It's 5.12, and Asha's turn. Your strings are Ga Re Sa.\n")
+
+    close("b")
+    _ = send("a", "pluck\n".repeat(4))
+    wait(24h)
+    expect send("a", "notebook\n").contains("It's 5.16, and Bilal's turn.")
+  })
+}
+
+test "anyone seated may call a stand-in, if there's a seat for one" with scenarios {
+  with_server(() => {
+    rejoin = seat_guests(host("a", "3 42"), ["b", "c"])[0]
+    _ = send("a", "pluck\n".repeat(4))
+    _ = send("b", "retune 1 Sa\nleave\n")
+    for player in ["a", "c"] { _ = receive(player) }
+    reply = send("c", "standin\n")
+    expect reply.starts_with(for_bilal) and reply.contains("> 5.08, your turn.")
+    expect receive("a").starts_with(for_bilal)
+
+    expect send("a", "standin\n") == no_seat
+    expect receive("c") == ""
+    _ = send("d", "practice 5\n")
+    expect send("d", "standin\n") == no_seat
+    expect send("b", "standin\n") == "You aren't in a room. Type practice, host or join.\n"
+
+    _ = send("b", rejoin)
+    expect send("b", "notebook 6\n").starts_with("5.05, I retuned the third string to Ga.")
+    expect send("b", "notebook 7\n").contains("I plucked Ni,")
+    expect send("b", "notebook 8\n").contains("I plucked Sa,")
+  })
+}
+
+test "a stand-in that's called late only tunes in its own time" with scenarios {
+  with_server(() => {
+    (code, a_rejoin) = way_back(send("a", "host 2 42\n"))
+    b_rejoin = seat_guests(code, ["b"])[0]
+    for player in ["a", "b", "a"] { _ = send(player, "pluck\n".repeat(6)) }
+    close("b")
+    expect send("a", "standin\n").contains("> 5.24, your turn.")
+    expect send("a", "pluck\n".repeat(6)).contains("> 5.36, your turn.")
+    close("a")
+
+    back = send("b", b_rejoin)
+    expect after("5.23, ", back).ends_with("[note 12; Ma Ga- Pa]")
+    expect back.contains("5.30, I retuned the third string to Re-.")
+    expect back.count("I retuned") == 1 and back.count("I plucked") == 6 + 6 + 5
+    wait(24h)
+    expect send("b", "notebook\n").contains("It's 5.36, and Asha's turn.")
+    expect send("b", "standin\n").contains("> 5.42, your turn.")
+    expect send("a", a_rejoin).contains("It's 5.42, and Bilal's turn.")
+  })
+}
+
+test "a player who rejoins just as a stand-in is called ends in the seat" with scenarios {
+  with_server(() => {
+    rejoin = seat_guests(host("a", "2"), ["b"])[0]
+    close("b")
+    for player in ["a", "b"] { _ = receive(player) }
+    lines: List<(Text, Text)> = [("a", "standin\n"), ("b", rejoin)]
+    replies = simulate(only: [], () => tasks.map(lines, ((player, line)) => send(player, line)))
+    expect replies[0].count(for_bilal) + replies[0].count(no_seat) == 1
+    expect replies[0].count("Bilal is here.\n") == 1 and replies[1].starts_with("You are Bilal")
+
+    _ = send("a", "pluck\n".repeat(6))
+    expect receive("b").contains("> 5.06, your turn.")
+    expect send("a", "notebook\n").contains("It's 5.06, and Bilal's turn.")
+  })
+}

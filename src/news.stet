@@ -18,16 +18,16 @@ pub fn arrival(code: Str, sight: Sight) -> List<Text> {
 // The player's whole notebook, and who or what everyone is waiting for.
 pub fn status(sight: Sight) -> List<Text> {
   if sight.ending is some(ending) { return ["", sunrise.page(ending)] }
-  book = sight.notebook else return kept_seats(sight) + [waiting_for_friends(sight)]
-  [""] + voice.all_lines(book) + kept_seats(sight) + [voice.prompt(book)]
+  book = sight.notebook else return absences(sight) + [waiting_for_friends(sight)]
+  [""] + voice.all_lines(book) + absences(sight) + [voice.prompt(book)]
 }
 
 pub fn between(before: Sight, now: Sight) -> List<Text> {
   if before == now { return [] }
-  if now.ending is not none { return status(now) }
   var lines = comings_and_goings(before, now)
+  if now.ending is not none { return lines + status(now) }
   book = now.notebook else return lines + [waiting_for_friends(now)]
-  earlier = before.notebook else return lines + status(now)
+  earlier = before.notebook else return lines + status(now).filter(line => not lines.has(line))
   lines.append(voice.lines_since(book, earlier.minute()))
   for seat, has_written in now.has_written {
     if has_written == before.has_written[seat] { continue }
@@ -65,21 +65,24 @@ fn whereabouts(sight: Sight, seat: Int) -> Text {
     :here => "{name} is here."
     :kept => "{name} has stepped out, and their seat is kept."
     :free => "{name} has stepped out."
+    :stand_in => "A stand-in is playing for {name}."
   }
 }
 
-fn kept_seats(sight: Sight) -> List<Text> {
+fn absences(sight: Sight) -> List<Text> {
   var lines = List<Text>()
   for seat, presence in sight.presences {
-    if presence is :kept { lines.push(whereabouts(sight, seat)) }
+    if presence is :kept | :stand_in { lines.push(whereabouts(sight, seat)) }
   }
 
   lines
 }
 
+// Once the game is over only a stand-in is news, since its answer may be what ended it.
 fn comings_and_goings(before: Sight, now: Sight) -> List<Text> {
   var lines = List<Text>()
   for seat, presence in now.presences {
+    if now.ending is not none and presence is not :stand_in { continue }
     if presence != before.presences[seat] { lines.push(whereabouts(now, seat)) }
   }
 

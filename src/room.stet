@@ -6,6 +6,7 @@ import ./deal { Form, Seed }
 import ./game { Ending, Game }
 import ./note { Note, Stirring }
 import ./notebook { Move, Notebook }
+import ./stand_in
 import ./teacher
 
 // Stands for one connection's stay in a seat. No two stays have the same one.
@@ -15,21 +16,35 @@ pub type Ticket = distinct Int
 pub const key_size = 32
 
 // A seat that has been taken has a key, with which its player can get it back.
-type Seat { key: Text? = none, holder: Ticket? = none, is_teacher: Bool = false }
+type Seat {
+  key: Text? = none,
+  holder: Ticket? = none,
+  is_teacher: Bool = false,
+  has_stand_in: Bool = false,
+}
 
-// A seat is `kept` for a player who isn't connected.
-pub type Presence = free | kept | here
+// A seat is `kept` for a player who isn't connected, and has no stand-in.
+pub type Presence = free | kept | here | stand_in
 
 fn Seat.presence(self) -> Presence {
-  if @is_teacher or @holder is not none { :here } else if @key is not none { :kept } else { :free }
+  if @is_teacher or @holder is not none { return :here }
+  if @has_stand_in { :stand_in } else if @key is not none { :kept } else { :free }
 }
 
 fn Seat.is_free(self) -> Bool { @presence() is :free }
 
+fn Seat.is_unattended(self) -> Bool { @presence() is :free | :kept }
+
 fn is_everyone_here(seats: [Seat]) -> Bool { seats.all(seat => seat.presence() is :here) }
 
 spec fn has_everyone(seats: [Seat]) -> Bool {
-  every seat in seats { seat.is_teacher or seat.holder is not none }
+  every seat in seats {
+    seat.is_teacher or seat.holder is not none or seat.has_stand_in
+  }
+}
+
+spec fn has_no_stand_in(seats: [Seat]) -> Bool {
+  every seat in seats { not seat.has_stand_in }
 }
 
 pub type Room {
@@ -40,12 +55,13 @@ pub type Room {
 }
   claim @seats.size == @game.form().players
   claim if @has_begun {
-    every seat in @seats { seat.is_teacher or seat.key is not none }
+    every seat in @seats { seat.is_teacher or seat.key is not none or seat.has_stand_in }
   } else {
-    not has_everyone(@seats) and not @game.is_over()
+    not has_everyone(@seats) and not @game.is_over() and has_no_stand_in(@seats)
   }
 
-  // The game begins at the moment when every seat has a player connected, and stays begun.
+  // The game begins at the moment when every seat has a player connected or a stand-in, and stays
+  // begun.
   claim every method { @has_begun == (old @has_begun or has_everyone(@seats)) }
 
   // Whoever sits down has a key of full length, and no key opens the teacher's seat.
@@ -88,6 +104,7 @@ pub type Refusal =
   | join_instead(code: Text)  // The key is wrong, but the game hasn't begun.
   | not_seated
   | not_begun
+  | no_seat_for_stand_in
 
 // What a player can do to the game.
 pub type Action = play(Move) | pluck_due_note | write(List<Note>)
@@ -132,6 +149,12 @@ fn let_teacher_play(edit playing: Game) {
 
   if playing.form() is not :practice { return }
   teacher.take_turns(edit playing) catch _ { panic("the teacher only does what the rules allow") }
+}
+
+fn let_stand_ins_play(edit playing: Game, seats: [Seat]) {
+  stand_in.take_turns(edit playing, seats.map(seat => seat.has_stand_in)) catch _ {
+    panic("a stand-in only does what the rules allow")
+  }
 }
 
 fn Room.seat_of(self, ticket: Ticket) -> Int? { @seats.find_where(seat => seat.holder == ticket) }
@@ -187,7 +210,8 @@ pub fn Room.join(edit self, ticket: Ticket, key: Str) fails Refusal {
   @has_begun = is_everyone_here(@seats)
 }
 
-// This takes the seat from any connection that still holds it, which may have died unnoticed.
+// This takes the seat from its stand-in, or from any connection that still holds it, which may have
+// died unnoticed.
 pub fn Room.rejoin(edit self, ticket: Ticket, key: Str) fails Refusal {
   require not @is_seated(ticket)
   claim succeeds == any seat in old @seats { seat.key == key }
@@ -201,6 +225,7 @@ pub fn Room.rejoin(edit self, ticket: Ticket, key: Str) fails Refusal {
   seat = @seats.find_where(seat => seat.key is some(own) and sha256.constant_time_eq(own, key))
     else fail Refusal.wrong_key
   @seats[seat].holder = ticket
+  @seats[seat].has_stand_in = false
   if is_everyone_here(@seats) { @has_begun = true }
 }
 
@@ -226,6 +251,18 @@ pub fn Room.leave(edit self, ticket: Ticket) {
 
   seat = @seat_of(ticket) else return
   if @has_begun { @seats[seat].holder = none } else { @seats[seat] = Seat {} }
+}
+
+// Puts a stand-in in every seat that has neither a player connected nor a stand-in already.
+pub fn Room.call_stand_ins(edit self, ticket: Ticket) fails Refusal {
+  if not @is_seated(ticket) { fail Refusal.not_seated }
+  if not @seats.any(seat => seat.is_unattended()) { fail Refusal.no_seat_for_stand_in }
+  for edit seat in @seats {
+    if seat.is_unattended() { seat.has_stand_in = true }
+  }
+
+  @has_begun = true
+  let_stand_ins_play(edit @game, @seats)
 }
 
 spec fn is_allowed(playing: Game, seat: Int, action: Action) -> Bool {
@@ -289,6 +326,7 @@ pub fn Room.act(edit self, ticket: Ticket, action: Action) fails Refusal | game.
   }
 
   let_teacher_play(edit @game)
+  let_stand_ins_play(edit @game, @seats)
 }
 
 // Returns none if the ticket doesn't hold a seat here.

@@ -131,6 +131,7 @@ fn stay_in_room(edit connection: Connection, place: Place) -> Exit {
         return :hang_up
       }
       :in_room(:act(action)) => act(edit connection, place, action)
+      :in_room(:call_stand_ins) => call_stand_ins(edit connection, place)
       :in_room(:notebook) => say_lines(edit connection, news.status(shown))
       :in_room(:notebook_about(position)) => say_lines(edit connection, news.about(shown, position))
       :in_room(:leave) => {
@@ -162,6 +163,12 @@ fn act(edit connection: Connection, place: Place, action: Action) {
   }
 
   if action is :write(melody) { say(edit connection, "You wrote {note.labels(melody)}.") }
+}
+
+fn call_stand_ins(edit connection: Connection, place: Place) {
+  shared_state.change(Shared, (house, tx) => house.call_stand_ins(edit tx, place)) catch refusal {
+    say(edit connection, guide.room_refusal(refusal))
+  }
 }
 
 fn look(place: Place) -> Sight? { shared_state.read(Shared, house => house.sight(place)) }
