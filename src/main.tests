@@ -3,7 +3,9 @@ import tasks
 import server/scenarios { checkpoint, close, send_sigterm, wait, write_bytes }
 import ./deal
 import ./note { Note }
+import ./game
 import ./notebook { Move }
+import ./sure_way
 
 fn with_server(scenario: fn()) {
   scenarios.run(main, settings: ["--listen", "127.0.0.1:8090"], scenario)
@@ -494,8 +496,7 @@ test "a practice round plays every move and answer as it was typed" (
 
     expect send("a", "write {note.labels(answer[1..])}\n").starts_with("Write the whole melody")
     last_page = send("a", "write {note.labels(answer)}\n")
-    written = after("Pupil wrote", last_page).words().map(word => "{word.trim_chars(brackets)}")
-    expect written.join(" ") == note.labels(answer)
+    expect written("Pupil wrote", last_page) == note.labels(answer)
   })
 }
 
@@ -718,5 +719,116 @@ test "a player who rejoins just as a stand-in is called ends in the seat" with s
     _ = send("a", "pluck\n".repeat(6))
     expect receive("b").contains("> 5.06, your turn.")
     expect send("a", "notebook\n").contains("It's 5.06, and Bilal's turn.")
+  })
+}
+
+const duet_42 = "Pa Ni Dha- Pa Ma+ Ga- Ma+ Pa Ga- Pa Ga- Re-"
+const trio_42 = "Pa Ni Re Sa Re Sa Ni Sa Ni Sa Ni Re"
+
+// Has these players, from the first seat on, follow the hint until sunrise in a game of seed 42.
+// Returns all that the first of them is sent in reply.
+fn follow_hint(form: deal.Form, players: [Text]) -> Text {
+  var playing = game.new(deal.new(form, 42)), told = ""
+  for minute in 0..60 {
+    seat = form.owner(minute % 12)
+    move = sure_way.next_move(playing.notebook(seat)) else panic("it's their turn")
+    playing.play(seat, move)
+    reply = send(players.get(seat) else continue, match move {
+      :pluck(_) => "pluck\n"
+      :retune(string, to) => "retune {string + 1} {to.label}\n"
+    })
+
+    if seat == 0 { told.add(reply) }
+  }
+
+  told
+}
+
+// Returns the notes of one row of the last page.
+fn written(heading: Str, page: Str) -> Text {
+  after("\n{heading} ", page).words().map(word => "{word.trim_chars(brackets)}").join(" ")
+}
+
+test "a player can win alone with a stand-in, by following the hint" with scenarios {
+  with_server(() => {
+    _ = send("a", "host 2 42\nstandin\n")
+    told = follow_hint(:duet, ["a"])
+    expect told.contains("Bilal has written it down.\n6.00, sunrise.")
+    wait(24h)
+    expect not "{told}{send("a", "notebook\n")}".contains("wrote")
+
+    page = send("a", "write {duet_42}\n")
+    expect page.contains("You all win.") and written("Bilal's stand-in wrote", page) == duet_42
+    expect page.contains("\nA stand-in played 30 of Bilal's turns.\n")
+    expect page.count("A stand-in played") == 1 and written("Asha wrote", page) == duet_42
+  })
+}
+
+test "a stand-in that heard too little loses the game" with scenarios {
+  plucks = Map.of_pairs([(0, "Pa"), (12, "Sa"), (13, "Ni"), (24, "Pa"), (37, "Sa")])
+  with_server(() => {
+    _ = send("a", "host 2 42\nstandin\n")
+    for minute in 0..60 {
+      if minute % 12 >= 6 { continue }
+      _ = send("a", plucks.get(minute).map(plucked => "pluck {plucked}\n") else "retune 1 Dha\n")
+    }
+
+    page = send("a", "write {duet_42}\n")
+    expect written("Bilal's stand-in wrote", page) == "Pa Ni Re- Re- Re- Re- Ma+ Pa Ga- Pa Ga- Re-"
+    expect page.contains("slips away")
+  })
+}
+
+test "at sunrise a stand-in writes only where there's no answer, and its player can write again"
+    with scenarios {
+  writes_again = each(false, true)
+  with_server(() => {
+    rejoins = seat_guests(host("a", "3 42"), ["b", "c"])
+    _ = follow_hint(:trio, ["a", "b", "c"])
+    _ = send("b", "write {"Sa ".repeat(12)}\n")
+    for player in ["b", "c"] { close(player) }
+    _ = receive("a")
+    expect send("a", "standin\n") == "{for_bilal}{for_chitra}Chitra has written it down.\n"
+    expect send("c", rejoins[1]).ends_with("""
+      {for_bilal}Your stand-in wrote {trio_42}.
+      You can write again until everyone has written.
+
+      """)
+    if writes_again {
+      expect send("c", "write {trio_42}\n") == "You wrote {trio_42}.\n"
+    }
+
+    expect receive("a") == "Chitra is here.\n"
+
+    page = send("a", "write {trio_42}\n").trim_prefix("You wrote {trio_42}.\n")
+    expect page.contains("slips away") and not page.contains("A stand-in played")
+    expect written("Bilal wrote", page) == "Sa ".repeat(12).trim()
+    expect written(if writes_again { "Chitra wrote" } else { "Chitra's stand-in wrote" }, page)
+      == trio_42
+    expect send("b", rejoins[0]).ends_with(page)
+  })
+}
+
+test "everyone is told of a stand-in whose answer ends the game" with scenarios {
+  with_server(() => {
+    _ = seat_guests(host("a", "3 42"), ["b", "c"])
+    _ = follow_hint(:trio, ["a", "b", "c"])
+    close("c")
+    for player in ["a", "b"] { _ = send(player, "write {trio_42}\n") }
+    _ = receive("a")
+    page = send("b", "standin\n")
+    expect page.starts_with("{for_chitra}\nThe sun is up") and page.contains("You all win.")
+    expect receive("a") == page
+  })
+}
+
+test "of two who call a stand-in at once, one is refused, and both are told of it once"
+    with scenarios {
+  with_server(() => {
+    _ = seat_guests(host("a", "3 42"), ["b"])
+    _ = receive("a")
+    replies = simulate(only: [], () => tasks.map(["a", "b"], player => send(player, "standin\n")))
+    expect replies.all(reply => reply.count(for_chitra) == 1 and has_phrase(reply))
+    expect replies.sum(reply => reply.count(no_seat)) == 1
   })
 }
