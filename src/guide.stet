@@ -35,6 +35,7 @@ const help = """
     write NOTE NOTE ...  write down the whole melody
   At any time
     notebook [NUMBER]    (or n) reread it all, or what it says of one note
+    standin              have a stand-in play for each friend who isn't there
     rules                how the game goes
     notes                the twelve notes, and which are a fifth apart
     hint                 a way that always works (it spoils the search)
@@ -57,6 +58,13 @@ const rules = """
   each retuning is a note that your friends don't get.
 
   At sunrise everyone writes the melody down. You win together or not at all.
+
+  If a friend isn't there, before or during the game, anyone can type standin.
+  It costs no turn, and puts a stand-in in every seat with nobody connected. A
+  stand-in knows only its seat's notebook, follows the hint, and writes its best
+  guess at sunrise, which counts like anyone's. A seat that was free is its own
+  to the end. Otherwise rejoin sends it away, and what it did stays done, though
+  you can write again until everyone has written.
   """
 
 fn hint() -> Text {
@@ -88,6 +96,7 @@ pub const practice_advice = """
   some plucking, so that she hears each of yours at least once (pluck).
   """
 
+pub const stand_in_reminder = "To have a stand-in play for whoever is missing, type: standin"
 pub const after_game = "\nYou're back at the door. Host or join another game, or quit."
 pub const not_in_a_room = "You aren't in a room. Type practice, host or join."
 pub const already_in_a_room = "You're already in a room. Type leave to step out."

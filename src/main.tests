@@ -52,6 +52,7 @@ fn play_duet_to_sunrise() {
 const duet_melody = "Dha- Pa Dha- Sa Re Ga- Re Ga- Re Ma Ga- Pa"
 
 const not_begun = "The game hasn't begun. There are friends still to come.\n"
+const reminder = "To have a stand-in play for whoever is missing, type: standin\n"
 const hung_up_on = "That key fits no seat in the room.\nGoodbye.\n"
 
 fn has_phrase(text: Str) -> Bool { text.contains("I know these") }
@@ -65,6 +66,7 @@ test "a visitor is welcomed, can mistype, and can look up the notes" with scenar
       == "That line is too long to be a command.\nYou aren't in a room. Type practice, host or join.\n"
     expect send("a", "hint\n").contains("The third time round, tune to Re- Ga- Ma.")
     expect send("a", "hint\n").contains("The order of the strings doesn't matter")
+    for page in ["help", "rules"] { expect send("a", "{page}\n").contains("standin") }
     expect write_bytes("a", "quit\n", 1s).is_closed()
   })
 }
@@ -91,10 +93,10 @@ test "the game begins when everyone is there, and each is shown only their own p
       If you're cut off, come back with: rejoin {code} {after("rejoin {code} ", arrival)}
       This deal is from seed 7, by request.
       Friends come in by typing: join {code}
-      Waiting for 1 more friend.
+      {reminder}Waiting for 1 more friend.
 
       """
-    expect receive("a") == "Bilal is here.\nWaiting for 1 more friend.\n"
+    expect receive("a") == "Bilal is here.\n{reminder}Waiting for 1 more friend.\n"
 
     expect send("c", "join {code}\n").contains("\n  ? ? ? ? ? ? ? ? Ga- Ma Pa Dha-\n")
     expect receive("b").contains("\n  ? ? ? ? Ma Dha- Pa Ma ? ? ? ?\n")
@@ -111,7 +113,7 @@ test "leaving before the game frees the seat, and the last to leave closes the r
     _ = send("b", "join {code}\n")
     wait(3h)
     _ = send("a", each("leave\n", "quit\n"))
-    expect receive("b") == "Asha has stepped out.\nWaiting for 2 more friends.\n"
+    expect receive("b") == "Asha has stepped out.\n{reminder}Waiting for 2 more friends.\n"
     expect send("c", "join {code}\n").contains("You are Asha")
     _ = send("b", "leave\n")
     _ = send("c", "quit\n")
@@ -169,7 +171,7 @@ test "there's no playing before the room is full" with scenarios {
   with_server(() => {
     _ = host("a", "2")
     expect send("a", "pluck\n") == not_begun
-    expect send("a", "notebook\nnotebook 1\n") == "Waiting for 1 more friend.\n".repeat(2)
+    expect send("a", "notebook\nnotebook 1\n") == "{reminder}Waiting for 1 more friend.\n".repeat(2)
   })
 }
 
@@ -251,9 +253,9 @@ test "a seat is kept for a player who is cut off before the room is full" with s
     _ = send("b", "join {code}\n")
     close("a")
     expect receive("b")
-      == "Asha has stepped out, and their seat is kept.\nWaiting for 2 more friends.\n"
+      == "Asha has stepped out, and their seat is kept.\n{reminder}Waiting for 2 more friends.\n"
     expect send("a", rejoin).contains("You are Asha")
-    expect receive("b") == "Asha is here.\nWaiting for 1 more friend.\n"
+    expect receive("b") == "Asha is here.\n{reminder}Waiting for 1 more friend.\n"
   })
 }
 
@@ -262,11 +264,13 @@ test "friends can take the free seats of a host who was cut off, and the game wa
   with_server(() => {
     (code, rejoin) = way_back(send("a", "host 3 7\n"))
     close("a")
-    expect send("b", "join {code}\n")
-      .ends_with("Asha has stepped out, and their seat is kept.\nWaiting for 2 more friends.\n")
+    expect send("b", "join {code}\n").ends_with(
+      "Asha has stepped out, and their seat is kept.\n{reminder}Waiting for 2 more friends.\n"
+    )
     _ = send("b", "leave\n")
     expect send("b", "join {code}\n").starts_with("You are Bilal")
-    expect send("c", "join {code}\n").ends_with("their seat is kept.\nWaiting for 1 more friend.\n")
+    expect send("c", "join {code}\n")
+      .ends_with("their seat is kept.\n{reminder}Waiting for 1 more friend.\n")
     expect send("a", rejoin).contains("\n  Sa Re Sa Re ? ? ? ? ? ? ? ?\n")
     expect send("d", "join {code}\n").ends_with("That room's game has begun.\n")
     expect send("a", "p\n").contains("I plucked Sa,")
@@ -355,7 +359,7 @@ test "a free seat goes before a kept one" with scenarios {
     b_rejoin = way_back(send("b", "join {code}\n")).1
     _ = send("c", "join {code}\n")
     _ = send("b", "leave\n")
-    expect receive("c") == "Bilal has stepped out.\nWaiting for 2 more friends.\n"
+    expect receive("c") == "Bilal has stepped out.\n{reminder}Waiting for 2 more friends.\n"
     d = send("d", "join {code}\n")
     expect d.contains("You are Bilal") and not has_phrase(d)
 
@@ -830,5 +834,38 @@ test "of two who call a stand-in at once, one is refused, and both are told of i
     replies = simulate(only: [], () => tasks.map(["a", "b"], player => send(player, "standin\n")))
     expect replies.all(reply => reply.count(for_chitra) == 1 and has_phrase(reply))
     expect replies.sum(reply => reply.count(no_seat)) == 1
+  })
+}
+
+const bilal_is_away = "Bilal has stepped out, and their seat is kept.\n"
+
+test "a player is reminded of stand-ins while it's an absent friend's turn" with scenarios {
+  with_server(() => {
+    rejoin = begin_duet()
+    close("b")
+    expect not send("a", "{"p\n".repeat(5)}notebook\n").contains(reminder)
+    expect send("a", "p\n").ends_with("-- Bilal's minutes: notes 7 to 12 --\n{reminder}")
+    expect send("a", "notebook\n").contains("{bilal_is_away}{reminder}It's 5.06,")
+    expect not send("b", rejoin).contains(reminder)
+    expect receive("a") == "Bilal is here.\n"
+    close("b")
+    expect receive("a") == "{bilal_is_away}{reminder}"
+    expect not send("a", "standin\nnotebook\n").contains(reminder)
+  })
+}
+
+test "a player is reminded of stand-ins at sunrise, until an absent friend has written"
+    with scenarios {
+  with_server(() => {
+    rejoin = begin_duet()
+    play_duet_to_sunrise()
+    _ = receive("a")
+    close("b")
+    expect receive("a") == "{bilal_is_away}{reminder}"
+    expect send("a", "notebook\n").contains("{bilal_is_away}{reminder}6.00, sunrise.")
+    _ = send("b", "{rejoin}write {duet_melody}\n")
+    _ = receive("a")
+    close("b")
+    expect receive("a") == bilal_is_away
   })
 }

@@ -1,6 +1,7 @@
 // Tells a player how their room has changed. All that they're sent about it comes from a Sight, so
 // a slow reader needs no queue: they're told the difference whenever they catch up.
 import ./guide
+import ./notebook { Notebook }
 import ./room { Sight }
 import ./sunrise
 import ./voice
@@ -18,15 +19,15 @@ pub fn arrival(code: Str, sight: Sight) -> List<Text> {
 // The player's whole notebook, and who or what everyone is waiting for.
 pub fn status(sight: Sight) -> List<Text> {
   if sight.ending is some(ending) { return ["", sunrise.page(ending)] }
-  book = sight.notebook else return absences(sight) + [waiting_for_friends(sight)]
-  [""] + voice.all_lines(book) + absences(sight) + [voice.prompt(book)]
+  book = sight.notebook else return absences(sight) + waiting_for_friends(sight)
+  [""] + voice.all_lines(book) + absences(sight) + reminder(sight, book) + [voice.prompt(book)]
 }
 
 pub fn between(before: Sight, now: Sight) -> List<Text> {
   if before == now { return [] }
   var lines = comings_and_goings(before, now)
   if now.ending is not none { return lines + status(now) }
-  book = now.notebook else return lines + [waiting_for_friends(now)]
+  book = now.notebook else return lines + waiting_for_friends(now)
   earlier = before.notebook else return lines + status(now).filter(line => not lines.has(line))
   lines.append(voice.lines_since(book, earlier.minute()))
   for seat, has_written in now.has_written {
@@ -40,6 +41,7 @@ pub fn between(before: Sight, now: Sight) -> List<Text> {
     )
   }
 
+  lines.append(reminder(now, book))
   if book.minute() > earlier.minute() and (book.is_my_turn() or book.is_sunrise()) {
     lines.push(voice.prompt(book))
   }
@@ -49,14 +51,29 @@ pub fn between(before: Sight, now: Sight) -> List<Text> {
 
 // The player's entries about one position of the melody.
 pub fn about(sight: Sight, position: Int) -> List<Text> {
-  book = sight.notebook else return [waiting_for_friends(sight)]
+  book = sight.notebook else return waiting_for_friends(sight)
   size = sight.form.melody_size()
   if position < size { voice.lines_about(book, position) } else { ["The melody has {size} notes."] }
 }
 
-fn waiting_for_friends(sight: Sight) -> Text {
+fn waiting_for_friends(sight: Sight) -> List<Text> {
   missing = sight.presences.count(presence => presence is not :here)
-  "Waiting for {missing.with_noun("more friend", "more friends")}."
+  [guide.stand_in_reminder, "Waiting for {missing.with_noun("more friend", "more friends")}."]
+}
+
+// This is empty unless the game is waiting for the move or the answer of a friend who's away.
+fn reminder(sight: Sight, book: Notebook) -> List<Text> {
+  for seat, presence in sight.presences {
+    is_awaited = if book.is_sunrise() {
+      not sight.has_written[seat]
+    } else {
+      sight.form.owner(book.position()) == seat
+    }
+
+    if is_awaited and presence is :kept { return [guide.stand_in_reminder] }
+  }
+
+  []
 }
 
 fn whereabouts(sight: Sight, seat: Int) -> Text {
