@@ -52,6 +52,16 @@ test "a room whose host was cut off isn't among the empty ones once a friend has
   expect house.sight(guest)?.presences == [:kept, :here, :free]
 }
 
+test "a room with only stand-ins counts as empty" {
+  var house = House { max_empty_rooms: 1 }, tx = Tx.for_test()
+  host = house.host(edit tx, home, room.new(:quartet, none, 7))
+  house.call_stand_ins(edit tx, host)
+  house.leave(edit tx, host, each(Parting.all))
+  expect house.rooms.has(host.code)
+  _ = house.abandon_a_game(edit tx)
+  expect not house.rooms.has(host.code)
+}
+
 // One way to leave a room empty. Its players get no further than the friends who come allow.
 data Visit { form: Form, guests: Guests, is_played_out: Bool, parting: Parting }
 type Guests = Int where 0 <= it <= 3
@@ -176,7 +186,7 @@ test "two million guesses a second would take a year to find one of ten waiting 
 }
 
 // A plain model of who sits where, written from NOTES.md. It keeps two empty rooms.
-data Chair { key: Text? = none, holder: Ticket? = none }
+data Chair { key: Text? = none, holder: Ticket? = none, has_stand_in: Bool = false }
 
 data Model {
   rooms: Map<Text, List<Chair>> = Map(),
@@ -188,6 +198,21 @@ fn Model.sit(edit self, place: Place, seat: Int, key: Str) {
   @rooms[place.code][seat] = Chair { key, holder: place.ticket }
   @emptied.retain(code => code != place.code)
   if @rooms[place.code].all(chair => chair.holder is not none) { @begun.add(place.code) }
+}
+
+// Returns why no stand-in came, if none did.
+fn Model.call_stand_ins(edit self, place: Place) -> Refusal? {
+  if @find(place.code, chair => chair.holder == place.ticket) is none { return :not_seated }
+  var has_come = false
+  for edit chair in @rooms[place.code] {
+    if chair.holder is none and not chair.has_stand_in {
+      chair.has_stand_in = true
+      has_come = true
+    }
+  }
+
+  @begun.add(place.code)
+  if has_come { none } else { :no_seat_for_stand_in }
 }
 
 fn Model.find(self, code: Str, matches: fn(Chair) -> Bool) -> Int? {
@@ -221,7 +246,14 @@ fn Model.leave(edit self, place: Place, parting: Parting) {
 
 // A step uses the code, the key or the ticket of a recent stay, which may have ended.
 type Recent = Int where 0 <= it < 5
-type Step = host(players: Players) | join(Recent) | rejoin(Recent) | leave(Recent, Parting)
+
+type Step =
+  | host(players: Players)
+  | join(Recent)
+  | rejoin(Recent)
+  | leave(Recent, Parting)
+  | standin(Recent)
+
 type Players = Int where 2 <= it <= 4
 data Stay { place: Place, key: Text }
 
@@ -254,6 +286,13 @@ fn take_step(edit house: House, edit model: Model, edit stays: List<Stay>, step:
       house.leave(edit tx, place, parting)
       return model.leave(place, parting)
     }
+    :standin(recent) => {
+      place = pick(stays, recent).place
+      var refused: Refusal? = none
+      house.call_stand_ins(edit tx, place) catch refusal { refused = refusal }
+      expect refused == model.call_stand_ins(place)
+      return
+    }
   }
 
   expect (entered is none) == (seat is none)
@@ -284,7 +323,8 @@ fn compare_with_model(steps: [Step]) {
       expect (sight.notebook is not none) == model.begun.has(code)
       for at, chair in model.rooms[code] {
         expect (sight.presences[at] is :here) == (chair.holder is not none)
-        expect (sight.presences[at] is :free) == (chair.key is none)
+        expect (sight.presences[at] is :free) == (chair.key is none and not chair.has_stand_in)
+        expect (sight.presences[at] is :stand_in) == chair.has_stand_in
       }
     }
   }

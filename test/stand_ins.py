@@ -1,0 +1,128 @@
+#!/usr/bin/env python3
+"""Plays games against the built server, in which players drop and stand-ins come and go at random.
+
+Everyone follows the hint, and writes what their own notebook settles. Players choose among all the
+retunings that the hint allows, and not just the one that a stand-in would make. The script keeps
+its own count of whose turn it is and who took it, and shares no code with the server.
+"""
+import concurrent.futures
+import os
+import random
+import re
+import socket
+import subprocess
+
+PORT = int(os.environ["PORT"])
+GAMES = int(os.environ.get("GAMES", 300))
+NOTES = "Sa Re- Re Ga- Ga Ma Ma+ Pa Dha- Dha Ni- Ni".split()
+NAMES = ["Asha", "Bilal", "Chitra", "Dev"]
+WANTED = {0: ["Sa", "Re", "Ga"], 2: ["Re-", "Ga-", "Ma"]}
+
+
+class Player:
+    def __init__(self, line):
+        self.socket = socket.create_connection(("127.0.0.1", PORT), 30)
+        self.reader = self.socket.makefile()
+        self.way_back = re.search(r"rejoin \w+ \w+", self.ask(line))[0]
+
+    def ask(self, line):
+        """Returns all that's sent up to the end of the reply, which a mistyped line marks."""
+        self.socket.sendall(f"{line}\nhello\n".encode())
+        text = ""
+        for reply in self.reader:
+            if reply.startswith("That isn't a command"):
+                return text
+            text += reply
+        raise AssertionError(f"the server hung up after {line!r}")
+
+    def drop(self):
+        """Returns once the server has noticed."""
+        self.socket.shutdown(socket.SHUT_WR)
+        self.reader.read()
+        self.reader.close()
+        self.socket.close()
+
+    def follow_hint(self, minute, rng):
+        prompts = re.findall(r"> 5\.(\d\d), your turn.* strings are (.*)\.", self.ask("notebook"))
+        assert int(prompts[-1][0]) == minute, "the game isn't waiting where it should"
+        tuning, wanted = prompts[-1][1].split(), WANTED.get(minute // 12, [])
+        missing = [note for note in wanted if note not in tuning]
+        spare = [at for at, note in enumerate(tuning) if note not in wanted or tuning.count(note) > 1]
+        self.ask(f"retune {rng.choice(spare) + 1} {rng.choice(missing)}" if missing else "pluck")
+
+    def write(self):
+        book = self.ask("notebook")
+        dealt = re.search("I know these:\n(.*)", book)[1].split()
+        suspects = [NOTES if note == "?" else [note] for note in dealt]
+        for sentence, place, tuning in re.findall(r"5\.\d\d, (.*(?:shiver|barely).*)\. +\[note (\d+); (.*)\]", book):
+            at = int(place) - 1
+            suspects[at] = [note for note in suspects[at] if fits(sentence, tuning.split(), note)]
+        assert all(len(notes) == 1 for notes in suspects), "a note is in doubt"
+        self.ask("write " + " ".join(notes[0] for notes in suspects))
+
+
+def fits(sentence, tuning, note):
+    for ordinal, string in zip(["first", "second", "third"], tuning):
+        clause = next(each for each in sentence.split(", ") if ordinal in each or "all three" in each)
+        gap = (NOTES.index(note) - NOTES.index(string)) % 12
+        if not clause.endswith({0: "shivering", 5: "barely", 7: "barely"}.get(gap, "still")):
+            return False
+    return True
+
+
+def play_game(seed):
+    rng, size = random.Random(seed), 2 + seed % 3
+    here = {0: Player(f"host {size} {seed}")}
+    for seat in range(1, rng.randint(1, size)):
+        here[seat] = Player(f"join {here[0].way_back.split()[1]}")
+    keys = {seat: player.way_back for seat, player in here.items()}
+    has_begun, stand_ins, minute, turns, writers = len(here) == size, set(), 0, [0] * size, {}
+
+    while len(writers) < size:
+        seat, chance = rng.choice(list(keys)), rng.random()
+        owner = minute % 12 * size // 12
+        if seat not in here:
+            if chance < 0.3:
+                here[seat] = Player(keys[seat])
+                stand_ins.discard(seat)
+        elif chance < 0.15:
+            here.pop(seat).drop()
+        elif chance < 0.35:
+            called = set(range(size)) - set(here) - stand_ins
+            assert ("no seat for a stand-in" in here[seat].ask("standin")) == (not called)
+            has_begun, stand_ins = True, stand_ins | called
+        elif minute == 60:
+            here[seat].write()
+            writers[seat] = NAMES[seat]
+        elif has_begun and owner in here:
+            here[owner].follow_hint(minute, rng)
+            minute += 1
+
+        while minute < 60 and (owner := minute % 12 * size // 12) in stand_ins:
+            turns[owner] += 1
+            minute += 1
+        if minute == 60:
+            writers = {at: f"{NAMES[at]}'s stand-in" for at in stand_ins} | writers
+
+    for player in here.values():
+        player.drop()
+    reader = Player(keys[0])
+    page = reader.ask(keys[0])
+    reader.drop()
+    assert "You all win." in page, f"seed {seed}: the hint lost"
+    assert re.findall("^(.*) wrote ", page, re.M) == [writers[at] for at in range(size)], f"seed {seed}"
+    credits = [(str(count), NAMES[at]) for at, count in enumerate(turns) if count]
+    assert re.findall(r"A stand-in played (\d+) of (\w+)'s turns\.", page) == credits, f"seed {seed}"
+    return sum(turns)
+
+
+command = [os.environ["PROGRAM"], "--listen", f"127.0.0.1:{PORT}"]
+with subprocess.Popen(command, stdout=subprocess.PIPE) as server:
+    try:
+        assert server.stdout.readline().startswith(b"listening on"), "the server didn't start"
+        with concurrent.futures.ThreadPoolExecutor(20) as pool:
+            played = sum(pool.map(play_game, range(GAMES)))
+        print(f"{GAMES} games were won, and stand-ins took {played} of their {60 * GAMES} turns")
+    finally:
+        server.terminate()
+assert server.returncode == 0, "the server didn't stop cleanly"
