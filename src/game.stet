@@ -120,7 +120,22 @@ pub fn Game.play(edit self, seat: Int, move: Move, hand: Hand = :player) fails R
     :retune(string, to) => :retuned(string, to)
   }
 
-  for edit book in @notebooks {
+  spec before = @notebooks
+  for at, edit book in @notebooks {
+    invariant @notebooks.size == before.size
+    invariant every next in at..before.size { @notebooks[next] == before[next] }
+    invariant every done in 0..at {
+      has_recorded(before[done], @notebooks[done], move, done == seat)
+        and @notebooks[done].seat == done
+        and @notebooks[done].form == @deal.form
+    }
+
+    invariant if seat < at {
+      @notebooks[seat].entries.last() is some(entry)
+        and entry.act == act
+        and entry.is_by_stand_in == (hand is :stand_in)
+    }
+
     record(edit book, move, if book.seat == seat { act } else { :listened }, hand)
   }
 }

@@ -135,6 +135,9 @@ pub fn House.act(edit self, edit tx: Tx, place: Place, action: Action) {
 }
 
 pub fn House.call_stand_ins(edit self, edit tx: Tx, place: Place) fails Refusal {
+  claim before Room.call_stand_ins(_, ticket) { ticket == place.ticket }
+  claim if succeeds { Room.call_stand_ins returned _ }
+
   edit found = @rooms.get_to_edit(place.code) else fail Refusal.not_seated
   found.room.call_stand_ins(place.ticket)
   tx.wake_all(changes_to(place.code))

@@ -47,6 +47,8 @@ spec fn has_no_stand_in(seats: [Seat]) -> Bool {
   every seat in seats { not seat.has_stand_in }
 }
 
+spec fn stand_ins(seats: [Seat]) -> [Bool] { seats.map(seat => seat.has_stand_in) }
+
 pub type Room {
   game: Game,
   seats: List<Seat>,
@@ -70,6 +72,13 @@ pub type Room {
       and (if seat.holder is not none { seat.key is not none })
       and (if seat.key is some(key) { key.size == key_size and not seat.is_teacher })
   }
+
+  // A stand-in is never in the seat of a player who is connected, and never keeps anyone waiting.
+  claim every seat in @seats {
+    if seat.has_stand_in { seat.holder is none and @game.form() is not :practice }
+  }
+
+  claim stand_in.is_caught_up(@game, stand_ins(@seats))
 
   // No connection holds two seats.
   claim every b, seat in @seats {
@@ -130,7 +139,7 @@ pub fn new(form: Form, chosen_seed: Seed?, fresh_seed: Seed) -> Room {
     result.game == game.new(deal.new(form, chosen_seed else fresh_seed))
   }
 
-  claim every seat in result.seats { seat.key is none }
+  claim every seat in result.seats { seat.key is none and not seat.has_stand_in }
 
   seed = chosen_seed else fresh_seed
   dealt = if form is :practice { teacher.new_deal(seed) } else { deal.new(form, seed) }
@@ -152,6 +161,11 @@ fn let_teacher_play(edit playing: Game) {
 }
 
 fn let_stand_ins_play(edit playing: Game, seats: [Seat]) {
+  proved require seats.size == playing.form().players
+  claim stand_in.has_stood_in(old playing, playing, stand_ins(seats))
+  claim stand_in.is_caught_up(playing, stand_ins(seats))
+  claim if has_no_stand_in(seats) { identical(playing, old playing) }
+
   stand_in.take_turns(edit playing, seats.map(seat => seat.has_stand_in)) catch _ {
     panic("a stand-in only does what the rules allow")
   }
@@ -175,7 +189,8 @@ pub fn Room.has_friends_to_finish(self) -> Bool {
   @game.form() is not :practice and not @game.is_over()
 }
 
-// Nothing is different but this one seat, and perhaps that the game has begun.
+// Nothing is different but this one seat, which has no stand-in, and perhaps that the game has
+// begun.
 spec fn has_changed_seat(before: Room, after: Room, at: Int, key: Text?, holder: Ticket?) -> Bool {
   0 <= at < before.seats.size
     and after.seats == before.seats.with_item_at(at, Seat { key, holder })
@@ -255,6 +270,16 @@ pub fn Room.leave(edit self, ticket: Ticket) {
 
 // Puts a stand-in in every seat that has neither a player connected nor a stand-in already.
 pub fn Room.call_stand_ins(edit self, ticket: Ticket) fails Refusal {
+  claim succeeds == ((old self).is_seated(ticket) and not has_everyone(old @seats))
+  claim if fails { identical(self, old self) }
+  claim if succeeds {
+    @has_begun
+      and stand_in.has_stood_in(old @game, @game, stand_ins(@seats))
+      and every at, seat in old @seats {
+        @seats[at] == Seat { ..seat, has_stand_in: seat.holder is none }
+      }
+  }
+
   if not @is_seated(ticket) { fail Refusal.not_seated }
   if not @seats.any(seat => seat.is_unattended()) { fail Refusal.no_seat_for_stand_in }
   for edit seat in @seats {
@@ -300,18 +325,24 @@ pub fn Room.act(edit self, ticket: Ticket, action: Action) fails Refusal | game.
     @has_begun and @seat_of(ticket) is some(seat) and reason == why_not(@game, seat, action)
   }
 
-  claim if succeeds and @game.form() is not :practice {
+  claim if succeeds and @game.form() is not :practice and has_no_stand_in(@seats) {
     every at, seat in @seats {
       if seat.holder == ticket { has_acted(old @game, @game, at, action) }
     }
   }
 
-  // In practice it has just the same effect, and then the teacher's moves follow at once.
+  // Otherwise it has just the same effect, and the teacher's or the stand-ins' turns follow at
+  // once.
   claim if succeeds {
     every at, seat in @seats {
       if seat.holder == ticket {
         any acted: Game {
-          has_acted(old @game, acted, at, action) and teacher.has_left_pupil_alone(acted, @game)
+          has_acted(old @game, acted, at, action)
+            and if @game.form() is :practice {
+              teacher.has_left_pupil_alone(acted, @game)
+            } else {
+              stand_in.has_stood_in(acted, @game, stand_ins(@seats))
+            }
         }
       }
     }

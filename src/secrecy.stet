@@ -110,7 +110,17 @@ fn outcome(edit room: Room, ticket: Ticket, action: Action) -> Outcome {
   :done
 }
 
-// Anyone acts in both rooms. They still look alike, and a refusal is the same in both.
+// The player's strings did the same in each minute, from this one on, that both games have had.
+spec fn stirred_alike(a: Game, b: Game, me: Int, since: Int) -> Bool {
+  every minute, entry in a.notebook(me).entries {
+    if minute >= since and b.notebook(me).entries.get(minute) is some(other) {
+      entry.stirring == other.stirring
+    }
+  }
+}
+
+// Anyone acts in both rooms, and a refusal is the same in both. They still look alike, if any turns
+// that friends' stand-ins then take stir the player's strings alike.
 pub fn stay_alike(
   take a: Room,
   take b: Room,
@@ -118,7 +128,9 @@ pub fn stay_alike(
   actor: Ticket,
   actions: (Action, Action),
 ) -> ProofOnly<Bool> {
-  proved require look_alike(a, b, me) and a.game.form() is not :practice
+  proved require look_alike(a, b, me)
+    and a.game.form() is not :practice
+    and not a.seats[me].has_stand_in
   proved require if a.seats[me].holder == actor {
     is_same_own_action(a.game, b.game, me, actions)
   } else {
@@ -132,13 +144,131 @@ pub fn stay_alike(
   prove a.game.is_over() == b.game.is_over() and b.seat_of(actor) == seat
   prove every at in 0..a.seats.size { a.game.notebook(at).minute() == b.game.notebook(at).minute() }
   prove expected(a, actor, actions.0) == expected(b, actor, actions.1)
+  spec seats = stand_ins(a.seats)
+  prove stand_ins(b.seats) == seats
   in_a = outcome(edit a, actor, actions.0)
   in_b = outcome(edit b, actor, actions.1)
-  prove if in_a is :done { read_alike(a.game, b.game, me) } by {
+  spec is_heard_alike = stirred_alike(a.game, b.game, me, before.0.notebook(me).minute() + 1)
+  prove if in_a is :done and has_no_stand_in(a.seats) { read_alike(a.game, b.game, me) } by {
     acts_alike(before.0, a.game, before.1, b.game, me, seat else 0, actions)
   }
 
-  proof_only(in_a == in_b and look_alike(a, b, me))
+  prove if in_a is :done and is_heard_alike { read_alike(a.game, b.game, me) } by {
+    acts_and_stand_ins_alike(before.0, a.game, before.1, b.game, me, seat else 0, actions, seats)
+  }
+
+  proof_only(
+    in_a == in_b and if has_no_stand_in(a.seats) or is_heard_alike { look_alike(a, b, me) }
+  )
+}
+
+// Anyone calls stand-ins in both rooms, while the player is connected. It's refused in both or in
+// neither, and they still look alike if the stand-ins' turns stir the player's strings alike.
+pub fn call_alike(take a: Room, take b: Room, me: Int, caller: Ticket) -> ProofOnly<Bool> {
+  proved require look_alike(a, b, me) and a.seats[me].holder is not none
+  claim result
+
+  spec before = (a.game, b.game)
+  prove a.is_seated(caller) == b.is_seated(caller)
+    and has_everyone(a.seats) == has_everyone(b.seats)
+  in_a = is_answered(edit a, caller)
+  in_b = is_answered(edit b, caller)
+  spec is_heard_alike = stirred_alike(a.game, b.game, me, before.0.notebook(me).minute())
+  prove stand_ins(a.seats) == stand_ins(b.seats)
+  prove if in_a and is_heard_alike { read_alike(a.game, b.game, me) } by {
+    stand_ins_alike(before.0, a.game, before.1, b.game, me, stand_ins(a.seats))
+  }
+
+  proof_only(in_a == in_b and if is_heard_alike { look_alike(a, b, me) })
+}
+
+fn is_answered(edit room: Room, caller: Ticket) -> Bool {
+  room.call_stand_ins(caller) catch _ { return false }
+  true
+}
+
+spec fn has_caught_up(before: Game, after: Game, seats: [Bool]) -> Bool {
+  stand_in.has_stood_in(before, after, seats) and stand_in.is_caught_up(after, seats)
+}
+
+proof fn stand_ins_alike(a: Game, next_a: Game, b: Game, next_b: Game, me: Int, seats: [Bool]) {
+  require read_alike(a, b, me)
+  require has_caught_up(a, next_a, seats) and has_caught_up(b, next_b, seats) and not seats[me]
+  require stirred_alike(next_a, next_b, me, a.notebook(me).minute())
+  claim read_alike(next_a, next_b, me)
+
+  stops_no_sooner(a, next_a, b, next_b, me, seats)
+  stops_no_sooner(b, next_b, a, next_a, me, seats)
+  prove every minute, entry in next_a.notebook(me).entries {
+    entry == next_b.notebook(me).entries[minute]
+  }
+
+  prove next_a.notebook(me).entries == next_b.notebook(me).entries
+  prove next_a.notebook(me) == next_b.notebook(me)
+}
+
+// Where stand-ins stop depends only on the time and on their seats.
+proof fn stops_no_sooner(a: Game, next_a: Game, b: Game, next_b: Game, me: Int, seats: [Bool]) {
+  require read_alike(a, b, me)
+  require has_caught_up(a, next_a, seats) and has_caught_up(b, next_b, seats)
+  claim next_a.notebook(me).minute() >= next_b.notebook(me).minute()
+
+  minute = next_a.notebook(me).minute()
+  if minute < next_b.notebook(me).minute() {
+    owner = a.form().owner(minute % a.form().melody_size())
+    prove 0 <= owner < a.form().players and notebook.is_turn_of(a.form(), owner, minute)
+    prove next_a.notebook(owner).is_my_turn()
+    prove b.notebook(owner).minute() <= minute < next_b.notebook(owner).minute()
+    prove seats[owner]
+  }
+}
+
+proof fn acts_and_stand_ins_alike(
+  a: Game,
+  last_a: Game,
+  b: Game,
+  last_b: Game,
+  me: Int,
+  seat: Int,
+  actions: (Action, Action),
+  seats: [Bool],
+) {
+  require read_alike(a, b, me) and 0 <= seat < a.form().players
+  require stand_in.is_caught_up(last_a, seats)
+    and stand_in.is_caught_up(last_b, seats)
+    and last_a.form() == a.form()
+    and not seats[me]
+  require any next: Game {
+    has_acted(a, next, seat, actions.0) and stand_in.has_stood_in(next, last_a, seats)
+  }
+
+  require any next: Game {
+    has_acted(b, next, seat, actions.1) and stand_in.has_stood_in(next, last_b, seats)
+  }
+
+  require is_allowed(a, seat, actions.0)
+  require if seat == me {
+    is_same_own_action(a, b, me, actions)
+  } else {
+    sound_alike(a, b, me, actions)
+  }
+
+  require stirred_alike(last_a, last_b, me, a.notebook(me).minute() + 1)
+  claim read_alike(last_a, last_b, me)
+
+  prove every next_a: Game {
+    every next_b: Game {
+      if has_acted(a, next_a, seat, actions.0)
+          and stand_in.has_stood_in(next_a, last_a, seats)
+          and has_acted(b, next_b, seat, actions.1)
+          and stand_in.has_stood_in(next_b, last_b, seats) {
+        read_alike(last_a, last_b, me)
+      }
+    }
+  } by {
+    acts_alike(a, next_a, b, next_b, me, seat, actions)
+    stand_ins_alike(next_a, last_a, next_b, last_b, me, seats)
+  }
 }
 
 proof fn acts_alike(

@@ -1,14 +1,20 @@
 // The proof that every deal can be solved in time. The server never calls this module.
 import ./deal { Deal }
 import ./game { Game }
-import ./note { Note }
-import ./notebook { Entry, Move, Notebook }
+import ./note { Note, Tuning }
+import ./notebook { Entry, Hand, Move, Notebook }
+import ./stand_in
 import ./sure_way { flat_tuning, natural_tuning }
 
 pub data Stuck {}
 
-// Plays a whole game in which everyone follows the sure way, and returns whether they won.
-pub fn solves(deal: Deal) -> Bool {
+// Who takes a turn. A player makes the move that they prefer if the hint allows it, and otherwise
+// the one that a stand-in would.
+pub type Turn = player(preferred: Move) | stand_in
+
+// Plays a whole game in which everyone follows the hint, and returns whether they won. `turns` says
+// who takes each minute, and `writers` who writes for each seat.
+pub fn solves(deal: Deal, turns: [Turn; 60], writers: [Hand; 4]) -> Bool {
   claim succeeds and result
   claim never panics
   claim terminates
@@ -20,7 +26,7 @@ pub fn solves(deal: Deal) -> Bool {
       is_on_course(playing.notebook(seat), deal, minute)
     }
 
-    take_turn(edit playing, deal, minute)
+    take_turn(edit playing, deal, minute, turns[minute])
   }
 
   spec at_sunrise = playing
@@ -31,13 +37,37 @@ pub fn solves(deal: Deal) -> Bool {
       playing.notebook(next) == at_sunrise.notebook(next)
     }
 
-    playing.write(seat, work_out(playing.notebook(seat), deal) else fail Stuck {})
+    proof guesses_right(playing.notebook(seat), deal)
+    match writers[seat] {
+      :player => playing.write(seat, work_out(playing.notebook(seat), deal) else fail Stuck {})
+      :stand_in => stand_in.write(edit playing, seat)
+    }
   }
 
   playing.ending()?.is_won == true
 }
 
-fn take_turn(edit playing: Game, deal: Deal, minute: Int) {
+fn count_missing(tuning: Tuning, wanted: Tuning) -> Int {
+  wanted.count(each => not tuning.has(each))
+}
+
+// The hint lets a player tune in any way that's done by their last turn of the pass.
+fn follows_hint(book: Notebook, move: Move) -> Bool {
+  var tuning = copy book.tuning
+  match move {
+    :pluck(plucked) => if book.dealt_note(book.position()) != plucked { return false }
+    :retune(string, to) => tuning[string] = to
+  }
+
+  turns_left = book.form.phrase_size - 1 - book.position() % book.form.phrase_size
+  match book.minute() / book.form.melody_size() {
+    0 => count_missing(tuning, natural_tuning) <= turns_left
+    2 => count_missing(tuning, flat_tuning) <= turns_left
+    else => move is :pluck(_)
+  }
+}
+
+fn take_turn(edit playing: Game, deal: Deal, minute: Int, turn: Turn) {
   proved require playing.dealt() == deal and 0 <= minute < deal.form.minutes()
   proved require every seat in 0..deal.form.players {
     is_on_course(playing.notebook(seat), deal, minute)
@@ -50,9 +80,20 @@ fn take_turn(edit playing: Game, deal: Deal, minute: Int) {
 
   player = deal.form.owner(minute % deal.form.melody_size())
   spec before = playing
-  move = sure_way.next_move(playing.notebook(player)) else fail Stuck {}
+  sure = sure_way.next_move(playing.notebook(player)) else fail Stuck {}
+  proof sure_way_follows_hint(before.notebook(player), deal, minute, sure)
+  move = if turn is :player(preferred) and follows_hint(playing.notebook(player), preferred) {
+    preferred
+  } else {
+    sure
+  }
+
   proof move_is_sound(before.notebook(player), deal, minute, move)
-  playing.play(player, move)
+  match turn {
+    :player(_) => playing.play(player, move)
+    :stand_in => stand_in.take_turn(edit playing, player)
+  }
+
   prove every seat in 0..deal.form.players {
     is_on_course(playing.notebook(seat), deal, minute + 1)
   } by {
@@ -93,19 +134,19 @@ spec fn is_on_course(book: Notebook, deal: Deal, minute: Int) -> Bool {
     and has_heard(book, deal, minute)
 }
 
-// A player's first three turns of a tuning pass are enough for their three strings.
+// No more notes are missing than there are minutes until the player's last turn for tuning to them.
 spec fn is_tuned_in_time(book: Notebook, minute: Int) -> Bool {
-  start = book.seat * book.form.phrase_size
+  end = (book.seat + 1) * book.form.phrase_size
   halfway = 2 * book.form.melody_size()
-  every string in 0..3 {
-    (if start + string < minute <= halfway { book.tuning[string] == natural_tuning[string] })
-      and (if halfway + start + string < minute { book.tuning[string] == flat_tuning[string] })
-  }
+  (if minute <= halfway {
+    count_missing(book.tuning, natural_tuning) <= max(end - minute, 0)
+  }) and count_missing(book.tuning, flat_tuning) <= max(halfway + end - minute, 0)
 }
 
 spec fn is_never_misled(book: Notebook, deal: Deal) -> Bool {
   every entry in book.entries {
-    entry.certain_note() is none or entry.certain_note() == deal.melody.get(entry.position)
+    entry.stirring == note.stillness
+      or deal.melody.get(entry.position) is some(plucked) and entry.fits(plucked)
   }
 }
 
@@ -136,10 +177,15 @@ spec fn is_sound(move: Move, deal: Deal, minute: Int) -> Bool {
   }
 }
 
-proof fn move_is_sound(book: Notebook, deal: Deal, minute: Int, move: Move) {
+proof fn sure_way_follows_hint(book: Notebook, deal: Deal, minute: Int, move: Move) {
   require is_on_course(book, deal, minute)
     and book.is_my_turn()
     and move == sure_way.next_move(book)
+  claim follows_hint(book, move)
+}
+
+proof fn move_is_sound(book: Notebook, deal: Deal, minute: Int, move: Move) {
+  require is_on_course(book, deal, minute) and book.is_my_turn() and follows_hint(book, move)
   claim is_sound(move, deal, minute)
 }
 
@@ -155,7 +201,7 @@ proof fn stays_on_course(
   require is_on_course(before, deal, minute) and is_sound(move, deal, minute)
   require after.seat == before.seat and after.form == before.form
   require is_own == before.is_my_turn()
-  require if is_own { move == sure_way.next_move(before) }
+  require if is_own { follows_hint(before, move) }
   require game.has_recorded(before, after, move, is_own)
   claim is_on_course(after, deal, minute + 1)
 
@@ -174,7 +220,10 @@ proof fn stays_on_course(
 }
 
 proof fn tunings_settle_every_note(entry: Entry, plucked: Note) {
-  require entry.tuning == if is_natural(plucked) { natural_tuning } else { flat_tuning }
+  require count_missing(
+    entry.tuning,
+    if is_natural(plucked) { natural_tuning } else { flat_tuning },
+  ) == 0
   require entry.fits(plucked)
   claim entry.certain_note() == plucked
 }
@@ -185,4 +234,34 @@ proof fn recalls(book: Notebook, deal: Deal, position: Int) {
 
   entry = book.entries[telling_minute(deal, position, deal.melody[position])]
   prove entry.position == position and entry.certain_note() is not none
+}
+
+proof fn guesses_right(book: Notebook, deal: Deal) {
+  require is_on_course(book, deal, deal.form.minutes())
+  claim stand_in.answer(book) == deal.melody
+
+  prove every position in 0..deal.melody.size {
+    every other: Note {
+      if other != deal.melody[position] {
+        stand_in.lines_fitted(book, position, other, true)
+          < stand_in.lines_fitted(book, position, deal.melody[position], true)
+      }
+    }
+  } by {
+    truth_fits_most(book, deal, position)
+  }
+}
+
+// The true note fits every line in which a string moved, and one of them fits no other note.
+proof fn truth_fits_most(book: Notebook, deal: Deal, position: Int) {
+  require is_on_course(book, deal, deal.form.minutes()) and 0 <= position < deal.melody.size
+  claim every other: Note {
+    if other != deal.melody[position] {
+      stand_in.lines_fitted(book, position, other, true)
+        < stand_in.lines_fitted(book, position, deal.melody[position], true)
+    }
+  }
+
+  entry = book.entries[telling_minute(deal, position, deal.melody[position])]
+  prove entry.position == position and entry.certain_note() == deal.melody[position]
 }

@@ -1,6 +1,6 @@
 import ./deal { Form, Seed }
 import ./note { Tuning }
-import ./notebook { Move }
+import ./notebook { Entry, Move }
 
 // What Bilal's stand-in writes for the first note, if that's all that he heard. A minute with no
 // note is one in which Asha retuned.

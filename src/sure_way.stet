@@ -12,7 +12,7 @@ pub const flat_tuning: Tuning = [:komal_re, :komal_ga, :ma]
 
 // Tunes during the first and third passes of the melody, and otherwise plays the minute's note.
 // Returns none in a friend's minute.
-pub fn next_move(book: Notebook) -> Move? {
+pub fn next_move(book: Notebook) -> Move? uses nothing {
   due = try book.dealt_note(book.position())
   wanted = match book.minute() / book.form.melody_size() {
     0 => natural_tuning

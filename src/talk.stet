@@ -35,6 +35,11 @@ fn leave(place: Place, parting: Parting) {
 type Exit = to_door | hang_up
 
 pub fn handle_connection(edit connection: Connection) {
+  // A stand-in never comes uncalled.
+  claim before room.Room.call_stand_ins(_, _) {
+    last understand returned line and line == :in_room(:call_stand_ins)
+  }
+
   say(edit connection, guide.welcome)
   while wait_at_door(edit connection) is some(stay) {
     if stay_in_room(edit connection, stay.place) is :hang_up { break }
@@ -93,6 +98,10 @@ fn stay_in_room(edit connection: Connection, place: Place) -> Exit {
   // Only a line that's read as an action can spend a turn, and only the player's own.
   claim before act(_, acting, action) {
     acting == place and last understand returned line and line == :in_room(:act(action))
+  }
+
+  claim before call_stand_ins(_, calling) {
+    calling == place and last understand returned line and line == :in_room(:call_stand_ins)
   }
 
   // Only leave and quit can give up a seat.
