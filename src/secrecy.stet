@@ -203,7 +203,6 @@ proof fn stand_ins_alike(a: Game, next_a: Game, b: Game, next_b: Game, me: Int, 
     entry == next_b.notebook(me).entries[minute]
   }
 
-  prove next_a.notebook(me).entries == next_b.notebook(me).entries
   prove next_a.notebook(me) == next_b.notebook(me)
 }
 

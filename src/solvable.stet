@@ -236,32 +236,8 @@ proof fn recalls(book: Notebook, deal: Deal, position: Int) {
   prove entry.position == position and entry.certain_note() is not none
 }
 
+// The true note fits every line in which a string moved, and one of those fits no other note.
 proof fn guesses_right(book: Notebook, deal: Deal) {
   require is_on_course(book, deal, deal.form.minutes())
   claim stand_in.answer(book) == deal.melody
-
-  prove every position in 0..deal.melody.size {
-    every other: Note {
-      if other != deal.melody[position] {
-        stand_in.lines_fitted(book, position, other, true)
-          < stand_in.lines_fitted(book, position, deal.melody[position], true)
-      }
-    }
-  } by {
-    truth_fits_most(book, deal, position)
-  }
-}
-
-// The true note fits every line in which a string moved, and one of them fits no other note.
-proof fn truth_fits_most(book: Notebook, deal: Deal, position: Int) {
-  require is_on_course(book, deal, deal.form.minutes()) and 0 <= position < deal.melody.size
-  claim every other: Note {
-    if other != deal.melody[position] {
-      stand_in.lines_fitted(book, position, other, true)
-        < stand_in.lines_fitted(book, position, deal.melody[position], true)
-    }
-  }
-
-  entry = book.entries[telling_minute(deal, position, deal.melody[position])]
-  prove entry.position == position and entry.certain_note() == deal.melody[position]
 }

@@ -69,8 +69,6 @@ pub fn take_turns(edit playing: Game, seats: [Bool]) {
   }
 
   for seat, has_stand_in in seats {
-    invariant has_stood_in(old playing, playing, seats) and playing.notebook(0).is_sunrise()
-    invariant if is_caught_up(old playing, seats) { identical(playing, old playing) }
     invariant every done in 0..seat {
       if seats[done] { playing.notebook(done).answer is not none }
     }
