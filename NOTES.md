@@ -17,13 +17,19 @@ None.
 11. A stand-in knows only what's in its seat's notebook, and I learn its notes and moves only as I would a friend's.
 12. Whatever the seed, and whenever stand-ins come and go, following the hint lets us all win.
 13. A stand-in never plays or writes for me while I'm connected, and my key always gets my seat back from it.
+14. Giving a name never changes a turn, a string, an answer or who wins.
+15. We all get the same last page, and no two players on it go by the same name, whatever its capitals.
 
 ## Other rules
 - Players move one at a time. The melody goes round five times, a note to a minute, and the minutes of your phrase are your turns.
 - Octaves don't count, so a string answers faintly to two of the twelve notes.
 - A pluck's count leaves out your own strings, though they move and your notebook records that.
 - The clock is the game's own, and moves only when someone takes a turn. Nobody in a room is ever timed out, but 30 minutes of silence outside one ends the connection.
-- Players are Asha, Bilal, Chitra and Dev, by seat. A chosen name could carry a message.
+- The seats are Asha, Bilal, Chitra and Dev, or in practice Teacher and Pupil. Whoever sits down by `host`, `practice` or `join` starts with the seat's name.
+- A seated player may type `name` until the game is over, and it costs no turn. A name is one word of 1 to 12 letters, A to Z, and keeps its capitals. The latest stands for as long as they have the seat. One that arrives just as the game ends is told "The notebooks have been opened."
+- A name replaces the seat's in its own player's "You are" and notebook, and all through the last page. It could carry a message, so by rule 2 friends are told nothing of it before that page, and no name is refused for being someone else's.
+- On the last page, a given name that another player also goes by, whatever its capitals, is followed by its seat's, as in "Priya (Asha)" and "priya (Bilal)". A player who gave no name keeps the seat's alone, as in "Bilal (Asha)" and "Bilal".
+- A mistyped `name` is told what a name is even outside a room, as other mistyped commands are told of their mistakes.
 - A phrase has 6, 4 or 3 notes, for two, three or four players. No two phrases open on the same note.
 - A room's code is eight syllables, so that a stranger can't guess it.
 - A game begins at the moment when every seat has a player connected or a stand-in, whether by `join`, `rejoin` or `standin`. A practice round begins at once.
