@@ -2,7 +2,7 @@
 import ./deal { Form, Seed }
 import ./note { Note }
 import ./notebook { StringIndex }
-import ./room { Action }
+import ./room { Action, Name }
 
 pub type Command = read(Page) | enter(Entrance) | in_room(Request) | quit
 
@@ -12,7 +12,13 @@ pub type Page = help | rules | notes | hint
 pub type Entrance = host(form: Form, seed: Seed?) | join(code: Text) | rejoin(code: Text, key: Text)
 
 // What only a player in a room can ask for.
-pub type Request = act(Action) | notebook | notebook_about(position: Int) | call_stand_ins | leave
+pub type Request =
+  | act(Action)
+  | notebook
+  | notebook_about(position: Int)
+  | call_stand_ins
+  | give_name(Name)
+  | leave
 
 // Why a line isn't a command.
 pub type Mistake =
@@ -26,6 +32,7 @@ pub type Mistake =
   | bad_pluck
   | bad_retune
   | bad_position
+  | bad_name
 
 pub fn parse(line: Str) -> Command fails Mistake {
   lowered = line.lower_ascii()
@@ -56,6 +63,8 @@ pub fn parse(line: Str) -> Command fails Mistake {
     ["notebook" | "n", number] => :in_room(:notebook_about(parse_position(number)))
     ["notebook" | "n", ..] => fail Mistake.bad_position
     ["standin"] => :in_room(:call_stand_ins)
+    ["name", _] => :in_room(:give_name(parse_name(line.words().list()[1])))  // with its capitals
+    ["name", ..] => fail Mistake.bad_name
     ["leave"] => :in_room(:leave)
     ["quit"] => :quit
     else => fail Mistake.unknown_command
@@ -76,6 +85,8 @@ fn parse_seed(word: Str) -> Seed fails Mistake {
 }
 
 fn parse_note(word: Str) -> Note fails Mistake { note.parse(word) else fail Mistake.bad_note }
+
+fn parse_name(word: Str) -> Name fails Mistake { Name.of(word) else fail Mistake.bad_name }
 
 fn parse_string(word: Str) -> StringIndex fails Mistake {
   match word {

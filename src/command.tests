@@ -24,6 +24,23 @@ expect parse("write Sa ? Ga") fails :bad_note
 expect parse("StandIn") == :in_room(:call_stand_ins)
 expect parse("standin Bilal") fails :unknown_command
 
+expect parse(" NAME\tMcKay \r") == :in_room(:give_name("McKay"))
+expect parse("name name") == :in_room(:give_name("name"))
+expect parse("name Q") == :in_room(:give_name("Q"))
+
+test "a name has only the letters A to Z" {
+  letters = "ABCDEFGHIJKLMNOPQRSTUVWXYZabcdefghijklmnopqrstuvwxyz"
+  for code in 0..0x300 {
+    middle = Char.of(u32(code)) else panic("these are all characters")
+    line = "name A{middle}z"
+    if letters.contains("{middle}") {
+      expect parse(line) is :in_room(:give_name(name)) and name == "A{middle}z"
+    } else {
+      expect parse(line) fails :bad_name
+    }
+  }
+}
+
 // Each of these is a word of a move, or a slip of the finger away from one.
 const verbs: List<Text> = [
   "p", "pluck", "r", "retune", "pp", "pluc", "plucks", "pluckSa", "r1", "n",

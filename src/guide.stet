@@ -112,6 +112,7 @@ pub table mistake(mistake: Mistake) -> Str {
   :bad_pluck       => "Pluck one note at a time, as in: pluck Ga-"
   :bad_retune      => "Give a string from 1 to 3 and then a note, as in: retune 2 Pa"
   :bad_position    => "Give the number of one of the melody's notes, as in: notebook 7"
+  :bad_name        => "A name is one word of 1 to 12 letters, as in: name Priya"
 }
 
 pub table room_refusal(refusal: room.Refusal) -> Text {

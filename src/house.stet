@@ -4,7 +4,7 @@ import codec
 import shared_state { KeyQueue, SharedState, Table, Tx, Visitor }
 import tasks
 import ./crowding { Address, Group }
-import ./room { Action, Refusal, Room, Sight, Ticket }
+import ./room { Action, Name, Refusal, Room, Sight, Ticket }
 
 pub shared port Shared = SharedState<House>
 
@@ -141,6 +141,12 @@ pub fn House.call_stand_ins(edit self, edit tx: Tx, place: Place) fails Refusal 
   edit found = @rooms.get_to_edit(place.code) else fail Refusal.not_seated
   found.room.call_stand_ins(place.ticket)
   tx.wake_all(changes_to(place.code))
+}
+
+// This wakes nobody, since friends see nothing of a name until the last page.
+pub fn House.give_name(edit self, place: Place, name: Name) {
+  edit found = @rooms.get_to_edit(place.code) else fail Refusal.not_seated
+  found.room.give_name(place.ticket, name)
 }
 
 pub fn House.sight(self, place: Place) -> Sight? {

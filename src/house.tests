@@ -186,7 +186,12 @@ test "two million guesses a second would take a year to find one of ten waiting 
 }
 
 // A plain model of who sits where, written from NOTES.md. It keeps two empty rooms.
-data Chair { key: Text? = none, holder: Ticket? = none, has_stand_in: Bool = false }
+data Chair {
+  key: Text? = none,
+  holder: Ticket? = none,
+  has_stand_in: Bool = false,
+  name: Name? = none,
+}
 
 data Model {
   rooms: Map<Text, List<Chair>> = Map(),
@@ -195,7 +200,9 @@ data Model {
 }
 
 fn Model.sit(edit self, place: Place, seat: Int, key: Str) {
-  @rooms[place.code][seat] = Chair { key, holder: place.ticket }
+  before = @rooms[place.code][seat]
+  name = if before.key == key { before.name } else { none }
+  @rooms[place.code][seat] = Chair { key, holder: place.ticket, name }
   @emptied.retain(code => code != place.code)
   if @rooms[place.code].all(chair => chair.holder is not none) { @begun.add(place.code) }
 }
@@ -253,6 +260,7 @@ type Step =
   | rejoin(Recent)
   | leave(Recent, Parting)
   | standin(Recent)
+  | name(Recent, is_short: Bool)
 
 type Players = Int where 2 <= it <= 4
 data Stay { place: Place, key: Text }
@@ -293,6 +301,18 @@ fn take_step(edit house: House, edit model: Model, edit stays: List<Stay>, step:
       expect refused == model.call_stand_ins(place)
       return
     }
+    :name(recent, is_short) => {
+      place = pick(stays, recent).place
+      name: Name = if is_short { "Pri" } else { "Priya" }
+      if model.find(place.code, chair => chair.holder == place.ticket) is some(at) {
+        house.give_name(place, name)
+        model.rooms[place.code][at].name = name
+      } else {
+        expect house.give_name(place, name) fails Refusal.not_seated
+      }
+
+      return
+    }
   }
 
   expect (entered is none) == (seat is none)
@@ -320,6 +340,7 @@ fn compare_with_model(steps: [Step]) {
       expect seen?.seat == model.find(code, chair => chair.holder == ticket)
       sight = seen else continue
       expect sight.key == stay.key
+      expect sight.name == model.rooms[code][sight.seat].name
       expect (sight.notebook is not none) == model.begun.has(code)
       for at, chair in model.rooms[code] {
         expect (sight.presences[at] is :here) == (chair.holder is not none)

@@ -869,3 +869,64 @@ test "a player is reminded of stand-ins at sunrise, until an absent friend has w
     expect receive("a") == bilal_is_away
   })
 }
+
+const not_in_a_room = "You aren't in a room. Type practice, host or join.\n"
+
+test "a name heads its player's notebook, can be changed, and costs no turn" with scenarios {
+  with_server(() => {
+    code = host("a", "2 42")
+    expect send("a", "name Priya\n") == "You are Priya.\n"
+    _ = send("b", "join {code}\n")
+    expect receive("a").contains("\nPriya's notebook. Of the melody's 12 notes, I know these:\n")
+    expect send("a", "NAME McKay\n") == "You are McKay.\n"
+    reread = send("a", "notebook\n")
+    expect reread.starts_with("\nMcKay's notebook.")
+    expect after("> 5.00, your turn.", reread).contains("Your strings are Dha Ni- Dha-.")
+  })
+}
+
+test "what isn't a name changes nothing, and a name is there after rejoin" with scenarios {
+  with_server(() => {
+    (code, rejoin) = way_back(send("a", "host 2\n"))
+    expect send("a", "name Chandrasekar\n") == "You are Chandrasekar.\n"
+    for rest in ["", " Chandrasekhar", " Mary Ann", " R2D2", " Jean-Luc", " José"] {
+      expect send("a", "name{rest}\n")
+        == "A name is one word of 1 to 12 letters, as in: name Priya\n"
+    }
+
+    close("a")
+    expect send("a", rejoin).contains("You are Chandrasekar, in room {code}.\n")
+  })
+}
+
+test "whoever sits down starts with the seat's name" with scenarios {
+  with_server(() => {
+    code = host("a", "3")
+    _ = send("b", "join {code}\nname Omar\nleave\n")
+    expect send("b", "join {code}\n").starts_with("You are Bilal, in room {code}.\n")
+    _ = send("a", "name Priya\nleave\n")
+    expect send("a", "name Priya\n") == not_in_a_room
+    again = send("a", "host 2\n")
+    next_code = after("by typing: join ", again)
+    expect again.starts_with("You are Asha, in room {next_code}.\n") and next_code != code
+
+    // A newcomer who takes a kept seat doesn't get its last player's name.
+    _ = send("a", "name Priya\n")
+    close("a")
+    _ = send("c", "join {next_code}\n")
+    newcomer = send("d", "join {next_code}\n")
+    expect newcomer.contains("You are Asha,") and not newcomer.contains("Priya")
+  })
+}
+
+test "a name brings no reminder, and lasts if its player leaves a game that has begun"
+    with scenarios {
+  with_server(() => {
+    rejoin = begin_duet()
+    close("a")
+    expect receive("b").ends_with(reminder)
+    expect send("b", "name Omar\n") == "You are Omar.\n"
+    back = send("b", "leave\n{rejoin}")
+    expect back.contains("You are Omar, in room") and back.contains("Omar's notebook.")
+  })
+}

@@ -8,7 +8,7 @@ import ./voice
 
 // What a player is told as they sit down.
 pub fn arrival(code: Str, sight: Sight) -> List<Text> {
-  var lines: List<Text> = ["You are {voice.name(sight.form, sight.seat)}, in room {code}."]
+  var lines: List<Text> = ["You are {own_name(sight)}, in room {code}."]
   lines.push("If you're cut off, come back with: rejoin {code} {sight.key}")
   if sight.chosen_seed is some(seed) { lines.push("This deal is from seed {seed}, by request.") }
   if sight.notebook is none { lines.push("Friends come in by typing: join {code}") }
@@ -20,7 +20,11 @@ pub fn arrival(code: Str, sight: Sight) -> List<Text> {
 pub fn status(sight: Sight) -> List<Text> {
   if sight.ending is some(ending) { return ["", sunrise.page(ending)] }
   book = sight.notebook else return absences(sight) + waiting_for_friends(sight)
-  [""] + voice.all_lines(book) + absences(sight) + reminder(sight, book) + [voice.prompt(book)]
+  [""]
+    + voice.all_lines(book, own_name(sight))
+    + absences(sight)
+    + reminder(sight, book)
+    + [voice.prompt(book)]
 }
 
 pub fn between(before: Sight, now: Sight) -> List<Text> {
@@ -55,6 +59,8 @@ pub fn about(sight: Sight, position: Int) -> List<Text> {
   size = sight.form.melody_size()
   if position < size { voice.lines_about(book, position) } else { ["The melody has {size} notes."] }
 }
+
+fn own_name(sight: Sight) -> Text { sight.name else voice.name(sight.form, sight.seat) }
 
 fn waiting_for_friends(sight: Sight) -> List<Text> {
   missing = sight.presences.count(presence => presence is not :here)

@@ -15,12 +15,16 @@ pub type Ticket = distinct Int
 // A key is sixteen random bytes, in hex.
 pub const key_size = 32
 
+// What a player asks to be called.
+pub type Name = Text where 1 <= it.size <= 12 and it.bytes.all(letter => letter.is_letter())
+
 // A seat that has been taken has a key, with which its player can get it back.
 type Seat {
   key: Text? = none,
   holder: Ticket? = none,
   is_teacher: Bool = false,
   has_stand_in: Bool = false,
+  name: Name? = none,
 }
 
 // A seat is `kept` for a player who isn't connected, and has no stand-in.
@@ -125,6 +129,7 @@ pub data Sight {
   chosen_seed: Seed?,
   seat: Int,
   key: Text,
+  name: Name?,
   presences: List<Presence>,
   has_written: List<Bool>,
   notebook: Notebook?,
@@ -189,11 +194,10 @@ pub fn Room.has_friends_to_finish(self) -> Bool {
   @game.form() is not :practice and not @game.is_over()
 }
 
-// Nothing is different but this one seat, which has no stand-in, and perhaps that the game has
-// begun.
-spec fn has_changed_seat(before: Room, after: Room, at: Int, key: Text?, holder: Ticket?) -> Bool {
+// Nothing is different but this one seat, and perhaps that the game has begun.
+spec fn has_changed_seat(before: Room, after: Room, at: Int, seat: Seat) -> Bool {
   0 <= at < before.seats.size
-    and after.seats == before.seats.with_item_at(at, Seat { key, holder })
+    and after.seats == before.seats.with_item_at(at, seat)
     and identical(after.game, before.game)
 }
 
@@ -213,7 +217,7 @@ pub fn Room.join(edit self, ticket: Ticket, key: Str) fails Refusal {
   claim if succeeds {
     any at in 0..@seats.size {
       is_first(old @seats, at, if (old @seats).any(seat => seat.is_free()) { :free } else { :kept })
-        and has_changed_seat(old self, self, at, key, ticket)
+        and has_changed_seat(old self, self, at, Seat { key, holder: ticket })
     }
   }
 
@@ -233,7 +237,8 @@ pub fn Room.rejoin(edit self, ticket: Ticket, key: Str) fails Refusal {
   claim if fails { identical(self, old self) }
   claim if succeeds {
     any at, seat in old @seats {
-      seat.key == key and has_changed_seat(old self, self, at, key, ticket)
+      seat.key == key
+        and has_changed_seat(old self, self, at, Seat { key, holder: ticket, name: seat.name })
     }
   }
 
@@ -248,7 +253,9 @@ pub fn Room.rejoin(edit self, ticket: Ticket, key: Str) fails Refusal {
 pub fn Room.cut_off(edit self, ticket: Ticket) {
   claim if not (old self).is_seated(ticket) { identical(self, old self) }
   claim every at, seat in old @seats {
-    if seat.holder == ticket { has_changed_seat(old self, self, at, seat.key, none) }
+    if seat.holder == ticket {
+      has_changed_seat(old self, self, at, Seat { key: seat.key, name: seat.name })
+    }
   }
 
   seat = @seat_of(ticket) else return
@@ -260,7 +267,12 @@ pub fn Room.leave(edit self, ticket: Ticket) {
   claim if not (old self).is_seated(ticket) { identical(self, old self) }
   claim every at, seat in old @seats {
     if seat.holder == ticket {
-      has_changed_seat(old self, self, at, if old @has_begun { seat.key } else { none }, none)
+      has_changed_seat(
+        old self,
+        self,
+        at,
+        if old @has_begun { Seat { key: seat.key, name: seat.name } } else { Seat {} },
+      )
     }
   }
 
@@ -288,6 +300,13 @@ pub fn Room.call_stand_ins(edit self, ticket: Ticket) fails Refusal {
 
   @has_begun = true
   let_stand_ins_play(edit @game, @seats)
+}
+
+// Any name is accepted, since refusing one that's taken would tell a player what a friend typed.
+pub fn Room.give_name(edit self, ticket: Ticket, name: Name) fails Refusal | game.Refusal {
+  seat = @seat_of(ticket) else fail Refusal.not_seated
+  if @game.is_over() { fail game.Refusal.already_opened }
+  @seats[seat].name = name
 }
 
 spec fn is_allowed(playing: Game, seat: Int, action: Action) -> Bool {
@@ -381,6 +400,7 @@ pub fn Room.sight(self, ticket: Ticket) -> Sight? {
     chosen_seed: @chosen_seed,
     seat,
     key: @seats[seat].key else panic("a seat gets its key as it's taken"),
+    name: @seats[seat].name,
     presences: @seats.map(each => each.presence()),
     has_written: List.filled_by(@seats.size, at => @game.notebook(at).answer is not none),
     notebook: if @has_begun { @game.notebook(seat) } else { none },

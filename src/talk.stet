@@ -12,7 +12,7 @@ import ./guide
 import ./house { Parting, Place, Shared }
 import ./news
 import ./note
-import ./room { Action, Sight }
+import ./room { Action, Name, Sight }
 
 const max_line_size = 256
 const idle_timeout_at_door = 30m
@@ -141,6 +141,10 @@ fn stay_in_room(edit connection: Connection, place: Place) -> Exit {
       }
       :in_room(:act(action)) => act(edit connection, place, action)
       :in_room(:call_stand_ins) => call_stand_ins(edit connection, place)
+      :in_room(:give_name(name)) => {
+        // The reply has told the player of it, so it isn't news.
+        if give_name(edit connection, place, name) { shown.name = name }
+      }
       :in_room(:notebook) => say_lines(edit connection, news.status(shown))
       :in_room(:notebook_about(position)) => say_lines(edit connection, news.about(shown, position))
       :in_room(:leave) => {
@@ -178,6 +182,21 @@ fn call_stand_ins(edit connection: Connection, place: Place) {
   shared_state.change(Shared, (house, tx) => house.call_stand_ins(edit tx, place)) catch refusal {
     say(edit connection, guide.room_refusal(refusal))
   }
+}
+
+// Returns false if it's refused.
+fn give_name(edit connection: Connection, place: Place, name: Name) -> Bool {
+  shared_state.change(Shared, (house, _) => house.give_name(place, name)) catch refusal {
+    say(edit connection, match refusal {
+      room.Refusal(reason) => guide.room_refusal(reason)
+      game.Refusal(reason) => guide.game_refusal(reason)
+    })
+
+    return false
+  }
+
+  say(edit connection, "You are {name}.")
+  true
 }
 
 fn look(place: Place) -> Sight? { shared_state.read(Shared, house => house.sight(place)) }

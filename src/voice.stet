@@ -16,7 +16,8 @@ const skies: List<Text> = [
   "The rooftops have edges now. Last time round.",
 ]
 
-// Players don't choose their names, since a name could carry a message.
+// A seat's name. Friends know a player only by this until the last page, since a name that the
+// player gave could carry a message.
 pub fn name(form: Form, seat: Int) -> Text {
   if form is :practice { practice_names[seat] } else { names[seat] }
 }
@@ -105,9 +106,9 @@ pub fn lines_since(book: Notebook, since: Int) -> List<Text> {
 }
 
 // The whole notebook, from its first page.
-pub fn all_lines(book: Notebook) -> List<Text> {
+pub fn all_lines(book: Notebook, owner: Str) -> List<Text> {
   opening: List<Text> = [
-    "{name(book.form, book.seat)}'s notebook. Of the melody's {book.form.melody_size()} notes, I know these:",
+    "{owner}'s notebook. Of the melody's {book.form.melody_size()} notes, I know these:",
     "  {known_notes(book)}",
   ]
 

@@ -30,7 +30,7 @@ fn three_minutes_in() -> Game {
 
 test "a player's notebook has their own moves" {
   playing = three_minutes_in()
-  expect all_lines(playing.notebook(0)).join("\n") == """
+  expect all_lines(playing.notebook(0), "Asha").join("\n") == """
     Asha's notebook. Of the melody's 12 notes, I know these:
       Dha- Pa Dha- Sa Re Ga- ? ? ? ? ? ?
 
