@@ -930,3 +930,63 @@ test "a name brings no reminder, and lasts if its player leaves a game that has 
     expect back.contains("You are Omar, in room") and back.contains("Omar's notebook.")
   })
 }
+
+// Returns the headings of the last page's columns, for each time round.
+fn headings(page: Str) -> List<Text> {
+  columns = page.cut_text("open side by side.").1 else panic("no last page: {page}")
+  columns.lines().filter(line => line.starts_with(" ")).map(line => line.words().list().join(" "))
+}
+
+test "everyone's last page has the latest names" with scenarios {
+  with_server(() => {
+    _ = seat_guests(host("a", "2 42"), ["b"])
+    _ = send("a", "name Priya\n")
+    _ = follow_hint(:duet, ["a", "b"])
+    _ = send("a", "write {duet_42}\n")
+    expect send("a", "name Pri\n") == "You are Pri.\n"
+    _ = receive("b")
+    reply = send("b", "write {duet_42}\n")
+    page = receive("a")
+    expect reply == "You wrote {duet_42}.\n{page}" and page.contains("You all win.")
+    expect headings(page) == List.filled(5, "Pri Bilal")
+    expect written("Pri wrote", page) == duet_42 and written("Bilal wrote", page) == duet_42
+    expect not page.contains("Priya") and not page.contains("Asha")
+    expect send("a", "name Priya\n") == not_in_a_room
+  })
+}
+
+test "a name lasts while a stand-in plays for its player" with scenarios {
+  with_server(() => {
+    code = host("a", "2 42")
+    rejoin = seat_guests(code, ["b"])[0]
+    expect send("b", "name Chandrasekar\n") == "You are Chandrasekar.\n"
+    close("b")
+    expect send("a", "standin\n").contains(for_bilal)
+    _ = follow_hint(:duet, ["a"])
+    page = send("a", "write {duet_42}\n").trim_prefix("You wrote {duet_42}.\n")
+    expect page.contains("""
+      The melody                     Pa  Ni  Dha-  Pa  Ma+  Ga-  Ma+  Pa  Ga-  Pa  Ga-  Re-
+      Asha wrote                     Pa  Ni  Dha-  Pa  Ma+  Ga-  Ma+  Pa  Ga-  Pa  Ga-  Re-
+      Chandrasekar's stand-in wrote  Pa  Ni  Dha-  Pa  Ma+  Ga-  Ma+  Pa  Ga-  Pa  Ga-  Re-
+
+      A stand-in played 30 of Chandrasekar's turns.
+      Every notebook has it, and nobody heard a note. You all win.
+      """)
+
+    back = send("b", rejoin)
+    expect back.contains("You are Chandrasekar, in room {code}.\n") and back.ends_with(page)
+  })
+}
+
+test "a pupil can give a name, which ends with the round" with scenarios {
+  with_server(() => {
+    _ = send("a", "practice 5\n")
+    expect send("a", "name Q\n") == "You are Q.\n"
+    _ = send("a", "pluck\n".repeat(15))
+    page = send("a", "write Ma Pa Dha Ni Sa Re\n")
+    expect page.contains("You all win.") and headings(page) == List.filled(5, "Teacher Q")
+    expect page.contains("\nTeacher wrote ") and page.contains("\nQ wrote ")
+    expect not page.contains("Pupil")
+    expect send("a", "practice 5\n").starts_with("You are Pupil, in room")
+  })
+}

@@ -18,7 +18,7 @@ pub fn arrival(code: Str, sight: Sight) -> List<Text> {
 
 // The player's whole notebook, and who or what everyone is waiting for.
 pub fn status(sight: Sight) -> List<Text> {
-  if sight.ending is some(ending) { return ["", sunrise.page(ending)] }
+  if sight.ending is some(ending) { return ["", sunrise.page(ending, sight.final_names)] }
   book = sight.notebook else return absences(sight) + waiting_for_friends(sight)
   [""]
     + voice.all_lines(book, own_name(sight))

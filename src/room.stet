@@ -134,6 +134,7 @@ pub data Sight {
   has_written: List<Bool>,
   notebook: Notebook?,
   ending: Ending?,
+  final_names: List<Name?>,  // one for each seat, but empty until there's an ending
 }
 
 // Only a seed that the host chose is shown before the end, since a seed gives the melody away.
@@ -405,6 +406,7 @@ pub fn Room.sight(self, ticket: Ticket) -> Sight? {
     has_written: List.filled_by(@seats.size, at => @game.notebook(at).answer is not none),
     notebook: if @has_begun { @game.notebook(seat) } else { none },
     ending: @game.ending(),
+    final_names: if @game.is_over() { @seats.map(each => each.name) } else { [] },
   }
 }
 

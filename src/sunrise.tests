@@ -2,7 +2,7 @@ import ./deal
 import ./sure_way
 
 // Plays seed 7 the sure way. Asha writes the melody, and Bilal writes it with this last note.
-fn page_lines(last_note: Note) -> List<Text> {
+fn page_lines(last_note: Note, given: [Name?] = [none, none]) -> List<Text> {
   dealt = deal.new(:duet, 7)
   var playing = game.new(dealt)
   for minute in 0..60 {
@@ -12,7 +12,7 @@ fn page_lines(last_note: Note) -> List<Text> {
 
   playing.write(0, dealt.melody)
   playing.write(1, dealt.melody[..11] + [last_note])
-  page(playing.ending() else panic("both have written")).lines().map(line => "{line}")
+  page(playing.ending() else panic("both have written"), given).lines().map(line => "{line}")
 }
 
 test "every minute shows what was done beside what was heard" {
@@ -57,7 +57,10 @@ test "the page says which turns and answers were a stand-in's" {
   expect voice.prompt(playing.notebook(0)).starts_with("You wrote Pa Ni Re Sa ")
   playing.write(1, dealt.melody, :stand_in)
   playing.write(2, dealt.melody)
-  expect page(playing.ending() else panic("all have written")).lines().last_items(9).join("\n")
+  expect page(playing.ending() else panic("all have written"), [none, none, none])
+      .lines()
+      .last_items(9)
+      .join("\n")
     == """
       The melody              Pa  Ni  Re  Sa  Re  Sa  Ni  Sa  Ni  Sa  Ni  Re
       Asha wrote              Pa  Ni  Re  Sa  Re  Sa  Ni  Sa  Ni  Sa  Ni  Re
@@ -69,4 +72,34 @@ test "the page says which turns and answers were a stand-in's" {
       Every notebook has it, and nobody heard a note. You all win.
       It was in raga Nat Bhairav, from seed 42.
       """
+}
+
+fn signatures(form: Form, given: [Name?]) -> Text {
+  List.filled_by(given.size, seat => signature(form, given, seat)).join(", ")
+}
+
+expect signatures(:trio, ["Pri", "Priya", none]) == "Pri, Priya, Chitra"
+expect signatures(:trio, ["Priya", "Omar", "PRIYA"]) == "Priya (Asha), Omar, PRIYA (Chitra)"
+expect signatures(:duet, ["bilal", none]) == "bilal (Asha), Bilal"
+expect signatures(:duet, ["Bilal", "Asha"]) == "Bilal, Asha"
+expect signatures(:duet, ["ASHA", "Dev"]) == "ASHA, Dev"
+expect signatures(:practice, [none, "teacher"]) == "Teacher, teacher (Pupil)"
+
+test "no two players go by the same name, whichever names they borrow" {
+  choices: List<Name?> = [none, "Priya", "PRIYA", "Asha", "bilal", "Dev"]
+  for choice in 0..choices.size.pow(4) {
+    given = List.filled_by(4, seat => choices[choice / choices.size.pow(seat) % choices.size])
+    expect Set.of(signatures(:quartet, given).lower_ascii().split_text(", ").list()).size == 4
+  }
+}
+
+test "the columns stay under names that are wider than they are" {
+  lines = page_lines(:pa, ["Chandrasekar", "chandrasekar"])
+  expect lines.count(line => line == "      Chandrasekar (Asha)  chandrasekar (Bilal)") == 5
+  expect lines.has("5.00  RETUNE 1 Sa          Dha Ni Ga")
+  expect lines.last_items(6)[..3].join("\n") == """
+    The melody                  Dha-  Pa  Dha-  Sa  Re  Ga-  Re  Ga-  Re  Ma  Ga-  Pa
+    Chandrasekar (Asha) wrote   Dha-  Pa  Dha-  Sa  Re  Ga-  Re  Ga-  Re  Ma  Ga-  Pa
+    chandrasekar (Bilal) wrote  Dha-  Pa  Dha-  Sa  Re  Ga-  Re  Ga-  Re  Ma  Ga-  Pa
+    """
 }
