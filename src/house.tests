@@ -1,4 +1,5 @@
 import ./deal { Form }
+import ./game
 import ./note { Note }
 
 const home = Address(1)
@@ -132,6 +133,15 @@ test "a connection whose seat was taken back can't move, look or give the seat u
   expect house.sight(stale) is none
   house.leave(edit tx, stale, each(Parting.all))
   house.act(edit tx, fresh, :pluck_due_note)
+}
+
+test "a player who hasn't yet been shown the last page can't change their name on it" {
+  var house = House {}, tx = Tx.for_test()
+  finished = Visit { form: :duet, guests: 1, is_played_out: true, parting: :cut_off }
+  (code, key) = house.pay_visit(edit tx, home, finished)
+  back = house.rejoin(edit tx, code, key)
+  expect house.give_name(back, "Priya") fails game.Refusal.already_opened
+  expect house.sight(back)?.final_names == [none, none]
 }
 
 test "a key that was given up before the game doesn't open the seat" {

@@ -990,3 +990,90 @@ test "a pupil can give a name, which ends with the round" with scenarios {
     expect send("a", "practice 5\n").starts_with("You are Pupil, in room")
   })
 }
+
+test "friends' names, even the player's own, change nothing that the player is sent until the end"
+    with scenarios {
+  with_server(() => {
+    games = [false, true].map(is_chatty => follow_game(3, "42", trio_42, (pass, seat) => {
+      if seat == 2 { return "name Omar\n{"p\n".repeat(4)}" }
+      name = ["Omar", "PaNiReSa", "Chitra", "omar", "Bilal"][pass]
+      "{if is_chatty { "name {name}\n" } else { "" }}p\n".repeat(4)
+    }))
+
+    expect games[0].text == games[1].text and games[0].text.count("You are Omar.\n") == 5
+  })
+}
+
+test "a name tells friends nothing, before the game or as its player comes and goes"
+    with scenarios {
+  with_server(() => {
+    code = host("a", "3 42")
+    rejoin = seat_guests(code, ["b"])[0]
+    _ = receive("a")
+    _ = send("b", "name PaNiReSa\n")
+    expect receive("a") == ""
+    close("b")
+    expect receive("a").starts_with(bilal_is_away)
+    expect not send("c", "join {code}\n").contains("PaNiReSa")
+    expect receive("a").starts_with("Chitra is here.\n")
+    _ = send("b", rejoin)
+    expect receive("a").starts_with("Bilal is here.\n")
+  })
+}
+
+test "a game is the same with a name before every move, but for the names" (turns: [Move?; 15])
+    with scenarios {
+  with_server(() => {
+    games = ["", "name Q\n"].map(naming => {
+      _ = send("a", "practice 5\n")
+      typed = turns.list().map(turn => match turn {
+        none => "{naming}pluck\n"
+        some(:pluck(plucked)) => "{naming}pluck {plucked.label}\n"
+        some(:retune(string, to)) => "{naming}retune {string + 1} {to.label}\n"
+      })
+
+      send("a", "{typed.join("")}{naming}write Ma Pa Dha Ni Sa Re\n")
+    })
+
+    expect games[1].count("You are Q.\n") == 16
+    expect games[1]
+        .replace("You are Q.\n", "")
+        .replace("Q wrote    ", "Pupil wrote")
+        .replace("Q", "Pupil")
+      == games[0]
+  })
+}
+
+test "two who give one name at once are both called by it, and told apart at the end"
+    with scenarios {
+  with_server(() => {
+    _ = begin_duet()
+    replies =
+      simulate(only: [], () => tasks.map(["a", "b"], player => send(player, "name Priya\n")))
+    expect replies == ["You are Priya.\n", "You are Priya.\n"]
+    play_duet_to_sunrise()
+    _ = send("a", "write {duet_melody}\n")
+    expect headings(send("b", "write {duet_melody}\n"))
+      == List.filled(5, "Priya (Asha) Priya (Bilal)")
+  })
+}
+
+test "a name that races the last answer is on everyone's page, or on nobody's" with scenarios {
+  with_server(() => {
+    rejoin = begin_duet()
+    play_duet_to_sunrise()
+    _ = send("a", "write {duet_melody}\n")
+    _ = receive("b")
+    lines: List<(Text, Text)> = [("a", "name Priya\n"), ("b", "write {duet_melody}\n")]
+    replies = simulate(only: [], () => tasks.map(lines, ((player, line)) => send(player, line)))
+    page = replies[1].trim_prefix("You wrote {duet_melody}.\n")
+    expect replies[0].contains(page) and send("b", rejoin).ends_with(page)
+    reply = replies[0].replace(page, "")
+    if reply == "You are Priya.\n" {
+      expect headings(page) == List.filled(5, "Priya Bilal")
+    } else {
+      expect reply == not_in_a_room or reply == "The notebooks have been opened.\n"
+      expect headings(page) == List.filled(5, "Asha Bilal")
+    }
+  })
+}

@@ -4,6 +4,7 @@
 Everyone follows the hint, and writes what their own notebook settles. Players choose among all the
 retunings that the hint allows, and not just the one that a stand-in would make. The script keeps
 its own count of whose turn it is and who took it, and shares no code with the server.
+Players also give names at random, many of which clash.
 """
 import concurrent.futures
 import os
@@ -16,6 +17,7 @@ PORT = int(os.environ["PORT"])
 GAMES = int(os.environ.get("GAMES", 300))
 NOTES = "Sa Re- Re Ga- Ga Ma Ma+ Pa Dha- Dha Ni- Ni".split()
 NAMES = ["Asha", "Bilal", "Chitra", "Dev"]
+GIVEN = ["Priya", "PRIYA", "Chandrasekar", "Q", "Asha", "bilal"]
 WANTED = {0: ["Sa", "Re", "Ga"], 2: ["Re-", "Ga-", "Ma"]}
 
 
@@ -70,6 +72,15 @@ def fits(sentence, tuning, note):
     return True
 
 
+def signatures(size, given):
+    names = [given.get(at, NAMES[at]) for at in range(size)]
+    lowered = [name.lower() for name in names]
+    return [
+        f"{name} ({NAMES[at]})" if at in given and lowered.count(name.lower()) > 1 else name
+        for at, name in enumerate(names)
+    ]
+
+
 def play_game(seed):
     rng, size = random.Random(seed), 2 + seed % 3
     here = {0: Player(f"host {size} {seed}")}
@@ -77,10 +88,14 @@ def play_game(seed):
         here[seat] = Player(f"join {here[0].way_back.split()[1]}")
     keys = {seat: player.way_back for seat, player in here.items()}
     has_begun, stand_ins, minute, turns, writers = len(here) == size, set(), 0, [0] * size, {}
+    given, naming = {}, random.Random(f"names {seed}")
 
     while len(writers) < size:
         seat, chance = rng.choice(list(keys)), rng.random()
         owner = minute % 12 * size // 12
+        if seat in here and naming.random() < 0.02:
+            given[seat] = naming.choice(GIVEN)
+            assert f"You are {given[seat]}.\n" in here[seat].ask(f"name {given[seat]}")
         if seat not in here:
             if chance < 0.3:
                 here[seat] = Player(keys[seat])
@@ -93,7 +108,7 @@ def play_game(seed):
             has_begun, stand_ins = True, stand_ins | called
         elif minute == 60:
             here[seat].write()
-            writers[seat] = NAMES[seat]
+            writers[seat] = "{}"
         elif has_begun and owner in here:
             here[owner].follow_hint(minute, rng)
             minute += 1
@@ -102,17 +117,25 @@ def play_game(seed):
             turns[owner] += 1
             minute += 1
         if minute == 60:
-            writers = {at: f"{NAMES[at]}'s stand-in" for at in stand_ins} | writers
+            writers = {at: "{}'s stand-in" for at in stand_ins} | writers
 
     for player in here.values():
         player.drop()
-    reader = Player(keys[0])
-    page = reader.ask(keys[0])
-    reader.drop()
+    pages = set()
+    for seat, key in keys.items():
+        reader = Player(key)
+        arrival, page = reader.ask(key).split("The sun is up")
+        reader.drop()
+        assert arrival.startswith(f"You are {given.get(seat, NAMES[seat])}, in room"), f"seed {seed}"
+        pages.add(page)
+    assert len(pages) == 1, f"seed {seed}: the last pages differ"
+    names = signatures(size, given)
+    assert len({name.lower() for name in names}) == size
     assert "You all win." in page, f"seed {seed}: the hint lost"
-    assert re.findall("^(.*) wrote ", page, re.M) == [writers[at] for at in range(size)], f"seed {seed}"
-    credits = [(str(count), NAMES[at]) for at, count in enumerate(turns) if count]
-    assert re.findall(r"A stand-in played (\d+) of (\w+)'s turns\.", page) == credits, f"seed {seed}"
+    headings = [writers[at].format(name) for at, name in enumerate(names)]
+    assert re.findall("^(.*) wrote ", page, re.M) == headings, f"seed {seed}"
+    credits = [(str(count), names[at]) for at, count in enumerate(turns) if count]
+    assert re.findall(r"A stand-in played (\d+) of (.*)'s turns\.", page) == credits, f"seed {seed}"
     return sum(turns)
 
 
