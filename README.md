@@ -27,6 +27,7 @@ Each player then connects, with `nc 127.0.0.1 7000` or telnet. To let in friends
 | `write Sa Re Ga …` | write down the whole melody, at sunrise |
 | `rejoin CODE KEY` | take your seat again, after a dropped connection, or after leaving a game that has begun |
 | `standin` | have a stand-in play for each friend who isn't there |
+| `name Priya` | go by your own name, in your notebook and on the last page |
 | `hint` | see a way that always works, which spoils the search |
 
 The melody goes round five times between 5.00 and 6.00, a note to a minute, and the minutes of your phrase are your turns. Every turn that you spend retuning is a note that your friends don't get.
@@ -40,6 +41,12 @@ To play alone, or to go on without a friend, type `standin`, before or during th
 A stand-in takes the seat's phrase, strings and notebook as they stand, knows nothing else, and follows the hint. At sunrise it writes the notes that best fit that notebook, unless the seat already has an answer. Its answer counts like anyone's, so it can lose you the game.
 
 `rejoin` sends it away, and undoes nothing. If it has written for you, you can write again until everyone has written. If you go again, the game waits until someone calls another. A friend whose connection has died unnoticed still counts as connected, and gets no stand-in until the network reports the drop. The last page says how many turns stand-ins took, and which answers are theirs. NOTES.md has the exact rules.
+
+## Names
+
+Once you're seated, `name Priya` has the game call you Priya in place of Asha, Bilal, Chitra, Dev or Pupil. A name is one word of 1 to 12 letters, A to Z, and keeps your capitals. It costs no turn, and you can change it until the game is over. It lasts as long as you have the seat, through `rejoin` and stand-ins, and whoever sits down afresh starts with the seat's name.
+
+You see your name at once, but friends see it only on the last page, since a name such as PaNiDha would be chat. Until then they know you by your seat. For the same reason, you aren't told if a friend has the same name. If two of you end with the same one, whatever its capitals, the page adds your seats' names, as in "Priya (Asha)" and "priya (Bilal)". If you take the name of a seat that wasn't given another, the page has "Bilal (Asha)" for you and "Bilal" for that seat.
 
 ## What's proved
 

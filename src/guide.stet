@@ -36,6 +36,9 @@ const help = """
   At any time
     notebook [NUMBER]    (or n) reread it all, or what it says of one note
     standin              have a stand-in play for each friend who isn't there
+    name NAME            go by your own name, one word of 1 to 12 letters, A to Z.
+                         You can change it until the game is over. Friends see it
+                         only on the last page, with your seat's name if it's shared
     rules                how the game goes
     notes                the twelve notes, and which are a fifth apart
     hint                 a way that always works (it spoils the search)

@@ -67,6 +67,7 @@ test "a visitor is welcomed, can mistype, and can look up the notes" with scenar
     expect send("a", "hint\n").contains("The third time round, tune to Re- Ga- Ma.")
     expect send("a", "hint\n").contains("The order of the strings doesn't matter")
     for page in ["help", "rules"] { expect send("a", "{page}\n").contains("standin") }
+    expect after("name NAME", send("a", "help\n")).contains("one word of 1 to 12 letters")
     expect write_bytes("a", "quit\n", 1s).is_closed()
   })
 }
