@@ -13,6 +13,9 @@ pub type Game { deal: Deal, notebooks: List<Notebook> }
   // Each player knows their own part of the melody, and no more of it.
   claim every book in @notebooks { book.knows_phrase_of(@deal) }
 
+  // Nobody has an answer before sunrise, so a game that's over has no turn left.
+  claim every book in @notebooks { book.answer is none or book.is_sunrise() }
+
 pub type Refusal = not_your_turn | after_sunrise | before_sunrise | wrong_length | already_opened
 
 // Everything, for when the game is over.

@@ -145,6 +145,9 @@ pub fn House.call_stand_ins(edit self, edit tx: Tx, place: Place) fails Refusal 
 
 // This wakes nobody, since friends see nothing of a name until the last page.
 pub fn House.give_name(edit self, place: Place, name: Name) {
+  claim before Room.give_name(_, ticket, given) { ticket == place.ticket and given == name }
+  claim if succeeds { Room.give_name returned _ }
+
   edit found = @rooms.get_to_edit(place.code) else fail Refusal.not_seated
   found.room.give_name(place.ticket, name)
 }

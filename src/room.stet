@@ -101,6 +101,14 @@ pub type Room {
     }
   }
 
+  // Nothing changes what's on the last page, so it's the same whenever a player comes to read it.
+  claim every method {
+    if (old @game).is_over() {
+      @game.ending() == (old @game).ending()
+        and every at, seat in old @seats { @seats[at].name == seat.name }
+    }
+  }
+
   // A player who is away loses their seat only to someone who sits down in it, with none free.
   claim every method {
     every at, seat in old @seats {
@@ -170,7 +178,7 @@ fn let_stand_ins_play(edit playing: Game, seats: [Seat]) {
   proved require seats.size == playing.form().players
   claim stand_in.has_stood_in(old playing, playing, stand_ins(seats))
   claim stand_in.is_caught_up(playing, stand_ins(seats))
-  claim if has_no_stand_in(seats) { identical(playing, old playing) }
+  claim if has_no_stand_in(seats) or (old playing).is_over() { identical(playing, old playing) }
 
   stand_in.take_turns(edit playing, seats.map(seat => seat.has_stand_in)) catch _ {
     panic("a stand-in only does what the rules allow")
@@ -305,6 +313,17 @@ pub fn Room.call_stand_ins(edit self, ticket: Ticket) fails Refusal {
 
 // Any name is accepted, since refusing one that's taken would tell a player what a friend typed.
 pub fn Room.give_name(edit self, ticket: Ticket, name: Name) fails Refusal | game.Refusal {
+  claim succeeds == ((old self).is_seated(ticket) and not (old @game).is_over())
+  claim if fails { identical(self, old self) }
+  claim if succeeds {
+    every at, seat in old @seats {
+      if seat.holder == ticket { has_changed_seat(old self, self, at, Seat { ..seat, name }) }
+    }
+  }
+
+  // It never changes a turn, a string, an answer or who wins.
+  claim identical(@game, old @game) and @has_begun == old @has_begun
+
   seat = @seat_of(ticket) else fail Refusal.not_seated
   if @game.is_over() { fail game.Refusal.already_opened }
   @seats[seat].name = name
@@ -390,9 +409,11 @@ pub fn Room.sight(self, ticket: Ticket) -> Sight? {
   claim if result is some(sight) {
     @seats[sight.seat].holder == ticket
       and @seats[sight.seat].key == sight.key
+      and @seats[sight.seat].name == sight.name
       and sight.chosen_seed == @chosen_seed
       and sight.notebook == (if @has_begun { some(@game.notebook(sight.seat)) } else { none })
       and sight.ending == @game.ending()
+      and sight.final_names == (if @game.is_over() { @seats.map(seat => seat.name) } else { [] })
   }
 
   seat = try @seat_of(ticket)
@@ -424,4 +445,12 @@ pub fn comes_back(take room: Room, ticket: Ticket, next_ticket: Ticket) -> Bool 
   room.cut_off(ticket)
   room.rejoin(next_ticket, before.key) catch _ { return false }
   room.sight(next_ticket) == before
+}
+
+// Once the game is over, any two players are sent the same last page.
+pub proof fn share_the_last_page(room: Room, a: Ticket, b: Ticket) {
+  require room.is_seated(a) and room.is_seated(b) and room.game.is_over()
+  claim (room.sight(a), room.sight(b)) is (some(for_a), some(for_b))
+    and for_a.ending is not none
+    and news.status(for_a) == news.status(for_b)
 }

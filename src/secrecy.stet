@@ -6,7 +6,7 @@ part of room
 import ./news
 
 // This lists all that the player in seat `me` may know. So the rooms may differ in a fresh seed,
-// the raga, and in friends' phrases, strings, moves, answers and keys.
+// the raga, and in friends' phrases, strings, moves, answers, keys and names.
 spec fn look_alike(a: Room, b: Room, me: Int) -> Bool {
   read_alike(a.game, b.game, me)
     and a.chosen_seed == b.chosen_seed
@@ -184,6 +184,38 @@ pub fn call_alike(take a: Room, take b: Room, me: Int, caller: Ticket) -> ProofO
 
 fn is_answered(edit room: Room, caller: Ticket) -> Bool {
   room.call_stand_ins(caller) catch _ { return false }
+  true
+}
+
+// A friend gives any name, and the room looks just as it did.
+pub fn name_is_unseen(take room: Room, me: Int, friend: Ticket, name: Name) -> ProofOnly<Bool> {
+  proved require 0 <= me < room.seats.size and room.seats[me].holder != friend
+  claim result
+
+  spec before = room
+  _ = is_named(edit room, friend, name)
+  proof_only(look_alike(before, room, me))
+}
+
+// The player gives a name in both rooms. It's refused in both or in neither, whatever friends have
+// called themselves, and they still look alike.
+pub fn name_alike(
+  take a: Room,
+  take b: Room,
+  me: Int,
+  ticket: Ticket,
+  name: Name,
+) -> ProofOnly<Bool> {
+  proved require look_alike(a, b, me) and a.seats[me].holder == ticket
+  claim result
+
+  in_a = is_named(edit a, ticket, name)
+  in_b = is_named(edit b, ticket, name)
+  proof_only(in_a == in_b and look_alike(a, b, me))
+}
+
+fn is_named(edit room: Room, ticket: Ticket, name: Name) -> Bool {
+  room.give_name(ticket, name) catch _ { return false }
   true
 }
 

@@ -20,6 +20,12 @@ fn signature(form: Form, given: [Name?], seat: Int) -> Text {
   name
 }
 
+// No two players go by the same name on the page, whatever its capitals.
+pub proof fn signatures_differ(form: Form, given: [Name?], a: Int, b: Int) {
+  require given.size == form.players and 0 <= a < b < form.players
+  claim not signature(form, given, a).equals_no_case_ascii(signature(form, given, b))
+}
+
 table mark(tremble: Tremble) -> Str {
   :shivering => "!"
   :barely    => "~"
