@@ -142,7 +142,6 @@ pub fn stay_alike(
   spec before = (a.game, b.game)
   spec seat = a.seat_of(actor)
   prove a.game.is_over() == b.game.is_over() and b.seat_of(actor) == seat
-  prove every at in 0..a.seats.size { a.game.notebook(at).minute() == b.game.notebook(at).minute() }
   prove expected(a, actor, actions.0) == expected(b, actor, actions.1)
   spec seats = stand_ins(a.seats)
   prove stand_ins(b.seats) == seats
@@ -174,6 +173,9 @@ pub fn call_alike(take a: Room, take b: Room, me: Int, caller: Ticket) -> ProofO
   in_a = is_answered(edit a, caller)
   in_b = is_answered(edit b, caller)
   spec is_heard_alike = stirred_alike(a.game, b.game, me, before.0.notebook(me).minute())
+
+  // Stand-ins come to the same seats in both rooms.
+  prove every at in 0..a.seats.size { a.seats[at].has_stand_in == b.seats[at].has_stand_in }
   prove stand_ins(a.seats) == stand_ins(b.seats)
   prove if in_a and is_heard_alike { read_alike(a.game, b.game, me) } by {
     stand_ins_alike(before.0, a.game, before.1, b.game, me, stand_ins(a.seats))
