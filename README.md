@@ -53,7 +53,7 @@ You see your name at once, but friends see it only on the last page, since a nam
 The numbers are those of the rules in NOTES.md.
 
 1. **Strings.** A string shivers at just its own note, and barely moves at just those a fifth away. A move adds one entry to each notebook, with what that player's strings did, and retunes nobody else's strings. A pluck's count is of the friends' strings that are tuned to its note or a fifth away (src/note, game). *Putting an entry into words is only tested.*
-2. **Secrets.** Take two rooms that differ in a fresh seed, or in friends' phrases, strings, moves, answers and keys. A player with the same hand in both has the same notebook and refusals in both, for as long as their strings and their plucks' counts do the same. While that's so, and the same friends are present and have written, src/news has the same text for them until the game is over (src/secrecy). A seed that a room shows before then is the one in its host's command, and a fresh one is drawn from a trillion (src/room, talk). *It's only tested that a connection is sent that text and nothing more. The steps of the proof are a deal, a move, a writing and a call for stand-ins, so it leaves out the practice teacher's moves, a stand-in's turns in the player's own seat, and friends' timing, comings and goings, which rule 2 doesn't count as chat.*
+2. **Secrets.** Take two rooms that differ in a fresh seed, or in friends' phrases, strings, moves, answers, keys and names. A player with the same hand in both has the same notebook and refusals in both, for as long as their strings and their plucks' counts do the same. While that's so, and the same friends are present and have written, src/news has the same text for them until the game is over (src/secrecy). A seed that a room shows before then is the one in its host's command, and a fresh one is drawn from a trillion (src/room, talk). *It's only tested that a connection is sent that text and nothing more. The steps of the proof are a deal, a move, a writing, a call for stand-ins and the giving of a name, so it leaves out the practice teacher's moves, a stand-in's turns in the player's own seat, and friends' timing, comings and goings, which rule 2 doesn't count as chat.*
 3. **Solving.** Every seed deals without a panic. Every deal is won by sunrise if everyone plays the sure way, each choosing their moves and their answer from their own notebook alone. That covers any melody and any starting tunings, for two, three or four players (src/deal, solvable). Until sunrise each minute is the turn of just the player whose phrase it falls in, and a pluck with no note plays the melody's note for that minute (src/notebook, game). *That `hint` describes the sure way, and that a pupil can win with the teacher, are only tested.*
 4. **Deals.** A deal depends on nothing but its seed and its number of players, or its being practice. Its phrases all differ, and each player holds just their own. A room of friends plays the deal of its seed (src/deal, game, room). *That a seed deals as it did in earlier versions is only tested.*
 5. **Winning.** A game is won exactly when every player wrote the melody, and has no ending until all have written. Writing changes only the writer's answer (src/game). *The last page's words are only tested.*
@@ -65,6 +65,8 @@ The numbers are those of the rules in NOTES.md.
 11. **A stand-in's secrets.** Each move and answer of a stand-in is worked out from its own seat's notebook and nothing else. Its answer is its own phrase, and for each other place the note that NOTES.md's rule picks (src/stand_in). The secrets of 2 hold with friends' stand-ins too: two rooms that are alike to a player stay alike through their turns and answers, if that player's strings do the same in both (src/secrecy). *Which string a stand-in retunes, and to which note, is only tested, for every tuning.*
 12. **Winning with stand-ins.** The game of 3 is won whichever turns stand-ins take, and whichever answers they write. In the other turns a player may tune in any way that's done by their last turn of that time round (src/solvable). *That proof plays the game without a room. Whole games in which players drop and rejoin are only tested.*
 13. **My seat.** No seat has both a stand-in and a player connected. In a seat with no stand-in, stand-ins take no turn, retune no string and write nothing, and they never change a line of a notebook or an answer that's there. None is ever left with a turn to take or an answer to write (src/stand_in, room). Stand-ins come only on a line that was read as `standin`, which fills just the seats with nobody connected and changes no key. Rejoining with the key always succeeds, sends the stand-in away, and changes nothing in the game (src/room, talk). *What players are told of stand-ins, the reminder, the last page's count and headings, and that a room with only stand-ins counts as empty are only tested.*
+14. **Names.** A name is accepted exactly when it comes from a seated player and the game isn't over. It changes that seat's name and nothing else, so no turn, string, answer or verdict. A seat keeps its name through a drop, `rejoin`, stand-ins and leaving a game that has begun, and whoever joins starts with none (src/room). *Reading a line as a name, that it reaches the room as it was typed, the reply, and where a name is printed are only tested.*
+15. **The last page.** Once the game is over, src/news has the same last page for every seated player, and nothing that's done to the room changes the ending or the names that it's made from (src/room). What the page calls any two players differs by more than capitals (src/sunrise). *It's only tested that each is called by the name that they gave, that the page prints those names in the right places, and that its columns line up.*
 
 The proofs are about calls that return, and trust the system's random numbers. That a ticket, which stands for a connection's stay in a seat, isn't already seated in the room is checked at run time, on every join and rejoin.
 
@@ -73,9 +75,9 @@ The proofs are about calls that return, and trust the system's random numbers. T
 Besides what's in italics above: finding a room by its code, that codes are too many to guess, telling friends of a change, several players acting at once, all of the wording, and what the teacher plays and writes in a practice round.
 
 - src/main.tests runs the real server on a simulated network. It follows whole games from fresh seeds, plays practice rounds of drawn moves and answers, and compares all that a player is sent in two games with different secrets.
-- src/house.tests compares any order of hosting, joining, leaving, being cut off, rejoining and calling stand-ins with a plain model.
+- src/house.tests compares any order of hosting, joining, leaving, being cut off, rejoining, calling stand-ins and giving names with a plain model.
 - test/friends.py plays 330 games at once against the built server, and cuts off some of their hosts, who come back by `rejoin` or by `join`. Its players read only the text that they're sent, and it checks each line about their strings, and each count, against what was really plucked.
-- test/stand_ins.py plays 300 games against the built server, in which players drop, rejoin and call stand-ins at random. All follow the hint and must win, and it checks the last page against its own count.
+- test/stand_ins.py plays 300 games against the built server, in which players drop, rejoin, call stand-ins and give names at random. All follow the hint and must win. It checks that they get the same last page, and checks that against its own count and names.
 - test/strangers.py has a stranger crowd the built server with empty rooms, and guess at eight million codes. It also fills a server that has 64 MB, and checks that nobody is cut off.
 
 ## The code
