@@ -50,29 +50,37 @@ You see your name at once, but friends see it only on the last page, since a nam
 
 ## What's proved
 
-The numbers are those of the rules in NOTES.md.
+The numbers are those of the rules in NOTES.md. These limits apply to all of them:
 
-1. **Strings.** A string shivers at just its own note, and barely moves at just those a fifth away. A move adds one entry to each notebook, with what that player's strings did, and retunes nobody else's strings. A pluck's count is of the friends' strings that are tuned to its note or a fifth away (src/note, game). *Putting an entry into words is only tested.*
-2. **Secrets.** Take two rooms that differ in a fresh seed, or in friends' phrases, strings, moves, answers, keys and names. A player with the same hand in both has the same notebook and refusals in both, for as long as their strings and their plucks' counts do the same. While that's so, and the same friends are present and have written, src/news has the same text for them until the game is over (src/secrecy). A seed that a room shows before then is the one in its host's command, and a fresh one is drawn from a trillion (src/room, talk). *It's only tested that a connection is sent that text and nothing more. The steps of the proof are a deal, a move, a writing, a call for stand-ins and the giving of a name, so it leaves out the practice teacher's moves, a stand-in's turns in the player's own seat, and friends' timing, comings and goings, which rule 2 doesn't count as chat.*
-3. **Solving.** Every seed deals without a panic. Every deal is won by sunrise if everyone plays the sure way, each choosing their moves and their answer from their own notebook alone. That covers any melody and any starting tunings, for two, three or four players (src/deal, solvable). Until sunrise each minute is the turn of just the player whose phrase it falls in, and a pluck with no note plays the melody's note for that minute (src/notebook, game). *That `hint` describes the sure way, and that a pupil can win with the teacher, are only tested.*
+- **The proofs are about a room and its game.** It's only tested that a line is read as the command that you meant, that it reaches your room once, and that you're sent the right words in return. Rules 2, 6, 10 and 13 prove a part of that.
+- **They hold while the room is kept.** If it's closed for being empty, or the server stops, no key gets you back in.
+- **"Connected" means as far as the server knows.** That it notices a drop is only tested.
+- **A seed that the host chose is no secret.** Anyone who sees it can play the same deal in another room and learn the melody, whatever rules 2 and 9 say.
+- **They don't rule out a crash,** except in dealing and in the games of rules 3 and 12. They also trust the system's random numbers.
+
+The rules, with what's only tested in italics:
+
+1. **Strings.** A string shivers at just its own note, and barely moves at just those a fifth away. A move adds one entry to each notebook, with what that player's strings did, and retunes nobody else's strings. A pluck's count is of the friends' strings that are tuned to its note or a fifth away (src/note, game).
+2. **Secrets.** Until the game is over, your notebook, the news that's written for you and the refusals that you get give away nothing of your friends' phrases, strings, moves, answers, keys or names, or of a fresh seed. All that gets through is what your strings did, how many strings answered your plucks, and who is there or has written (src/secrecy). The only seed that's shown before the end is one that the host chose, and a fresh one is drawn from a trillion (src/room, talk). *It's only tested that you're sent nothing more. The proof leaves out the moves of a practice round, and a stand-in's turns in your own seat. It doesn't stop friends from signalling by their timing, or by coming and going.*
+3. **Solving.** Every seed gives a deal. If everyone follows the hint, each can work out the melody from their own notebook by sunrise. That covers any melody and any starting tunings, for two, three or four players (src/deal, solvable). Until sunrise each minute is the turn of just the player whose phrase it falls in, and a pluck with no note plays the melody's note for that minute (src/notebook, game). *That the words of `hint` describe the way that's proved, and that a pupil can win with the teacher, are only tested.*
 4. **Deals.** A deal depends on nothing but its seed and its number of players, or its being practice. Its phrases all differ, and each player holds just their own. A room of friends plays the deal of its seed (src/deal, game, room). *That a seed deals as it did in earlier versions is only tested.*
-5. **Winning.** A game is won exactly when every player wrote the melody, and has no ending until all have written. Writing changes only the writer's answer (src/game). *The last page's words are only tested.*
-6. **Turns.** A player's move is accepted exactly when the game has begun and it comes from the holder of the seat whose turn it is. One that's refused changes nothing. Joining gives a seat a key of sixteen newly drawn random bytes. Rejoining succeeds exactly when the key is a seat's, and takes that seat (src/room, house). A connection acts only on a line that was read as an action (src/talk). *It's only tested which lines are read as actions, that each acts just once, and that a key reaches its room as it was typed.*
-7. **Seats.** Nothing that's done to a room changes the key of a player who is away, unless someone sits down in that seat before the game, when none is free. A player who is cut off and rejoins, with nothing done in between, sees just what they saw before, whether or not the game has begun, unless two of its keys were drawn alike (src/room). When there are too many empty rooms, one that's within its host's share is never chosen for closing while another is over (src/crowding). *It's only tested that a dropped connection counts as being cut off, that the shares are as NOTES.md gives them, and that no kept room is closed but the chosen one.*
-8. **Beginning.** A game begins exactly when every seat has a player connected or a stand-in, and stays begun. Joining a room succeeds exactly until then, and takes the first free seat, or else the first kept one (src/room). *The count of friends still to come is only tested.*
-9. **Before and after.** Until the game has begun, a player's view of the room has no notebook and no last page, which are all that hold a phrase. From then on `join` is refused and no seat's key changes, so only its key opens a seat (src/room). *What a wrong key is told, and whether it ends the connection, is only tested.*
-10. **My move.** The action that a line was read as is passed to the player's room unchanged (src/talk, house). If it's accepted, that very move is played or that very answer is written, in practice as with friends. The teacher's turns that follow change no line of a notebook, and only add minutes in which the pupil listens, with the same strings and the same answer (src/room, teacher). *Reading a line as a move or an answer is only tested.*
-11. **A stand-in's secrets.** Each move and answer of a stand-in is worked out from its own seat's notebook and nothing else. Its answer is its own phrase, and for each other place the note that NOTES.md's rule picks (src/stand_in). The secrets of 2 hold with friends' stand-ins too: two rooms that are alike to a player stay alike through their turns and answers, if that player's strings do the same in both (src/secrecy). *Which string a stand-in retunes, and to which note, is only tested, for every tuning.*
-12. **Winning with stand-ins.** The game of 3 is won whichever turns stand-ins take, and whichever answers they write. In the other turns a player may tune in any way that's done by their last turn of that time round (src/solvable). *That proof plays the game without a room. Whole games in which players drop and rejoin are only tested.*
-13. **My seat.** No seat has both a stand-in and a player connected. In a seat with no stand-in, stand-ins take no turn, retune no string and write nothing, and they never change a line of a notebook or an answer that's there. None is ever left with a turn to take or an answer to write (src/stand_in, room). Stand-ins come only on a line that was read as `standin`, which fills just the seats with nobody connected and changes no key. Rejoining with the key always succeeds, sends the stand-in away, and changes nothing in the game (src/room, talk). *What players are told of stand-ins, the reminder, the last page's count and headings, and that a room with only stand-ins counts as empty are only tested.*
-14. **Names.** A name is accepted exactly when it comes from a seated player and the game isn't over. It changes that seat's name and nothing else, so no turn, string, answer or verdict. A seat keeps its name through a drop, `rejoin`, stand-ins and leaving a game that has begun, and whoever joins starts with none (src/room). *Reading a line as a name, that it reaches the room as it was typed, the reply, and where a name is printed are only tested.*
-15. **The last page.** Once the game is over, src/news has the same last page for every seated player, and nothing that's done to the room changes the ending or the names that it's made from (src/room). What the page calls any two players differs by more than capitals (src/sunrise). *It's only tested that each is called by the name that they gave, that the page prints those names in the right places, and that its columns line up.*
+5. **Winning.** A game is won exactly when every player wrote the melody, and doesn't end until all have written. Writing changes only the writer's answer (src/game).
+6. **Turns.** Your move is accepted exactly when the game has begun and it's your turn. One that's refused changes nothing, and only a line that was read as a move can spend your turn (src/room, talk). Joining gives you a key of sixteen new random bytes. A room lets you rejoin exactly when your key is one of its seats', and gives you that seat (src/room, house).
+7. **Seats.** While you're away your key stays good, unless someone takes your seat before the game, when no other is free. If you're cut off and rejoin, with nothing done in between, you see just what you saw before, unless two of the room's keys were drawn alike (src/room). When there are too many empty rooms, a host who is within their share never has one chosen for closing while another host is over theirs (src/crowding). *It's only tested that the shares are as NOTES.md gives them, and that no kept room is closed but the chosen one.*
+8. **Beginning.** A game begins exactly when every seat has a player connected or a stand-in, and stays begun. Until then `join` always succeeds, and takes the first free seat, or else the first kept one (src/room). *The count of friends still to come is only tested.*
+9. **Before and after.** Until the game has begun, a room shows nobody a notebook or a last page. From then on `join` is refused and no seat's key changes, so only your key opens your seat (src/room). *Whether a wrong key ends the connection is only tested.*
+10. **My move.** A move or an answer isn't changed on its way to your room (src/talk, house). If it's accepted, that very move is played or that very answer is written, in practice as with friends. The teacher's turns that follow only add minutes in which you listen, and leave your strings, your answer and all earlier lines as they were (src/room, teacher).
+11. **A stand-in's secrets.** A stand-in works out each move and its answer from its own seat's notebook and nothing else. It writes its own phrase, and for each other place the note that NOTES.md's rule picks (src/stand_in). Rule 2 holds when a stand-in plays for a friend, too (src/secrecy). *Which string a stand-in retunes, and to which note, is only tested, for every tuning.*
+12. **Winning with stand-ins.** Following the hint wins whichever turns stand-ins take, and whichever answers they write. You may tune in any order, as long as you're done by your last turn of that time round (src/solvable). *This proof and rule 3's play the game without a room. Whole games in which players drop and rejoin are only tested.*
+13. **My seat.** While you're connected, no stand-in is in your seat, takes your turn, retunes your strings or writes for you. A stand-in never changes a line or an answer that's already there, and never keeps anyone waiting (src/stand_in, room). Stand-ins come only on a line that was read as `standin`, which fills just the seats with nobody connected. Your key still opens your seat, and rejoining sends the stand-in away and undoes nothing (src/room, talk). *The last page's count of their turns, and that a room with only stand-ins counts as empty, are only tested.*
+14. **Names.** Any name of 1 to 12 letters is accepted from a seated player until the game is over. It changes that seat's name and nothing else, so no turn, string, answer or verdict. You keep it through a drop, `rejoin`, stand-ins and leaving a game that has begun, and whoever joins starts with none (src/room).
+15. **The last page.** Once the game is over, the page that's written for each player is the same, and nothing can change the notebooks, answers or names that it's made from (src/room). No two of the names that are chosen for it match, whatever their capitals (src/sunrise). *It's only tested that everyone is sent that page, that the names are the ones that the players gave, that it prints them, each in its own place, and that its columns line up.*
 
-The proofs are about calls that return, and trust the system's random numbers. That a ticket, which stands for a connection's stay in a seat, isn't already seated in the room is checked at run time, on every join and rejoin.
+The proofs rely on a newcomer not already being seated in the room, which is checked on every `join` and `rejoin`.
 
 ## What's only tested
 
-Besides what's in italics above: finding a room by its code, that codes are too many to guess, telling friends of a change, several players acting at once, all of the wording, and what the teacher plays and writes in a practice round.
+Besides what's named above: finding a room by its code, that codes are too many to guess, telling friends of a change, several players acting at once, all of the wording, and what the teacher plays and writes in a practice round.
 
 - src/main.tests runs the real server on a simulated network. It follows whole games from fresh seeds, plays practice rounds of drawn moves and answers, and compares all that a player is sent in two games with different secrets.
 - src/house.tests compares any order of hosting, joining, leaving, being cut off, rejoining, calling stand-ins and giving names with a plain model.
