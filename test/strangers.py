@@ -1,76 +1,12 @@
 #!/usr/bin/env python3
 """Checks what a stranger or a crowd can do to friends, at the built server's real limits."""
-import contextlib
 import itertools
 import os
 import random
-import re
-import resource
 import socket
-import subprocess
 import sys
-import tempfile
 
-PORT = int(os.environ["PORT"])
-FRIEND, STRANGER = "127.0.0.1", "127.0.0.2"
-
-
-@contextlib.contextmanager
-def server(**settings):
-    """Whatever callers do meanwhile, no connection may be stopped by a panic or for lack of memory."""
-    command, env = [os.environ["PROGRAM"], "--listen", f"127.0.0.1:{PORT}"], os.environ | settings
-    with tempfile.TemporaryFile("w+") as log:
-        with subprocess.Popen(command, stdout=subprocess.PIPE, stderr=log, env=env) as process:
-            try:
-                assert process.stdout.readline().startswith(b"listening on"), "it didn't start"
-                yield
-            finally:
-                process.terminate()
-                process.wait()
-                log.seek(0)
-                trouble = re.search(".*(task stopped|memory is short).*", log.read())
-                assert not trouble, trouble[0]
-    assert process.returncode == 0, "the server didn't stop cleanly"
-
-
-class Caller:
-    def __init__(self, address):
-        self.socket = socket.create_connection(("127.0.0.1", PORT), 30, (address, 0))
-        self.reader = self.socket.makefile()
-
-    def ask(self, line, pattern):
-        """Sends a line, and returns what the pattern matches in the first line back that fits it."""
-        self.socket.sendall(f"{line}\n".encode())
-        for reply in self.reader:
-            if found := re.search(pattern, reply):
-                return found[0]
-        raise AssertionError(f"the server hung up after {line!r}")
-
-    def enter(self, line):
-        """Returns the code of the room, and the line that gets the seat back."""
-        way_back = self.ask(line, r"rejoin \w+ \w+")
-        return way_back.split()[1], way_back
-
-    def hang_up(self):
-        """Returns once the server has noticed."""
-        self.socket.shutdown(socket.SHUT_WR)
-        self.reader.read()
-        self.reader.close()
-        self.socket.close()
-
-
-def pause_a_game():
-    """Returns the line that gets its host back in."""
-    host, guest = Caller(FRIEND), Caller(FRIEND)
-    code, way_back = host.enter("host 2")
-    guest.enter(f"join {code}")
-    host.hang_up()
-    guest.hang_up()
-    return way_back
-
-
-def is_kept(way_back):
-    return Caller(FRIEND).ask(way_back, "You are Asha|No room") == "You are Asha"
+from callers import FRIEND, STRANGER, Caller, is_kept, let_in, pause_a_game, server
 
 
 def practice_rounds_push_out_no_game(address):
@@ -113,15 +49,9 @@ def guessing_wins_no_seat():
         assert guesser.reader.read(len(refusals)) == refusals, "a stranger guessed a room's code"
 
 
-def let_in():
-    """Returns a new caller, or None if the house is full."""
-    caller = Caller(STRANGER)
-    return None if caller.ask("", "for the commands|is full") == "is full" else caller
-
-
 def everyone_let_in_reaches_sunrise():
     players = []
-    while all(quartet := [let_in() for _ in range(4)]):
+    while all(quartet := [let_in(STRANGER) for _ in range(4)]):
         code, _ = quartet[0].enter("host 4")
         for guest in quartet[1:]:
             guest.enter(f"join {code}")
@@ -138,7 +68,7 @@ def callers_who_never_read_cut_off_nobody():
     """These hold the most that a connection can: a whole notebook, and full buffers both ways."""
     pupil, hoarders = Caller(FRIEND), []
     pupil.enter("practice")
-    while hoarder := let_in():
+    while hoarder := let_in(STRANGER):
         hoarder.socket.setsockopt(socket.SOL_SOCKET, socket.SO_RCVBUF, 4096)
         hoarder.socket.sendall(b"practice\n" + b"p\n" * 15 + b"n\n" * 10_000)
         hoarders.append(hoarder)
@@ -152,9 +82,6 @@ except OSError:
     with open(os.environ["SKIP_FILE"], "w") as reason:
         reason.write("this machine has only one loopback address")
     sys.exit()
-
-_, most_files = resource.getrlimit(resource.RLIMIT_NOFILE)
-resource.setrlimit(resource.RLIMIT_NOFILE, (min(most_files, 8192), most_files))
 
 for address in [STRANGER, FRIEND]:
     with server():
