@@ -1,6 +1,7 @@
 #!/usr/bin/env python3
 """Checks that a small server seats everyone that it lets in, and cuts nobody off."""
 import socket
+import time
 
 from callers import FRIEND, Caller, is_kept, let_in, pause_a_game, server
 
@@ -56,7 +57,31 @@ def a_crowd_after_many_games_cuts_off_nobody():
     assert crowd
 
 
+def the_fullest_house_works(lines):
+    """Keeps all the rooms and callers that the server allows, each as large as it can be."""
+    way_back, friends = pause_a_game(), begin_duet()
+    regular = Caller(FRIEND)
+    regular.ask("help", "hang up")
+    finish_quartets(2100)
+    crowd = fill_the_house(TO_SUNRISE + lines)
+    crowd += [Caller(FRIEND) for _ in range(1000)]  # These are turned away, and don't hang up.
+    deadline = time.monotonic() + 2  # The crowd's buffers are filling meanwhile.
+    while time.monotonic() < deadline:
+        regular.ask(TO_SUNRISE + WRITE, "It was in raga")
+    finish_duet(friends)
+    regular.ask(way_back, "You are Asha")
+    for caller in crowd:
+        caller.reader.close()
+        caller.socket.close()
+    regular.ask("pluck", "I plucked")
+
+
 with server(STET_MEMORY="16M"):
     finished_games_keep_nobody_out()
 with server(STET_MEMORY="32M"):
     a_crowd_after_many_games_cuts_off_nobody()
+for size in ["16M", "24M", "40M", "63M", "64M"]:
+    for lines in ["n\n" * 10_000, "x\n" * 100_000]:  # for long replies, and for many short ones
+        print(size, lines[0], flush=True)
+        with server(STET_MEMORY=size):
+            the_fullest_house_works(lines)
