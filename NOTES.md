@@ -19,6 +19,7 @@ None.
 13. A stand-in never plays or writes for me while I'm connected, and my key always gets my seat back from it.
 14. Giving a name never changes a turn, a string, an answer or who wins.
 15. We all get the same last page, and no two players on it go by the same name, whatever its capitals.
+16. However many games have been played, a server that has started seats me or tells me why not, and never cuts me off for want of memory.
 
 ## Other rules
 - Players move one at a time. The melody goes round five times, a note to a minute, and the minutes of your phrase are your turns.
@@ -38,7 +39,7 @@ None.
 - `join` takes the first free seat, or else, before the game, the first kept one, with a new key. The old key then fits nothing. A kept seat that nobody has taken is still its player's, however long they were away.
 - Once a game has begun, a seat is only ever its player's, and the game waits for them, even at sunrise, unless someone calls a stand-in.
 - Rejoining takes the seat from any connection that still holds it. A wrong key ends the connection once the game has begun. Before then, the player is told that they can still come in by `join`, and stays connected.
-- Up to 2,000 rooms with nobody connected are kept, until the server stops. Past that, one is closed: the longest empty of the host's address that has the most, if that's over 50, or else the longest empty of all. An address's practice rounds and finished games are counted apart from its other rooms. A room with only stand-ins has nobody connected. Rules 7, 8 and 13 are about a room that hasn't been closed.
+- Up to 2,000 rooms with nobody connected are kept, until the server stops, or fewer with less than 64 MB, as README.md says. Past that, one is closed: the longest empty of the host's address that has the most, if that's over 50, whatever the server's size, or else the longest empty of all. An address's practice rounds and finished games are counted apart from its other rooms. A room with only stand-ins has nobody connected. Rules 7, 8 and 13 are about a room that hasn't been closed.
 - The server lets in about three connections for each MB of its memory, if it has the file descriptors, and tells the rest that the house is full.
 - A fresh seed is shown only at the end. A seed that the host chose is shown to all from the start. The same seed deals differently for each number of players.
 - Retuning a string to the note that it already has is allowed, and is a way to stay silent.

@@ -13,6 +13,17 @@ Tuned to Ga, Sa and Pa, that can only have been Sa. At sunrise everyone writes t
 
 Each player then connects, with `nc 127.0.0.1 7000` or telnet. To let in friends on other machines, listen on `0.0.0.0:7000`. Connections aren't encrypted, and games are kept only in memory.
 
+The server needs 16 MB of memory, and with less it says so and doesn't start. Its memory is what `STET_MEMORY` says, as in `STET_MEMORY=32M`, or else its container's or machine's. That decides how much it takes on:
+
+| Memory | Callers at once | Rooms kept with nobody connected |
+|-|-|-|
+| 16 MB | 51 | 285 |
+| 32 MB | 102 | 857 |
+| 64 MB | 204 | 2,000 |
+| More | about 3 for each MB, if it has the file descriptors | 2,000 |
+
+Any more callers are told that the house is full. With one more empty room, one is closed, as NOTES.md says.
+
 ## Playing
 
 | Type | To |
@@ -32,7 +43,7 @@ Each player then connects, with `nc 127.0.0.1 7000` or telnet. To let in friends
 
 The melody goes round five times between 5.00 and 6.00, a note to a minute, and the minutes of your phrase are your turns. Every turn that you spend retuning is a note that your friends don't get.
 
-A game begins at the moment when every seat has a player connected or a stand-in. If you're cut off before then, your seat is kept for `rejoin`, and if you've lost your key you can `join` again. The limit is that the server can't tell you from a newcomer. So until the game begins, anyone with the code who finds no free seat takes the first kept one, and its old key fits nothing. Nor can the server know of a drop before the network reports it, and until then you count as connected. Once the game has begun, only your key opens your seat. Up to 2,000 rooms with nobody connected are kept, and past that one is closed, as NOTES.md says.
+A game begins at the moment when every seat has a player connected or a stand-in. If you're cut off before then, your seat is kept for `rejoin`, and if you've lost your key you can `join` again. The limit is that the server can't tell you from a newcomer. So until the game begins, anyone with the code who finds no free seat takes the first kept one, and its old key fits nothing. Nor can the server know of a drop before the network reports it, and until then you count as connected. Once the game has begun, only your key opens your seat.
 
 ## Stand-ins
 

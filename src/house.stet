@@ -3,6 +3,7 @@ import clock
 import codec
 import shared_state { KeyQueue, SharedState, Table, Tx, Visitor }
 import tasks
+import ./capacity { Memory }
 import ./crowding { Address, Group }
 import ./room { Action, Name, Refusal, Room, Sight, Ticket }
 
@@ -19,7 +20,9 @@ pub type House {
   empty_rooms: KeyQueue<Text> = KeyQueue(),
   tickets_issued: Int = 0,
   // How many rooms are kept after all of their players have gone.
-  max_empty_rooms: Int = 2000,
+  max_empty_rooms: Int = capacity.most_empty_rooms,
+  // How many of those a group may have before its own are the first to be closed.
+  share: Int = 50,
 }
 
 // Where a connection is sitting.
@@ -35,7 +38,9 @@ fn House.visit_tables(edit self, edit visitor: Visitor) {
   @empty_rooms.visit(edit visitor)
 }
 
-pub fn new() -> SharedState<House> { shared_state.new(House {}, House.visit_tables) }
+pub fn new(memory: Memory) -> SharedState<House> {
+  shared_state.new(House { max_empty_rooms: capacity.max_empty_rooms(memory) }, House.visit_tables)
+}
 
 // Eight syllables, which can be said to a friend. Nothing slows a stranger who guesses at codes, so
 // there have to be too many to try: about 10^15.
@@ -115,11 +120,10 @@ pub fn House.leave(edit self, edit tx: Tx, place: Place, parting: Parting) {
   if @empty_rooms.size() > @max_empty_rooms { @close_an_empty_room() }
 }
 
-// A group's share is a fortieth of the empty rooms that are kept.
 fn House.close_an_empty_room(edit self) {
   codes = @empty_rooms.keys()
   groups = codes.map(code => @rooms.at(code).group())
-  closed = codes[crowding.choose_to_close(groups, @max_empty_rooms / 40)]
+  closed = codes[crowding.choose_to_close(groups, @share)]
   @empty_rooms.remove(closed)
   @rooms.remove(closed)
 }

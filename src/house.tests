@@ -30,9 +30,10 @@ test "only so many empty rooms are kept, and one that a player came back to isn'
 }
 
 test "a club can keep 50 paused games in a house that's full of older ones" {
-  var house = House {}, tx = Tx.for_test()
+  max_empty_rooms = each(285, 2000)
+  var house = House { max_empty_rooms }, tx = Tx.for_test()
   waiting = Visit { form: :duet, guests: 0, is_played_out: false, parting: :cut_off }
-  for other in 0..2000 {
+  for other in 0..max_empty_rooms {
     _ = house.pay_visit(edit tx, Address(u64(other + 10)), waiting)
   }
 
@@ -41,7 +42,7 @@ test "a club can keep 50 paused games in a house that's full of older ones" {
 
   _ = house.pay_visit(edit tx, home, waiting)
   expect club.filter(code => not house.rooms.has(code)) == [club[0]]
-  expect house.rooms.size() == 2000
+  expect house.rooms.size() == max_empty_rooms
 }
 
 test "a room whose host was cut off isn't among the empty ones once a friend has come in" {
@@ -54,7 +55,7 @@ test "a room whose host was cut off isn't among the empty ones once a friend has
 }
 
 test "a room with only stand-ins counts as empty" {
-  var house = House { max_empty_rooms: 1 }, tx = Tx.for_test()
+  var house = House { max_empty_rooms: 1, share: 0 }, tx = Tx.for_test()
   host = house.host(edit tx, home, room.new(:quartet, none, 7))
   house.call_stand_ins(edit tx, host)
   house.leave(edit tx, host, each(Parting.all))
@@ -95,7 +96,7 @@ test "whatever rooms a stranger leaves empty, a player who was cut off gets back
   mine: Visit,
   theirs: [Visit; 3],
 ) {
-  var house = House { max_empty_rooms: 3 }, tx = Tx.for_test()
+  var house = House { max_empty_rooms: 3, share: 0 }, tx = Tx.for_test()
   (code, key) = house.pay_visit(edit tx, home, Visit { ..mine, parting: :cut_off })
   for visit in theirs.list() + theirs.list() {
     _ = house.pay_visit(edit tx, elsewhere, visit)
@@ -107,7 +108,7 @@ test "whatever rooms a stranger leaves empty, a player who was cut off gets back
 }
 
 test "practice rounds and finished games push out no unfinished game, even from one address" {
-  var house = House { max_empty_rooms: 2 }, tx = Tx.for_test()
+  var house = House { max_empty_rooms: 2, share: 0 }, tx = Tx.for_test()
   unfinished = Visit { form: :trio, guests: each(0, 2), is_played_out: false, parting: :cut_off }
   (code, key) = house.pay_visit(edit tx, home, unfinished)
   (form, is_played_out) = each((Form.practice, false), (Form.practice, true), (Form.duet, true))
@@ -339,7 +340,7 @@ fn take_step(edit house: House, edit model: Model, edit stays: List<Stay>, step:
 }
 
 fn compare_with_model(steps: [Step]) {
-  var house = House { max_empty_rooms: 2 }, model = Model {}, stays = List<Stay>()
+  var house = House { max_empty_rooms: 2, share: 0 }, model = Model {}, stays = List<Stay>()
   for step in steps {
     take_step(edit house, edit model, edit stays, step)
     expect Set.of(house.rooms.keys()) == Set.of(model.rooms.keys())

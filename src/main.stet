@@ -4,8 +4,10 @@
 
 import cli
 import net
+import runtime
 import tasks
 import server/listener
+import ./capacity { Memory }
 import ./house { Shared }
 import ./talk
 
@@ -16,7 +18,13 @@ data Options is cli.Cli {
 // The exit code is 2 for a bad option, and 1 for any other failure.
 fn main() {
   Options { listen: address } = cli.read<Options>("untouched-strings")
-  with Shared = house.new() {
+  limit = runtime.read(:memory_limit) else Int.max_value()
+  memory = Memory.of(limit) else {
+    Log.line("too little memory: the server needs at least {capacity.least_megabytes} MB")
+    tasks.quit(1)
+  }
+
+  with Shared = house.new(memory) {
     has_listened = listener.serve(
       address.host,
       address.port,

@@ -82,6 +82,5 @@ with server(STET_MEMORY="32M"):
     a_crowd_after_many_games_cuts_off_nobody()
 for size in ["16M", "24M", "40M", "63M", "64M"]:
     for lines in ["n\n" * 10_000, "x\n" * 100_000]:  # for long replies, and for many short ones
-        print(size, lines[0], flush=True)
         with server(STET_MEMORY=size):
             the_fullest_house_works(lines)
