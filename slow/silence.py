@@ -16,7 +16,7 @@ sys.path.insert(0, str(pathlib.Path(__file__).parent.parent / "test"))
 from callers import FRIEND, Caller, server
 
 LIMIT = 180
-SO_ATTACH_FILTER = 26
+SO_ATTACH_FILTER, SO_DETACH_FILTER = 26, 27
 DISCARD_ALL = ctypes.create_string_buffer(struct.pack("HBBI", 6, 0, 0, 0))  # BPF for "return 0"
 
 
@@ -50,6 +50,33 @@ def silent_in_the_game(plucks):
     Caller(FRIEND).ask(way_back, "You are Bilal")
 
 
+def sent_news_while_silent(delay):
+    """Whenever it comes, news for a silent machine mustn't put off the time when it's cut off."""
+    asha, bilal, _ = sit_down()
+    deadline = go_silent(bilal)
+    time.sleep(delay)
+    asha.socket.sendall(b"pluck\n")
+    expect_news_of_drop(asha, deadline)
+
+
+def silent_before_the_game(has_newcomer):
+    asha, bilal, way_back = sit_down(players=4)
+    deadline, newcomer = go_silent(bilal), Caller(FRIEND)
+    if has_newcomer:
+        newcomer.enter(f"join {way_back.split()[1]}")
+    expect_news_of_drop(asha, deadline)
+
+
+def silent_after_sending(text, times):
+    """The server is left partway through reading a line, or through writing replies."""
+    asha, bilal, _ = sit_down()
+    bilal.socket.sendall(text * times)
+    time.sleep(1)
+    deadline = go_silent(bilal)
+    asha.socket.sendall(b"pluck\n")
+    expect_news_of_drop(asha, deadline)
+
+
 def expect_both_connected(asha, bilal):
     for player in [asha, bilal]:
         assert player.ask("standin", "stepped out|no seat") == "no seat", "a player was cut off"
@@ -61,7 +88,22 @@ def thinking():
     expect_both_connected(asha, bilal)
 
 
+def short_outage(delay, plucks):
+    asha, bilal, _ = sit_down()
+    time.sleep(delay)
+    go_silent(bilal)
+    asha.socket.sendall(b"pluck\n" * plucks)
+    time.sleep(10)
+    bilal.socket.setsockopt(socket.SOL_SOCKET, SO_DETACH_FILTER, 0)
+    time.sleep(LIMIT - delay)
+    expect_both_connected(asha, bilal)
+
+
 cases = [(silent_in_the_game, 6), (silent_in_the_game, 0), (thinking,)]
+cases += [(sent_news_while_silent, delay) for delay in range(8, 170, 10)]
+cases += [(silent_before_the_game, has_newcomer) for has_newcomer in [False, True]]
+cases += [(silent_after_sending, text, times) for text in [b"p", b"rules\n"] for times in [1, 150, 1000]]
+cases += [(short_outage, delay, plucks) for delay in range(0, 120, 7) for plucks in [0, 6]]
 
 with server(), concurrent.futures.ThreadPoolExecutor(len(cases)) as pool:
     errors = [run.exception() for run in [pool.submit(*case) for case in cases]]
