@@ -1,7 +1,7 @@
 # Notes
 
 ## Open questions
-None.
+- Should a client that has stopped reading stay connected once its machine's buffer is full? It's cut off after a minute of that, though its machine answers, since the system has one time limit for this and for silence. It takes about 100 KB of unread text, which is several games' worth, and its seat is kept.
 
 ## Rules that must always hold
 1. My strings tell the truth: each shivers at its own note, barely moves at one a fifth away, up or down, and is otherwise still, every time.
@@ -25,7 +25,8 @@ None.
 - Players move one at a time. The melody goes round five times, a note to a minute, and the minutes of your phrase are your turns.
 - Octaves don't count, so a string answers faintly to two of the twelve notes.
 - A pluck's count leaves out your own strings, though they move and your notebook records that.
-- The clock is the game's own, and moves only when someone takes a turn. Nobody in a room is ever timed out, but 30 minutes of silence outside one ends the connection.
+- The clock is the game's own, and moves only when someone takes a turn. Nobody in a room is timed out for typing nothing, but 30 minutes of that outside one ends the connection.
+- A machine that answers nothing is cut off after about a minute, or up to two if it was sent news meanwhile.
 - The seats are Asha, Bilal, Chitra and Dev, or in practice Teacher and Pupil. Whoever sits down by `host`, `practice` or `join` starts with the seat's name.
 - A seated player may type `name` until the game is over, and it costs no turn. A name is one word of 1 to 12 letters, A to Z, and keeps its capitals. The latest stands for as long as they have the seat. One that arrives just as the game ends is told "The notebooks have been opened."
 - A name replaces the seat's in its own player's "You are" and notebook, and all through the last page. It could carry a message, so by rule 2 friends are told nothing of it before that page, and no name is refused for being someone else's.

@@ -43,7 +43,9 @@ Any more callers are told that the house is full. With one more empty room, one 
 
 The melody goes round five times between 5.00 and 6.00, a note to a minute, and the minutes of your phrase are your turns. Every turn that you spend retuning is a note that your friends don't get.
 
-A game begins at the moment when every seat has a player connected or a stand-in. If you're cut off before then, your seat is kept for `rejoin`, and if you've lost your key you can `join` again. The limit is that the server can't tell you from a newcomer. So until the game begins, anyone with the code who finds no free seat takes the first kept one, and its old key fits nothing. Nor can the server know of a drop before the network reports it, and until then you count as connected. Once the game has begun, only your key opens your seat.
+A game begins at the moment when every seat has a player connected or a stand-in. If you're cut off before then, your seat is kept for `rejoin`, and if you've lost your key you can `join` again. The limit is that the server can't tell you from a newcomer. So until the game begins, anyone with the code who finds no free seat takes the first kept one, and its old key fits nothing. Once the game has begun, only your key opens your seat.
+
+If your machine stops answering, as a sleeping laptop does, you count as cut off within three minutes, and as connected until then. An outage of ten seconds cuts nobody off. While your machine answers, and accepts what it's sent, you may think for as long as you like.
 
 ## Stand-ins
 
@@ -51,7 +53,7 @@ To play alone, or to go on without a friend, type `standin`, before or during th
 
 A stand-in takes the seat's phrase, strings and notebook as they stand, knows nothing else, and follows the hint. At sunrise it writes the notes that best fit that notebook, unless the seat already has an answer. Its answer counts like anyone's, so it can lose you the game.
 
-`rejoin` sends it away, and undoes nothing. If it has written for you, you can write again until everyone has written. If you go again, the game waits until someone calls another. A friend whose connection has died unnoticed still counts as connected, and gets no stand-in until the network reports the drop. The last page says how many turns stand-ins took, and which answers are theirs. NOTES.md has the exact rules.
+`rejoin` sends it away, and undoes nothing. If it has written for you, you can write again until everyone has written. If you go again, the game waits until someone calls another. A friend whose connection has died unnoticed still counts as connected, and gets no stand-in until it's noticed, within three minutes. The last page says how many turns stand-ins took, and which answers are theirs. NOTES.md has the exact rules.
 
 ## Names
 

@@ -2,6 +2,7 @@
 import clock
 import net
 import shared_state
+import sockets { OptionValue, SocketOption, Sockets }
 import tasks
 import server/listener { Connection }
 import ./command { Command, Entrance }
@@ -25,6 +26,22 @@ pub const options: listener.Options = listener.Options {
   limits: tasks.Limits { cpu: :per_slice(10s), memory: 1 << 20 },
 }
 
+// The system probes a quiet connection, and ends one whose machine has answered nothing for a
+// minute. The first news that's sent in that minute starts it again, so a drop can take two.
+const silence_limits: List<(SocketOption, OptionValue)> = [
+  (:keepalive_idle, :time(20s)),
+  (:keepalive_interval, :time(5s)),
+  (:user_timeout, :time(1m)),
+]
+
+fn limit_silence(socket: net.Conn) {
+  for (option, value) in silence_limits {
+    if Sockets.set_option(socket, option, value) is :failed(reason) {
+      Log.line("a drop may be noticed late, since {option} couldn't be set: {reason}")
+    }
+  }
+}
+
 // However a stay ends, even in a panic, a player who hasn't chosen to leave counts as cut off.
 unique type Stay { place: Place } cleanup leave(place, :cut_off)
 
@@ -40,6 +57,7 @@ pub fn handle_connection(edit connection: Connection) {
     last understand returned line and line == :in_room(:call_stand_ins)
   }
 
+  limit_silence(connection.socket)
   say(edit connection, guide.welcome)
   while wait_at_door(edit connection) is some(stay) {
     if stay_in_room(edit connection, stay.place) is :hang_up { break }
