@@ -749,9 +749,19 @@ fn follow_hint(form: deal.Form, players: [Text]) -> Text {
   told
 }
 
-// Returns the notes of one row of the last page.
+// Returns the notes of the last page's rows that have this heading, with their brackets.
+fn marked(heading: Str, page: Str) -> Text {
+  page.lines()
+    .filter_map(line => line.strip_prefix("{heading} "))
+    .join(" ")
+    .words()
+    .list()
+    .join(" ")
+}
+
+// The same, without their brackets.
 fn written(heading: Str, page: Str) -> Text {
-  after("\n{heading} ", page).words().map(word => "{word.trim_chars(brackets)}").join(" ")
+  marked(heading, page).words().map(word => "{word.trim_chars(brackets)}").join(" ")
 }
 
 test "a player can win alone with a stand-in, by following the hint" with scenarios {
@@ -1075,6 +1085,47 @@ test "a name that races the last answer is on everyone's page, or on nobody's" w
     } else {
       expect reply == not_in_a_room or reply == "The notebooks have been opened.\n"
       expect headings(page) == List.filled(5, "Asha Bilal")
+    }
+  })
+}
+
+fn expect_80_columns(page: Str) {
+  expect page.lines().filter(line => line.size > 80).join("\n") == ""
+}
+
+test "the last page fits in 80 columns, with wrong notes beside a stand-in's" with scenarios {
+  with_server(() => {
+    _ = seat_guests(host("a", "2 42"), ["b"])
+    _ = send("b", "name Chandrasekar\n")
+    close("b")
+    _ = send("a", "standin\n{"pluck\n".repeat(30)}")
+    page = send("a", "write {"Dha- ".repeat(12)}\n")
+    expect_80_columns(page)
+    expect marked("The melody", page) == duet_42
+    expect marked("Asha wrote", page) == "(Dha-) (Dha-) Dha-{" (Dha-)".repeat(9)}"
+    expect marked("Chandrasekar's stand-in wrote", page) == duet_42
+  })
+}
+
+test "the last page fits in 80 columns, with the widest names, strings and answers" with scenarios {
+  players: List<Text> = ["a", "b", "c", "d"]
+  with_server(() => {
+    _ = seat_guests(host("a", "4 42"), players[1..])
+    for player in players {
+      _ = send(player, "name Chandrasekar\nr 1 Dha-\nr 2 Dha-\nr 3 Dha-\n")
+    }
+
+    for _ in 1..5 {
+      for player in players { _ = send(player, "pluck Dha-\n".repeat(3)) }
+    }
+
+    for player in players[1..] { _ = send(player, "write {"Dha- ".repeat(12)}\n") }
+    _ = receive("a")
+    page = send("a", "write {"Dha- ".repeat(12)}\n")
+    expect_80_columns(page)
+    for seat in ["Asha", "Bilal", "Chitra", "Dev"] {
+      expect headings(page).count(heading => heading.contains("({seat})")) == 5
+      expect marked("Chandrasekar ({seat}) wrote", page).count("Dha-") == 12
     }
   })
 }
