@@ -103,3 +103,85 @@ test "the columns stay under names that are wider than they are" {
     chandrasekar (Bilal) wrote  Dha-  Pa  Dha-  Sa  Re  Ga-  Re  Ga-  Re  Ma  Ga-  Pa
     """
 }
+
+// Returns where the line's words begin, leaving out those in brackets.
+fn column_starts(line: Str) -> List<Int> {
+  List
+    .filled_by(line.size, at => at)
+    .filter(at => line[at].is_letter() and (at == 0 or line[at - 1] == ' '))
+}
+
+// Reads straight down each column of these lines, as an eye would, starting with the margin.
+fn read_down(lines: [Str], starts: [Int]) -> List<Text> {
+  List.filled_by(starts.size + 1, column => {
+    (from, to) = (starts.get(column - 1) else 0, starts.get(column) else 80)
+    "{lines.map(line => "{line.pad_end(80)[from..to].trim_end()}").join(" ").trim_end()}"
+  })
+}
+
+fn expect_every_minute(lines: [Str], ending: Ending, names: [Text]) {
+  form = ending.deal.form
+  var headings = List<Str>(), minute = 0
+  for line in lines {
+    if line.is_empty() { headings.clear() }
+    if line.starts_with(" ") { headings.push(line) }
+    if not line.starts_with("5.") { continue }
+    starts = column_starts(headings[0])
+    expect read_down(headings, starts)[1..] == names
+    expect read_down([line], starts)
+      == [voice.clock(form, minute)] + ending.notebooks.map(book => cell(book.entries[minute]))
+    minute += 1
+  }
+
+  expect minute == form.minutes()
+}
+
+fn expect_whole_answer(lines: [Str], melody: [Note], book: notebook.Notebook, name: Str) {
+  var above = List<Text>(), below = List<Text>()
+  for at, line in lines {
+    if not line.starts_with("The melody") { continue }
+    starts = column_starts(line)
+    row = read_down([lines[at + 1 + book.seat]], starts[2..])
+    expect row[0] == "{name}{if book.is_answer_by_stand_in { "'s stand-in" } else { "" }} wrote"
+    above.extend(read_down([line], starts[2..])[1..])
+    below.extend(row[1..])
+  }
+
+  expect above.join(" ") == note.labels(melody)
+  for at, written in book.answer else panic("all have written") {
+    expect below[at] == if written == melody[at] { "{written.label}" } else { "({written.label})" }
+  }
+}
+
+// What one seat does. Where a note is none, it's the widest.
+data Part { name: u8, hand: notebook.Hand, played: Note?, answer: [Note?; 12], is_right: Bool }
+
+test "any last page fits in 80 columns, and has everything under its own heading" (
+  form: Form,
+  seed: deal.Seed,
+  parts: [Part; 4],
+) {
+  var playing = game.new(deal.new(form, seed))
+  for minute in 0..form.minutes() {
+    seat = form.owner(minute % form.melody_size())
+    played = parts[seat].played else :komal_dha
+    move: notebook.Move = if minute < 12 { :retune(minute % 3, played) } else { :pluck(played) }
+    playing.play(seat, move, parts[seat].hand)
+  }
+
+  melody = deal.new(form, seed).melody
+  for seat, part in parts[..form.players] {
+    guess = part.answer[..melody.size].map(written => written else :komal_dha)
+    playing.write(seat, if part.is_right { melody } else { guess }, part.hand)
+  }
+
+  choices: List<Name?> = [none, "Chandrasekar", "CHANDRASEKAR", "Chitra", "Q"]
+  given = parts[..form.players].map(part => choices[Int(part.name) % choices.size])
+  names = List.filled_by(form.players, seat => signature(form, given, seat))
+  ending = playing.ending() else panic("all have written")
+  text = page(ending, given)
+  lines = text.lines()
+  for line in lines { expect line.size <= 80 }
+  expect_every_minute(lines, ending, names)
+  for book in ending.notebooks { expect_whole_answer(lines, melody, book, names[book.seat]) }
+}
