@@ -20,6 +20,7 @@
 14. Giving a name never changes a turn, a string, an answer or who wins.
 15. We all get the same last page, and no two players on it go by the same name, whatever its capitals.
 16. However many games have been played, a server that has started seats me or tells me why not, and never cuts me off for want of memory.
+17. The last page always fits in 80 columns, with nothing left out.
 
 ## Other rules
 - Players move one at a time. The melody goes round five times, a note to a minute, and the minutes of your phrase are your turns.
@@ -31,6 +32,7 @@
 - A seated player may type `name` until the game is over, and it costs no turn. A name is one word of 1 to 12 letters, A to Z, and keeps its capitals. The latest stands for as long as they have the seat. One that arrives just as the game ends is told "The notebooks have been opened."
 - A name replaces the seat's in its own player's "You are" and notebook, and all through the last page. It could carry a message, so by rule 2 friends are told nothing of it before that page, and no name is refused for being someone else's.
 - On the last page, a given name that another player also goes by, whatever its capitals, is followed by its seat's, as in "Priya (Asha)" and "priya (Bilal)". A player who gave no name keeps the seat's alone, as in "Bilal (Asha)" and "Bilal".
+- If the last page's answers would be too wide, they're shown six notes at a time, or else four, under headings such as "Notes 1 to 6". If its notebooks would be, a seat's name goes beneath the given one.
 - A mistyped `name` is told what a name is even outside a room, as other mistyped commands are told of their mistakes.
 - A phrase has 6, 4 or 3 notes, for two, three or four players. No two phrases open on the same note.
 - A room's code is eight syllables, so that a stranger can't guess it.

@@ -976,9 +976,15 @@ test "a name lasts while a stand-in plays for its player" with scenarios {
     _ = follow_hint(:duet, ["a"])
     page = send("a", "write {duet_42}\n").trim_prefix("You wrote {duet_42}.\n")
     expect page.contains("""
-      The melody                     Pa  Ni  Dha-  Pa  Ma+  Ga-  Ma+  Pa  Ga-  Pa  Ga-  Re-
-      Asha wrote                     Pa  Ni  Dha-  Pa  Ma+  Ga-  Ma+  Pa  Ga-  Pa  Ga-  Re-
-      Chandrasekar's stand-in wrote  Pa  Ni  Dha-  Pa  Ma+  Ga-  Ma+  Pa  Ga-  Pa  Ga-  Re-
+      Notes 1 to 6
+      The melody                     Pa  Ni  Dha-  Pa  Ma+  Ga-
+      Asha wrote                     Pa  Ni  Dha-  Pa  Ma+  Ga-
+      Chandrasekar's stand-in wrote  Pa  Ni  Dha-  Pa  Ma+  Ga-
+
+      Notes 7 to 12
+      The melody                     Ma+  Pa  Ga-  Pa  Ga-  Re-
+      Asha wrote                     Ma+  Pa  Ga-  Pa  Ga-  Re-
+      Chandrasekar's stand-in wrote  Ma+  Pa  Ga-  Pa  Ga-  Re-
 
       A stand-in played 30 of Chandrasekar's turns.
       Every notebook has it, and nobody heard a note. You all win.

@@ -7,6 +7,8 @@ import ./notebook { Entry }
 import ./room { Name }
 import ./voice
 
+const page_width = 80
+
 // What the page calls the player in this seat. A given name that someone else also goes by is
 // followed by the seat's, which is how friends have known its player all game.
 fn signature(form: Form, given: [Name?], seat: Int) -> Text {
@@ -40,13 +42,26 @@ fn cell(entry: Entry) -> Text {
   }
 }
 
-fn notebooks_table(ending: Ending, names: [Text]) -> Text {
+fn fits(text: Str) -> Bool { text.lines().all(line => line.size <= page_width) }
+
+// The clock and four of the widest cells just fit, so only headings can make this too wide. If they
+// do, the seats' names go beneath the given ones.
+fn fitted_notebooks(ending: Ending, names: [Text]) -> Text {
+  whole = notebooks_table(ending, [copy names])
+  if fits(whole) { return whole }
+  notebooks_table(ending, [
+    names.map(name => "{name.cut(' ').0}"),
+    names.map(name => "{name.cut(' ').1 else ""}"),
+  ])
+}
+
+fn notebooks_table(ending: Ending, heading_rows: [List<Text>]) -> Text {
   form = ending.deal.form
   var rows = List<List<Text>>()
   for minute in 0..form.minutes() {
     if minute % form.melody_size() == 0 {
       rows.push([])
-      rows.push([""] + names)
+      for headings in heading_rows { rows.push([""] + headings) }
     }
 
     rows.push(
@@ -57,12 +72,30 @@ fn notebooks_table(ending: Ending, names: [Text]) -> Text {
   unicode.format_table(rows, [])
 }
 
-fn answers_table(ending: Ending, names: [Text]) -> Text {
-  melody = ending.deal.melody
+// Answers that are too wide are shown six notes at a time, or else four, which always fits.
+fn fitted_answers(ending: Ending, names: [Text]) -> Text {
+  whole = answers_table(ending, names, 0, ending.deal.melody.size)
+  if fits(whole) { return whole }
+  in_sixes = answers_in_parts(ending, names, 6)
+  if fits(in_sixes) { in_sixes } else { answers_in_parts(ending, names, 4) }
+}
+
+fn answers_in_parts(ending: Ending, names: [Text], part_size: Int) -> Text {
+  size = ending.deal.melody.size
+  List
+    .filled_by(size.ceil_div(part_size), part => {
+      (start, end) = (part * part_size, min((part + 1) * part_size, size))
+      "Notes {start + 1} to {end}\n{answers_table(ending, names, start, end)}"
+    })
+    .join("\n")
+}
+
+fn answers_table(ending: Ending, names: [Text], start: Int, end: Int) -> Text {
+  melody = ending.deal.melody[start..end]
   var rows: List<List<Text>> = [["The melody"] + melody.map(truth => "{truth.label}")]
   for book in ending.notebooks {
     answer = book.answer else panic("a game ends only when everyone has written")
-    cells = List.filled_by(melody.size, at => marked(answer[at], melody[at]))
+    cells = List.filled_by(melody.size, at => marked(answer[start + at], melody[at]))
     name = names[book.seat]
     heading = if book.is_answer_by_stand_in { "{name}'s stand-in wrote" } else { "{name} wrote" }
     rows.push([heading] + cells)
@@ -103,8 +136,8 @@ pub fn page(ending: Ending, given: [Name?]) -> Text {
     The sun is up, and the notebooks lie open side by side.
     A string marked ! shivered, and one marked ~ barely moved.
     After a pluck is the number of friends' strings that answered.
-    {notebooks_table(ending, names)}
-    {answers_table(ending, names)}
+    {fitted_notebooks(ending, names)}
+    {fitted_answers(ending, names)}
     {stand_in_credits(ending, names)}{verdict(ending)}
     It was in raga {ending.deal.raga.title}, from seed {ending.deal.seed}.
     """

@@ -97,10 +97,16 @@ test "the columns stay under names that are wider than they are" {
   lines = page_lines(:pa, ["Chandrasekar", "chandrasekar"])
   expect lines.count(line => line == "      Chandrasekar (Asha)  chandrasekar (Bilal)") == 5
   expect lines.has("5.00  RETUNE 1 Sa          Dha Ni Ga")
-  expect lines.last_items(6)[..3].join("\n") == """
-    The melody                  Dha-  Pa  Dha-  Sa  Re  Ga-  Re  Ga-  Re  Ma  Ga-  Pa
-    Chandrasekar (Asha) wrote   Dha-  Pa  Dha-  Sa  Re  Ga-  Re  Ga-  Re  Ma  Ga-  Pa
-    chandrasekar (Bilal) wrote  Dha-  Pa  Dha-  Sa  Re  Ga-  Re  Ga-  Re  Ma  Ga-  Pa
+  expect lines.last_items(12)[..9].join("\n") == """
+    Notes 1 to 6
+    The melody                  Dha-  Pa  Dha-  Sa  Re  Ga-
+    Chandrasekar (Asha) wrote   Dha-  Pa  Dha-  Sa  Re  Ga-
+    chandrasekar (Bilal) wrote  Dha-  Pa  Dha-  Sa  Re  Ga-
+
+    Notes 7 to 12
+    The melody                  Re  Ga-  Re  Ma  Ga-  Pa
+    Chandrasekar (Asha) wrote   Re  Ga-  Re  Ma  Ga-  Pa
+    chandrasekar (Bilal) wrote  Re  Ga-  Re  Ma  Ga-  Pa
     """
 }
 

@@ -119,10 +119,12 @@ class Player:
                     self.send("pluck")
             elif line.startswith("6.00, sunrise"):
                 self.send("write " + " ".join(min(doubt) for doubt in self.suspects))
-                self.melody = (await self.find("^The melody +(.*)")).split()
-                verdict = await self.find("(You all win|slips away)")
+                self.melody = []
+                while not (verdict := re.search("You all win|slips away", line := await self.line())):
+                    if line.startswith("The melody "):
+                        self.melody += line.split()[2:]
                 self.seed = int(await self.find(r", from seed (\d+)"))
-                return verdict == "You all win"
+                return verdict[0] == "You all win"
 
 
 async def play_room(number):

@@ -133,7 +133,8 @@ def play_game(seed):
     assert len({name.lower() for name in names}) == size
     assert "You all win." in page, f"seed {seed}: the hint lost"
     headings = [writers[at].format(name) for at, name in enumerate(names)]
-    assert re.findall("^(.*) wrote ", page, re.M) == headings, f"seed {seed}"
+    assert re.findall("^(.*) wrote ", page, re.M) == headings * max(1, page.count("\nNotes ")), f"seed {seed}"
+    assert max(map(len, page.splitlines())) <= 80, f"seed {seed}: the page is too wide"
     credits = [(str(count), names[at]) for at, count in enumerate(turns) if count]
     assert re.findall(r"A stand-in played (\d+) of (.*)'s turns\.", page) == credits, f"seed {seed}"
     return sum(turns)
