@@ -22,7 +22,7 @@ def server(**settings):
         with subprocess.Popen(command, stdout=subprocess.PIPE, stderr=log, env=env) as process:
             try:
                 assert process.stdout.readline().startswith(b"listening on"), "it didn't start"
-                yield
+                yield process
             finally:
                 process.terminate()
                 process.wait()
@@ -54,6 +54,9 @@ class Caller:
         """Returns once the server has noticed."""
         self.socket.shutdown(socket.SHUT_WR)
         self.reader.read()
+        self.close()
+
+    def close(self):
         self.reader.close()
         self.socket.close()
 

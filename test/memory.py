@@ -1,5 +1,7 @@
 #!/usr/bin/env python3
 """Checks that a small server seats everyone that it lets in, and cuts nobody off."""
+import pathlib
+import re
 import socket
 import time
 
@@ -12,8 +14,9 @@ WRITE = "write" + " Sa" * 12
 def finish_quartets(count):
     for _ in range(count):
         caller = Caller(FRIEND)
-        caller.ask(f"{TO_SUNRISE}{WRITE}\nquit", "It was in raga")
-        caller.hang_up()
+        caller.socket.sendall(f"{TO_SUNRISE}{WRITE}\nquit\n".encode())
+        assert "It was in raga" in caller.reader.read(), "a game had no last page"
+        caller.close()
 
 
 def begin_duet():
@@ -71,16 +74,24 @@ def the_fullest_house_works(lines):
     finish_duet(friends)
     regular.ask(way_back, "You are Asha")
     for caller in crowd:
-        caller.reader.close()
-        caller.socket.close()
+        caller.close()
     regular.ask("pluck", "I plucked")
+
+
+def expect_room_to_spare(process, megabytes):
+    """Past three quarters of its memory, it's luck whether the server has to stop a connection."""
+    status = pathlib.Path(f"/proc/{process.pid}/status")
+    if status.exists():  # Only Linux has it.
+        peak = int(re.search(r"VmHWM:\s+(\d+)", status.read_text())[1]) / 1024
+        assert peak <= megabytes * 3 / 4, f"it used {peak:.1f} of its {megabytes} MB"
 
 
 with server(STET_MEMORY="16M"):
     finished_games_keep_nobody_out()
 with server(STET_MEMORY="32M"):
     a_crowd_after_many_games_cuts_off_nobody()
-for size in ["16M", "24M", "40M", "63M", "64M"]:
+for megabytes in [16, 24, 40, 63, 64]:
     for lines in ["n\n" * 10_000, "x\n" * 100_000]:  # for long replies, and for many short ones
-        with server(STET_MEMORY=size):
+        with server(STET_MEMORY=f"{megabytes}M") as process:
             the_fullest_house_works(lines)
+            expect_room_to_spare(process, megabytes)
