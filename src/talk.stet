@@ -18,10 +18,15 @@ import ./room { Action, Name, Sight }
 const max_line_size = 256
 const idle_timeout_at_door = 30m
 
+// While more lines are waiting, the listener would hold back 64 KB of replies, and a full house
+// can't spare that for everyone. So only short replies are held back, and only so many.
+const max_held_reply_size = 256
+const max_held_replies = 32
+
 pub const options: listener.Options = listener.Options {
   idle_timeout: idle_timeout_at_door,
   shutdown_timeout: 4s,
-  // A player needs about 40 KB, and one who asks a lot and reads nothing can hold 140 KB.
+  // A player needs about 40 KB, and one who asks a lot and reads nothing can hold 130 KB.
   memory_per_connection: 160 << 10,
   limits: tasks.Limits { cpu: :per_slice(10s), memory: 1 << 20 },
 }
@@ -69,7 +74,9 @@ pub fn handle_connection(edit connection: Connection) {
 // Returns none if the player quits, or gives a wrong key to a game that has begun.
 fn wait_at_door(edit connection: Connection) -> Stay? {
   connection.idle_timeout = idle_timeout_at_door
+  var held = 0
   loop {
+    limit_held_replies(edit connection, edit held)
     connection.mark_idle()
     line = connection.read_line(max_line_size) catch :too_long {
       skip_long_line(edit connection)
@@ -130,7 +137,9 @@ fn stay_in_room(edit connection: Connection, place: Place) -> Exit {
   connection.idle_timeout = forever  // Friends may think for as long as they like.
   var shown = look(place) else return lose_seat(edit connection)
   say_lines(edit connection, news.arrival(place.code, shown))
+  var held = 0
   loop {
+    limit_held_replies(edit connection, edit held)
     sight = look(place) else return lose_seat(edit connection)
     say_lines(edit connection, news.between(shown, sight))
     if sight.ending is not none {
@@ -233,7 +242,16 @@ fn skip_long_line(edit connection: Connection) {
   say(edit connection, guide.mistake(:too_long))
 }
 
-fn say(edit connection: Connection, text: Str) { connection.send("{text}\n") }
+fn say(edit connection: Connection, text: Str) {
+  connection.send("{text}\n")
+  if text.size > max_held_reply_size { connection.flush() }
+}
+
+// A loop calls this for each line that it reads, with a count that starts at 0.
+fn limit_held_replies(edit connection: Connection, edit held: Int) {
+  if held == 0 { connection.flush() }
+  held = (held + 1) % max_held_replies
+}
 
 fn say_lines(edit connection: Connection, lines: [Text]) {
   if not lines.is_empty() { say(edit connection, lines.join("\n")) }
