@@ -10,7 +10,7 @@ pub const most_empty_rooms = 2000
 // Enough bytes for the server to work.
 pub type Memory = Int where it >= least_megabytes * megabyte
 
-// The largest room is a finished quartet, which was measured at 7.7 KB.
+// The largest room is a finished quartet, which was measured at 6.8 KB.
 const room_size = 8 << 10
 
 // With this much, the server keeps the most rooms.

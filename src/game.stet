@@ -119,7 +119,7 @@ pub fn Game.play(edit self, seat: Int, move: Move, hand: Hand = :player) fails R
   @check_turn(seat)
 
   act: Act = match move {
-    :pluck(note) => :plucked(note, @count_answers(seat, note))
+    :pluck(note) => :plucked(note, u8(@count_answers(seat, note)))
     :retune(string, to) => :retuned(string, to)
   }
 
@@ -193,7 +193,7 @@ fn record(edit book: Notebook, move: Move, act: Act, hand: Hand) {
   stirring = sound(move, book.tuning)
   is_by_stand_in = hand is :stand_in and act is not :listened
   book.entries.push(Entry {
-    position: book.position(),
+    position: u8(book.position()),
     tuning: book.tuning,
     stirring,
     act,

@@ -10,12 +10,12 @@ pub type Move = pluck(Note) | retune(string: StringIndex, to: Note)
 pub type Hand = player | stand_in
 
 // What the notebook's owner did in one minute. `answers` counts the friends' strings that moved.
-pub type Act = listened | plucked(note: Note, answers: Int) | retuned(string: StringIndex, to: Note)
+pub type Act = listened | plucked(note: Note, answers: u8) | retuned(string: StringIndex, to: Note)
 
 // One minute. `position` is the place in the melody whose minute it was, and `tuning` is how the
-// owner's strings were tuned as it ended.
+// owner's strings were tuned as it ended. Entries are most of a room's memory, so keep them small.
 pub data Entry {
-  position: Int,
+  position: u8,
   tuning: Tuning,
   stirring: Stirring,
   act: Act,

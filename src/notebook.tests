@@ -1,4 +1,4 @@
-fn heard(position: Int, tuning: Tuning, plucked: Note) -> Entry {
+fn heard(position: u8, tuning: Tuning, plucked: Note) -> Entry {
   Entry { position, tuning, stirring: note.stir(tuning, plucked), act: :listened }
 }
 

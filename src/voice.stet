@@ -69,7 +69,7 @@ pub fn entry_lines(book: Notebook, minute: Int) -> List<Text> {
   }
 
   :plucked(plucked, answers) = entry.act else return [line]
-  count = if answers == 0 { "no strings" } else { answers.with_noun("string", "strings") }
+  count = if answers == 0 { "no strings" } else { Int(answers).with_noun("string", "strings") }
   [line, "      I plucked {plucked.label}, and far away {count} answered."]
 }
 
