@@ -9,6 +9,8 @@ from callers import FRIEND, Caller, is_kept, let_in, pause_a_game, server
 
 TO_SUNRISE = "host 4\nstandin\n" + "pluck\n" * 15
 WRITE = "write" + " Sa" * 12
+FOR_LONG_REPLIES = "n\n" * 10_000
+FOR_SHORT_REPLIES = "x\n" * 100_000
 
 
 def finish_quartets(count):
@@ -55,7 +57,7 @@ def finished_games_keep_nobody_out():
 def a_crowd_after_many_games_cuts_off_nobody():
     friends = begin_duet()
     finish_quartets(2200)
-    crowd = fill_the_house(TO_SUNRISE + "n\n" * 10_000)
+    crowd = fill_the_house(TO_SUNRISE + FOR_LONG_REPLIES)
     finish_duet(friends)
     assert crowd
 
@@ -82,16 +84,22 @@ def expect_room_to_spare(process, megabytes):
     """Past three quarters of its memory, it's luck whether the server has to stop a connection."""
     status = pathlib.Path(f"/proc/{process.pid}/status")
     if status.exists():  # Only Linux has it.
-        peak = int(re.search(r"VmHWM:\s+(\d+)", status.read_text())[1]) / 1024
+        kilobytes = dict(re.findall(r"(\w+):\s+(\d+) kB", status.read_text()))
+        peak = (int(kilobytes["VmHWM"]) - int(kilobytes["RssFile"])) / 1024  # Code doesn't count.
         assert peak <= megabytes * 3 / 4, f"it used {peak:.1f} of its {megabytes} MB"
 
 
-with server(STET_MEMORY="16M"):
-    finished_games_keep_nobody_out()
-with server(STET_MEMORY="32M"):
-    a_crowd_after_many_games_cuts_off_nobody()
-for megabytes in [16, 24, 40, 63, 64]:
-    for lines in ["n\n" * 10_000, "x\n" * 100_000]:  # for long replies, and for many short ones
-        with server(STET_MEMORY=f"{megabytes}M") as process:
-            the_fullest_house_works(lines)
-            expect_room_to_spare(process, megabytes)
+def try_the_fullest_house(megabytes, lines):
+    with server(STET_MEMORY=f"{megabytes}M") as process:
+        the_fullest_house_works(lines)
+        expect_room_to_spare(process, megabytes)
+
+
+if __name__ == "__main__":
+    with server(STET_MEMORY="16M"):
+        finished_games_keep_nobody_out()
+    with server(STET_MEMORY="32M"):
+        a_crowd_after_many_games_cuts_off_nobody()
+    for megabytes in [16, 64]:  # slow/sizes.py tries more.
+        for lines in [FOR_LONG_REPLIES, FOR_SHORT_REPLIES]:
+            try_the_fullest_house(megabytes, lines)
