@@ -1135,3 +1135,28 @@ test "the last page fits in 80 columns, with the widest names, strings and answe
     }
   })
 }
+
+test "one stray pluck doesn't lose a practice round" with scenarios {
+  with_server(() => {
+    opening = send("a", "practice 5\n")
+    page = send("a", "{"pluck\n".repeat(14)}pluck Pa\nwrite Ma Pa Dha Ni Sa Re\n")
+    expect marked("Teacher wrote", page) == "Ma Pa Dha Ni Sa Re" and page.contains("You all win.")
+    expect opening.contains("goes by what she hears most")
+  })
+}
+
+test "the teacher goes by the most, then by the last, and writes Sa for silence" with scenarios {
+  (plucks, last_note) = each(
+    ("Pa Pa Re Re Ga", "Re"),
+    ("Re Pa Re Pa Re-", "Pa"),
+    ("Pa Pa Pa Re Re", "Pa"),
+    ("Re- Re- Re- Re- Re-", "Sa"),
+  )
+  with_server(() => {
+    _ = send("a", "practice 5\n")
+    for plucked in plucks.words() { _ = send("a", "pluck\npluck\npluck {plucked}\n") }
+    page = send("a", "write Ma Pa Dha Ni Sa Re\n")
+    expect written("Teacher wrote", page) == "Ma Pa Dha Ni Sa {last_note}"
+    expect page.contains(if last_note == "Re" { "You all win." } else { "slips away" })
+  })
+}
