@@ -31,3 +31,32 @@ test "the pupil's notebook never rules out the true note" (seed: Seed, is_dilige
     }
   }
 }
+
+// A turn of none is spent retuning. Of plucks, just the natural notes move her strings.
+test "whatever her pupil plays, no note that she heard beats the one that she writes" (
+  seed: Seed,
+  passes: [[Note?; 3]; 5],
+) {
+  var playing = game.new(new_deal(seed))
+  take_turns(edit playing)
+  for turns in passes {
+    for turn in turns {
+      playing.play(1, if turn is some(plucked) { :pluck(plucked) } else { :retune(0, :sa) })
+    }
+
+    take_turns(edit playing)
+  }
+
+  answer = playing.notebook(seat).answer else panic("she writes at sunrise")
+  expect answer[..3] == new_deal(seed).phrase(seat)
+  for at, written in answer[3..] {
+    heard = passes
+      .filter_map(turns => turns[at])
+      .filter(plucked => plucked is :sa | :re | :ga | :ma | :pa | :dha | :ni)
+    if heard.is_empty() { expect written == :sa }
+    for time, rival in heard {
+      lead = heard.count(one => one == written) - heard.count(one => one == rival)
+      expect lead > 0 or lead == 0 and heard[time..].has(written)
+    }
+  }
+}
