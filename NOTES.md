@@ -54,5 +54,5 @@
 - From sunrise on, a stand-in writes at once, unless its seat has an answer. It writes its own phrase as dealt. For each other place it takes the note that fits the most of that place's lines in which a string moved, then the most in which none did, and then the lowest, from Sa. Its answer counts like anyone's.
 - An answer is the stand-in's until the player writes again, even the same notes. The last page says so, and counts the turns that stand-ins took in each seat.
 - Players are reminded of `standin` while they wait for someone who isn't connected: before the game, on that friend's turn, and from sunrise until that friend has an answer.
-- The practice round has six natural notes and begins at 5.30. The teacher never retunes, and writes Sa for a note of yours that she never heard.
+- The practice round has six natural notes and begins at 5.30. The teacher never retunes. For each of your places she writes the note that she heard most often there, or of those that tie the one that she heard last. A minute in which her strings were all still counts for nothing, and if she heard nothing she writes Sa.
 - Commands and notes may be in either case. A line of over 256 bytes is refused.

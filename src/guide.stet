@@ -97,6 +97,7 @@ pub const practice_advice = """
   Your teacher plucks her three notes every time round, and never retunes.
   Spend some turns retuning, to settle what she's playing (retune 1 Pa), and
   some plucking, so that she hears each of yours at least once (pluck).
+  For each of your notes, she goes by what she hears most.
   """
 
 pub const stand_in_reminder = "To have a stand-in play for whoever is missing, type: standin"

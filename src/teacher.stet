@@ -45,7 +45,15 @@ pub fn take_turns(edit playing: Game) {
   if book.is_sunrise() and book.answer is none { playing.write(seat, best_guess(book)) }
 }
 
-// Everyone has to write something, so where she heard nothing she guesses Sa.
 fn best_guess(book: Notebook) -> List<Note> {
-  List.filled_by(book.form.melody_size(), position => book.recall(position) else :sa)
+  List.filled_by(book.form.melody_size(), position => {
+    entries = book.entries.filter(entry => entry.position == position)
+    book.dealt_note(position) else most_heard(entries.filter_map(entry => entry.certain_note()))
+  })
+}
+
+// Of notes that tie, `max_by` takes the first, which here is the one that she heard last. Everyone
+// has to write something, so where she heard nothing she guesses Sa.
+fn most_heard(heard: [Note]) -> Note {
+  heard.reversed().max_by(candidate => heard.count(each => each == candidate)) else :sa
 }
