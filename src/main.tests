@@ -1160,3 +1160,37 @@ test "the teacher goes by the most, then by the last, and writes Sa for silence"
     expect page.contains(if last_note == "Re" { "You all win." } else { "slips away" })
   })
 }
+
+// Returns whom the text says has written, in order.
+fn writers(text: Str) -> Text {
+  text.lines().filter_map(line => line.strip_suffix(" has written it down.")).join(" ")
+}
+
+test "rejoin and notebook say who has written" with scenarios {
+  with_server(() => {
+    rejoin = seat_guests(host("a", "4 42"), ["b", "c"])[0]
+    _ = send("a", "name Priya\nstandin\n")
+    for _ in 0..5 {
+      for player in ["a", "b", "c"] { _ = send(player, "pluck\n".repeat(3)) }
+    }
+
+    close("b")
+    _ = send("a", "write {"Sa ".repeat(12)}\n")
+    for reply in [send("b", rejoin), send("b", "notebook\n")] {
+      expect writers(reply) == "Asha Dev" and not reply.contains("Priya")
+      expect reply.contains("Dev has written it down.\n6.00, sunrise.")
+    }
+
+    reread = send("a", "notebook\n")
+    expect writers(reread) == "Dev" and reread.contains("Dev has written it down.\nYou wrote")
+  })
+}
+
+test "a pupil's notebook says that the teacher has written, from sunrise" with scenarios {
+  with_server(() => {
+    _ = send("a", "practice 5\n{"pluck\n".repeat(14)}")
+    expect writers(send("a", "notebook\n")) == ""
+    expect writers(send("a", "pluck\n")) == "Teacher"
+    expect writers(send("a", "notebook\n")) == "Teacher"
+  })
+}
