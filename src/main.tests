@@ -1194,3 +1194,39 @@ test "a pupil's notebook says that the teacher has written, from sunrise" with s
     expect writers(send("a", "notebook\n")) == "Teacher"
   })
 }
+
+type AtSunrise = write | drop | standin | reread
+
+// Dev stays and never writes, so the game goes on. Anyone else who's away rejoins for their step.
+test "whatever happens at sunrise, a notebook says exactly which friends have written" (
+  steps: [(u8, AtSunrise); 10],
+) with scenarios {
+  seats: List<Text> = ["Asha", "Bilal", "Chitra", "Dev"]
+  with_server(() => {
+    (code, first) = way_back(send("Asha", "host 4 42\n"))
+    rejoins = [first] + seat_guests(code, seats[1..])
+    for turn in 0..20 { _ = send(seats[turn % 4], "p\np\np\n") }
+    var is_away = [false; 4], has_written = [false; 4]
+    for (who, step) in steps {
+      me = Int(who) % 3
+      if not is_away[me] { _ = receive(seats[me]) }
+      reply = send(seats[me], if is_away[me] { rejoins[me] } else { "notebook\n" })
+      expect writers(reply)
+        == [0, 1, 2].filter(at => at != me and has_written[at]).map(at => seats[at]).join(" ")
+
+      is_away[me] = step is :drop
+      match step {
+        :write => {
+          _ = send(seats[me], "write {duet_42}\n")
+          has_written[me] = true
+        }
+        :drop => close(seats[me])
+        :standin => {
+          _ = send(seats[me], "standin\n")
+          for at in 0..4 { has_written[at] = has_written[at] or is_away[at] }
+        }
+        :reread => {}
+      }
+    }
+  })
+}
