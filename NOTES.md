@@ -21,6 +21,7 @@
 15. We all get the same last page, and no two players on it go by the same name, whatever its capitals.
 16. However many games have been played, a server that has started seats me or tells me why not, and never cuts me off for want of memory.
 17. The last page always fits in 80 columns, with nothing left out.
+18. From sunrise until the game is over, my notebook says exactly which friends have written, and nothing of what they wrote.
 
 ## Other rules
 - Players move one at a time. The melody goes round five times, a note to a minute, and the minutes of your phrase are your turns.
@@ -47,6 +48,7 @@
 - A fresh seed is shown only at the end. A seed that the host chose is shown to all from the start. The same seed deals differently for each number of players.
 - Retuning a string to the note that it already has is allowed, and is a way to stay silent.
 - A player can write again until the last has written. Friends are told who has written, and who has come or gone.
+- `rejoin` and plain `notebook` give a line for each other seat that has an answer, a stand-in's and the teacher's too. These go by the seats' names and in seat order, before the player is asked to write or shown their answer.
 - Any seated player may type `standin`, before or during the game, and it costs no turn. It puts a stand-in in every seat that has neither a player connected nor a stand-in, and is refused if there's none. A stand-in never comes uncalled.
 - A seat that was free is its stand-in's to the end. A kept seat keeps its key, and `rejoin` sends the stand-in away and undoes nothing.
 - Everyone connected is told of each new stand-in, in seat order, even if its answer ends the game. As with all comings and goings, a player who has fallen behind is told only what's different by the time that they catch up.

@@ -805,7 +805,8 @@ test "at sunrise a stand-in writes only where there's no answer, and its player 
     _ = receive("a")
     expect send("a", "standin\n") == "{for_bilal}{for_chitra}Chitra has written it down.\n"
     expect send("c", rejoins[1]).ends_with("""
-      {for_bilal}Your stand-in wrote {trio_42}.
+      {for_bilal}Bilal has written it down.
+      Your stand-in wrote {trio_42}.
       You can write again until everyone has written.
 
       """)

@@ -23,6 +23,7 @@ pub fn status(sight: Sight) -> List<Text> {
   [""]
     + voice.all_lines(book, own_name(sight))
     + absences(sight)
+    + friends_who_wrote(sight)
     + reminder(sight, book)
     + [voice.prompt(book)]
 }
@@ -40,7 +41,7 @@ pub fn between(before: Sight, now: Sight) -> List<Text> {
       if seat == now.seat {
         "Until everyone has written, you can write again."
       } else {
-        "{voice.name(now.form, seat)} has written it down."
+        written_line(now, seat)
       }
     )
   }
@@ -96,6 +97,19 @@ fn absences(sight: Sight) -> List<Text> {
   var lines = List<Text>()
   for seat, presence in sight.presences {
     if presence is :kept | :stand_in { lines.push(whereabouts(sight, seat)) }
+  }
+
+  lines
+}
+
+fn written_line(sight: Sight, seat: Int) -> Text {
+  "{voice.name(sight.form, seat)} has written it down."
+}
+
+fn friends_who_wrote(sight: Sight) -> List<Text> {
+  var lines = List<Text>()
+  for seat, has_written in sight.has_written {
+    if has_written and seat != sight.seat { lines.push(written_line(sight, seat)) }
   }
 
   lines
