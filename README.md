@@ -34,7 +34,7 @@ Any more callers are told that the house is full. With one more empty room, one 
 | `join CODE` | come into a friend's room |
 | `pluck`, `pluck Ga-` | pluck the note whose minute it is, or any other |
 | `retune 2 Pa` | retune your second string |
-| `notebook`, `notebook 7` | reread it all, or just what it says of note 7 |
+| `notebook`, `notebook 7` | reread it all, and from sunrise see who has written, or just what it says of note 7 |
 | `write Sa Re Ga …` | write down the whole melody, at sunrise |
 | `rejoin CODE KEY` | take your seat again, after a dropped connection, or after leaving a game that has begun |
 | `standin` | have a stand-in play for each friend who isn't there |
@@ -88,6 +88,9 @@ The rules, with what's only tested in italics:
 13. **My seat.** While you're connected, no stand-in is in your seat, takes your turn, retunes your strings or writes for you. A stand-in never changes a line or an answer that's already there, and never keeps anyone waiting (src/stand_in, room). Stand-ins come only on a line that was read as `standin`, which fills just the seats with nobody connected. Your key still opens your seat, and rejoining sends the stand-in away and undoes nothing (src/room, talk). *The last page's count of their turns, and that a room with only stand-ins counts as empty, are only tested.*
 14. **Names.** Any name of 1 to 12 letters is accepted from a seated player until the game is over. It changes that seat's name and nothing else, so no turn, string, answer or verdict. You keep it through a drop, `rejoin`, stand-ins and leaving a game that has begun, and whoever joins starts with none (src/room).
 15. **The last page.** Once the game is over, the page that's written for each player is the same, and nothing can change the notebooks, answers or names that it's made from (src/room). No two of the names that are chosen for it match, whatever their capitals (src/sunrise). *It's only tested that everyone is sent that page, that the names are the ones that the players gave, that it prints them, each in its own place, and that its columns line up.*
+16. **Memory.** The limit that's worked out for empty rooms allows each 8 KB within a quarter of the server's memory. It's at least 285, and is 2,000 from 64 MB up (src/capacity). *It's only tested that the server keeps to it, and that rooms and callers fit what's allowed them, so that nobody is cut off.*
+
+Rules 17 and 18, on the last page's width and on who has written, are only tested, except that rule 2 keeps the answers secret.
 
 The proofs rely on a newcomer not already being seated in the room, which is checked on every `join` and `rejoin`.
 
@@ -100,7 +103,9 @@ Besides what's named above: finding a room by its code, that codes are too many 
 - test/friends.py plays 330 games at once against the built server, and cuts off some of their hosts, who come back by `rejoin` or by `join`. Its players read only the text that they're sent, and it checks each line about their strings, and each count, against what was really plucked.
 - test/stand_ins.py plays 300 games against the built server, in which players drop, rejoin, call stand-ins and give names at random. All follow the hint and must win. It checks that they get the same last page, and checks that against its own count and names.
 - test/strangers.py has a stranger crowd the built server with empty rooms, and guess at eight million codes. It also fills a server that has 64 MB, and checks that nobody is cut off.
+- test/memory.py fills servers of 16, 32 and 64 MB with finished games and callers who read nothing, and checks that play goes on.
+- The gate doesn't run slow/, whose scripts say how to run them. slow/sizes.py tries more sizes and greedier callers. slow/silence.py has players' machines discard every packet, for good or for ten seconds.
 
 ## The code
 
-The rules, in src/note, deal, notebook and game, use no ports. src/solvable and secrecy are proofs, which the server never runs. src/sure_way is the hint, which src/stand_in follows. src/room and house seat the players, src/crowding chooses an empty room to close, and src/talk serves a connection. The words are in src/voice, sunrise, news and guide. NOTES.md has the rules that must hold, and the choices made where SPEC.md is silent.
+The rules, in src/note, deal, notebook and game, use no ports. src/solvable and secrecy are proofs, which the server never runs. src/sure_way is the hint, which src/stand_in follows. src/room and house seat the players, src/capacity says how many empty rooms to keep, src/crowding chooses one to close, and src/talk serves a connection. The words are in src/voice, sunrise, news and guide. NOTES.md has the rules that must hold, and the choices made where SPEC.md is silent.
