@@ -15,7 +15,7 @@ Each player then connects, with `nc 127.0.0.1 7000` or telnet. To let in friends
 
 The server needs 16 MB of memory, and with less it says so and doesn't start. Its memory is what `STET_MEMORY` says, as in `STET_MEMORY=32M`, or else its container's or machine's. That decides how much it takes on:
 
-| Memory | Callers at once | Rooms kept with nobody connected |
+| Memory | Callers at once, roughly | Rooms kept with nobody connected |
 |-|-|-|
 | 16 MB | 51 | 285 |
 | 32 MB | 102 | 857 |
@@ -34,7 +34,7 @@ Any more callers are told that the house is full. With one more empty room, one 
 | `join CODE` | come into a friend's room |
 | `pluck`, `pluck Ga-` | pluck the note whose minute it is, or any other |
 | `retune 2 Pa` | retune your second string |
-| `notebook`, `notebook 7` | reread it all, and from sunrise see who has written, or just what it says of note 7 |
+| `notebook`, `notebook 7` | reread it all, with who has written so far, or just what it says of note 7 |
 | `write Sa Re Ga …` | write down the whole melody, at sunrise |
 | `rejoin CODE KEY` | take your seat again, after a dropped connection, or after leaving a game that has begun |
 | `standin` | have a stand-in play for each friend who isn't there |
