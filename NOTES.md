@@ -1,8 +1,5 @@
 # Notes
 
-## Open questions
-- Should a client that has stopped reading stay connected once its machine's buffer is full? It's cut off after a minute of that, though its machine answers, since the system has one time limit for this and for silence. It takes about 100 KB of unread text, which is several games' worth, and its seat is kept.
-
 ## Rules that must always hold
 1. My strings tell the truth: each shivers at its own note, barely moves at one a fifth away, up or down, and is otherwise still, every time.
 2. Until everyone has written the melody down, I learn a friend's notes and moves only from my strings, and from how many strings answered my pluck. Nothing that a friend types reaches me. Being told who has come, gone or written isn't chat, and nor is how long a friend takes.

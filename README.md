@@ -45,7 +45,7 @@ The melody goes round five times between 5.00 and 6.00, a note to a minute, and 
 
 A game begins at the moment when every seat has a player connected or a stand-in. If you're cut off before then, your seat is kept for `rejoin`, and if you've lost your key you can `join` again. The limit is that the server can't tell you from a newcomer. So until the game begins, anyone with the code who finds no free seat takes the first kept one, and its old key fits nothing. Once the game has begun, only your key opens your seat.
 
-If your machine stops answering, as a sleeping laptop does, you count as cut off within three minutes, and as connected until then. An outage of ten seconds cuts nobody off. While your machine answers, and accepts what it's sent, you may think for as long as you like.
+If your machine stops answering, as a sleeping laptop does, you count as cut off within three minutes, and as connected until then. An outage of ten seconds cuts nobody off. While your machine answers, and accepts what it's sent, you may think for as long as you like. A client that has stopped reading is cut off once its buffer has been full for a minute, and its seat is kept.
 
 ## Stand-ins
 
