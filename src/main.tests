@@ -24,6 +24,23 @@ fn after(marker: Str, text: Str) -> Text {
   rest.cut('\n').0
 }
 
+// The melodies that seeds 7 and 42 deal.
+const duet_7 = "Dha- Pa Dha- Sa Re Ga- Re Ga- Re Ma Ga- Pa"
+const duet_42 = "Pa Ni Dha- Pa Ma+ Ga- Ma+ Pa Ga- Pa Ga- Re-"
+const trio_42 = "Pa Ni Re Sa Re Sa Ni Sa Ni Sa Ni Re"
+
+// What players are told in more than one test.
+const not_in_a_room = "You aren't in a room. Type practice, host or join.\n"
+const not_begun = "The game hasn't begun. There are friends still to come.\n"
+const already_begun = "That room's game has begun.\n"
+const hung_up_on = "That key fits no seat in the room.\nGoodbye.\n"
+const asha_is_away = "Asha has stepped out, and their seat is kept.\n"
+const bilal_is_away = "Bilal has stepped out, and their seat is kept.\n"
+const reminder = "To have a stand-in play for whoever is missing, type: standin\n"
+const for_bilal = "A stand-in is playing for Bilal.\n"
+const for_chitra = "A stand-in is playing for Chitra.\n"
+const no_seat = "There's no seat for a stand-in.\n"
+
 fn host(connection: Str, arguments: Str) -> Text {
   after("by typing: join ", send(connection, "host {arguments}\n"))
 }
@@ -43,19 +60,118 @@ fn begin_duet() -> Text {
   way_back(arrival).1
 }
 
+// Has each guest join in turn, and returns the lines that get their seats back.
+fn seat_guests(code: Str, guests: [Text]) -> List<Text> {
+  guests.map(guest => way_back(send(guest, "join {code}\n")).1)
+}
+
 fn play_duet_to_sunrise() {
   for _ in 0..5 {
     for player in ["a", "b"] { _ = send(player, "p\n".repeat(6)) }
   }
 }
 
-const duet_melody = "Dha- Pa Dha- Sa Re Ga- Re Ga- Re Ma Ga- Pa"
+// Has these players, from the first seat on, follow the hint until sunrise in a game of seed 42.
+// Returns all that the first of them is sent in reply.
+fn follow_hint(form: deal.Form, players: [Text]) -> Text {
+  var playing = game.new(deal.new(form, 42)), told = ""
+  for minute in 0..60 {
+    seat = form.owner(minute % 12)
+    move = sure_way.next_move(playing.notebook(seat)) else panic("it's their turn")
+    playing.play(seat, move)
+    reply = send(players.get(seat) else continue, match move {
+      :pluck(_) => "pluck\n"
+      :retune(string, to) => "retune {string + 1} {to.label}\n"
+    })
 
-const not_begun = "The game hasn't begun. There are friends still to come.\n"
-const reminder = "To have a stand-in play for whoever is missing, type: standin\n"
-const hung_up_on = "That key fits no seat in the room.\nGoodbye.\n"
+    if seat == 0 { told.add(reply) }
+  }
+
+  told
+}
+
+// All that one player was sent before the last page, with their code and key blanked out, and the
+// seed that the last page gave.
+data Transcript { text: Text, seed: Text }
+
+// Plays a whole game, and follows the player in the last seat, who is cut off once at sunrise.
+// `turns` gives what a seat types in one pass, and the friends write `answer`.
+fn follow_game(players: Int, seed: Str, answer: Str, turns: fn(Int, Int) -> Text) -> Transcript {
+  me = "seat-{players - 1}"
+  code = host("seat-0", "{players} {seed}")
+  for seat in 1..players - 1 { _ = send("seat-{seat}", "join {code}\n") }
+  var text = send(me, "join {code}\n")
+  rejoin = way_back(text).1
+  for pass in 0..5 {
+    for seat in 0..players - 1 { _ = send("seat-{seat}", turns(pass, seat)) }
+    text.add(receive(me))
+    text.add(send(me, "{turns(pass, players - 1)}notebook\nnotebook 1\npluck\nwrite Sa\n"))
+  }
+
+  for seat in 0..players - 1 { _ = send("seat-{seat}", "write {answer}\n") }
+  text.add(receive(me))
+  close(me)
+  text.add(send(me, rejoin))
+  expect text.contains("6.00, sunrise.")
+
+  last_page = send(me, "write {duet_7}\n")
+  for seat in 0..players { close("seat-{seat}") }
+  Transcript {
+    text: text.replace(rejoin, "REJOIN\n").replace(code, "CODE"),
+    seed: after(", from seed ", last_page).trim_suffix("."),
+  }
+}
+
+fn Transcript.without_request(self) -> Text {
+  @text.replace("This deal is from seed {@seed}, by request.\n", "")
+}
+
+// Returns two seeds that deal Dev the same phrase and strings.
+fn seeds_alike_to_dev() -> (Int, Int) {
+  var seen = Map<Text, Int>()
+  for seed in 0..5000 {
+    dealt = deal.new(:quartet, seed)
+    hand = note.labels(dealt.phrase(3) + dealt.tunings[3])
+    if seen.get(hand) is some(earlier) { return (earlier, seed) }
+    seen[hand] = seed
+  }
+
+  panic("no two seeds are alike")
+}
 
 fn has_phrase(text: Str) -> Bool { text.contains("I know these") }
+
+// Returns whom the text says has written, in order.
+fn writers(text: Str) -> Text {
+  text.lines().filter_map(line => line.strip_suffix(" has written it down.")).join(" ")
+}
+
+// Returns the notes of the last page's rows that have this heading, with their brackets.
+fn marked(heading: Str, page: Str) -> Text {
+  page.lines()
+    .filter_map(line => line.strip_prefix("{heading} "))
+    .join(" ")
+    .words()
+    .list()
+    .join(" ")
+}
+
+const brackets = ascii_set("()")
+
+// The same as `marked`, without the brackets.
+fn written(heading: Str, page: Str) -> Text {
+  marked(heading, page).words().map(word => "{word.trim_chars(brackets)}").join(" ")
+}
+
+// Returns the headings of the last page's columns, for each time round.
+fn headings(page: Str) -> List<Text> {
+  columns = page.cut_text("open side by side.").1 else panic("no last page: {page}")
+  columns.lines().filter(line => line.starts_with(" ")).map(line => line.words().list().join(" "))
+}
+
+fn expect_80_columns(page: Str) {
+  expect page.lines().filter(line => line.size > 80).join("\n") == ""
+}
 
 test "a visitor is welcomed, can mistype, and can look up the notes" with scenarios {
   with_server(() => {
@@ -63,7 +179,7 @@ test "a visitor is welcomed, can mistype, and can look up the notes" with scenar
     expect send("a", "hello\n").starts_with("That isn't a command")
     expect send("a", "\n Notes \r\n").contains("Ma Sa Pa Re Dha Ga Ni Ma+ Re- Dha- Ga- Ni-")
     expect send("a", "{"x".repeat(5000)}\nleave\n")
-      == "That line is too long to be a command.\nYou aren't in a room. Type practice, host or join.\n"
+      == "That line is too long to be a command.\n{not_in_a_room}"
     expect send("a", "hint\n").contains("The third time round, tune to Re- Ga- Ma.")
     expect send("a", "hint\n").contains("The order of the strings doesn't matter")
     for page in ["help", "rules"] { expect send("a", "{page}\n").contains("standin") }
@@ -102,7 +218,7 @@ test "the game begins when everyone is there, and each is shown only their own p
     expect send("c", "join {code}\n").contains("\n  ? ? ? ? ? ? ? ? Ga- Ma Pa Dha-\n")
     expect receive("b").contains("\n  ? ? ? ? Ma Dha- Pa Ma ? ? ? ?\n")
     expect receive("a").contains("\n  Sa Re Sa Re ? ? ? ? ? ? ? ?\n")
-    expect send("d", "join {code}\n").ends_with("That room's game has begun.\n")
+    expect send("d", "join {code}\n").ends_with(already_begun)
     expect send("a", "host 2\n").starts_with("You're already in a room.")
   })
 }
@@ -127,7 +243,7 @@ test "of several who join at once, only one gets the last seat" with scenarios {
     code = host("a", "2")
     replies = simulate(only: [], () => tasks.map_index(3, i => send("guest-{i}", "join {code}\n")))
     expect replies.count(reply => reply.contains("You are Bilal")) == 1
-    expect replies.count(reply => reply.ends_with("That room's game has begun.\n")) == 2
+    expect replies.count(reply => reply.ends_with(already_begun)) == 2
   })
 }
 
@@ -191,17 +307,17 @@ test "the notebooks open when everyone has written, and all get the same verdict
   is_careless = each(false, true)
   with_server(() => {
     _ = begin_duet()
-    expect send("a", "write {duet_melody}\n") == "Wait for sunrise before you write.\n"
+    expect send("a", "write {duet_7}\n") == "Wait for sunrise before you write.\n"
     play_duet_to_sunrise()
     expect receive("a").ends_with("\n  write Dha- Pa Dha- Sa Re Ga- ? ? ? ? ? ?\n")
     expect send("a", "pluck\n").starts_with("The sun is up")
     expect send("a", "write Sa\n").starts_with("Write the whole melody")
 
-    expect send("a", "write {duet_melody}\n")
-      == "You wrote {duet_melody}.\nUntil everyone has written, you can write again.\n"
+    expect send("a", "write {duet_7}\n")
+      == "You wrote {duet_7}.\nUntil everyone has written, you can write again.\n"
     expect receive("b") == "Asha has written it down.\n"
 
-    answer = if is_careless { duet_melody.replace("Ma", "Ma+") } else { duet_melody }
+    answer = if is_careless { duet_7.replace("Ma", "Ma+") } else { duet_7 }
     last_page = send("b", "write {answer}\n")
     expect last_page == "You wrote {answer}.\n{receive("a")}"
     expect last_page.contains("You all win.") == not is_careless
@@ -214,10 +330,8 @@ test "friends who write at the same moment all see the last page" with scenarios
     _ = begin_duet()
     play_duet_to_sunrise()
     _ = receive("a")
-    pages = simulate(
-      only: [],
-      () => tasks.map(["a", "b"], player => send(player, "write {duet_melody}\n")),
-    )
+    pages =
+      simulate(only: [], () => tasks.map(["a", "b"], player => send(player, "write {duet_7}\n")))
     expect pages.all(page => page.count("You all win.") == 1)
   })
 }
@@ -226,15 +340,15 @@ test "a player who is cut off gets their seat back, with all that they missed" w
   with_server(() => {
     rejoin = begin_duet()
     close("b")
-    expect receive("a") == "Bilal has stepped out, and their seat is kept.\n"
-    expect send("c", "join {rejoin.words().list()[1]}\n").ends_with("game has begun.\n")
+    expect receive("a") == bilal_is_away
+    expect send("c", "join {rejoin.words().list()[1]}\n").ends_with(already_begun)
     _ = send("a", "p\n".repeat(6))
     close("a")
     wait(24h)
 
     back = send("b", rejoin)
     expect back.count("[note ") == 6
-    expect back.contains("Asha has stepped out, and their seat is kept.\n> 5.06, your turn.")
+    expect back.contains("{asha_is_away}> 5.06, your turn.")
     expect send("b", "p\n").contains("I plucked Re,")
   })
 }
@@ -253,8 +367,7 @@ test "a seat is kept for a player who is cut off before the room is full" with s
     (code, rejoin) = way_back(send("a", "host 3\n"))
     _ = send("b", "join {code}\n")
     close("a")
-    expect receive("b")
-      == "Asha has stepped out, and their seat is kept.\n{reminder}Waiting for 2 more friends.\n"
+    expect receive("b") == "{asha_is_away}{reminder}Waiting for 2 more friends.\n"
     expect send("a", rejoin).contains("You are Asha")
     expect receive("b") == "Asha is here.\n{reminder}Waiting for 1 more friend.\n"
   })
@@ -265,15 +378,14 @@ test "friends can take the free seats of a host who was cut off, and the game wa
   with_server(() => {
     (code, rejoin) = way_back(send("a", "host 3 7\n"))
     close("a")
-    expect send("b", "join {code}\n").ends_with(
-      "Asha has stepped out, and their seat is kept.\n{reminder}Waiting for 2 more friends.\n"
-    )
+    expect send("b", "join {code}\n")
+      .ends_with("{asha_is_away}{reminder}Waiting for 2 more friends.\n")
     _ = send("b", "leave\n")
     expect send("b", "join {code}\n").starts_with("You are Bilal")
     expect send("c", "join {code}\n")
-      .ends_with("their seat is kept.\n{reminder}Waiting for 1 more friend.\n")
+      .ends_with("{asha_is_away}{reminder}Waiting for 1 more friend.\n")
     expect send("a", rejoin).contains("\n  Sa Re Sa Re ? ? ? ? ? ? ? ?\n")
-    expect send("d", "join {code}\n").ends_with("That room's game has begun.\n")
+    expect send("d", "join {code}\n").ends_with(already_begun)
     expect send("a", "p\n").contains("I plucked Sa,")
   })
 }
@@ -290,7 +402,7 @@ test "a host who rejoins just as friends arrive has the first seat, unless both 
     asha = replies.find_where(reply => reply.contains("You are Asha")) else panic("she's counted")
     expect replies[asha].contains("> 5.00, your turn.")
     if asha == 0 {
-      expect replies[1..].count(reply => reply.ends_with("That room's game has begun.\n")) == 1
+      expect replies[1..].count(reply => reply.ends_with(already_begun)) == 1
     } else {
       expect replies[0].ends_with(hung_up_on)
     }
@@ -376,7 +488,7 @@ test "once a game has begun, nobody takes a kept seat, even before the first mov
     (code, rejoin) = way_back(send("a", "host 2 42\n"))
     _ = send("b", "join {code}\n")
     close("a")
-    expect send("c", "join {code}\n").ends_with("That room's game has begun.\n")
+    expect send("c", "join {code}\n").ends_with(already_begun)
     back = send("a", rejoin)
     expect back.contains("You are Asha") and back.contains("> 5.00, your turn.")
   })
@@ -393,8 +505,7 @@ test "of a rejoin and a join that arrive together, just one gets the kept seat" 
 
     winner = replies.find_where(reply => reply.starts_with("You are Asha")) else panic("nobody won")
     expect replies[winner].count("> 5.00, your turn.") == 1
-    expect replies[1 - winner]
-      == if winner == 0 { "That room's game has begun.\n" } else { hung_up_on }
+    expect replies[1 - winner] == if winner == 0 { already_begun } else { hung_up_on }
     expect receive("b").count("Bilal's notebook.") == 1
   })
 }
@@ -438,9 +549,9 @@ test "a player who wrote and was then cut off can come back for the last page" w
   with_server(() => {
     rejoin = begin_duet()
     play_duet_to_sunrise()
-    _ = send("b", "write {duet_melody}\n")
+    _ = send("b", "write {duet_7}\n")
     close("b")
-    expect send("a", "write {duet_melody}\n").contains("You all win.")
+    expect send("a", "write {duet_7}\n").contains("You all win.")
     expect send("b", rejoin).count("You all win.") == 1
   })
 }
@@ -450,7 +561,7 @@ test "the teacher plays her part of a practice round, and nobody can take her se
     opening = send("a", "practice 3\n")
     expect opening.contains("[note 1; Ni Dha- Re-]\n      So it's Sa, Re, Ma, Pa, Dha or Ni-.\n")
     code = after("in room ", opening).trim_suffix(".")
-    expect send("b", "join {code}\n").ends_with("That room's game has begun.\n")
+    expect send("b", "join {code}\n").ends_with(already_begun)
 
     expect send("a", "r 1 Sa\nr 2 Re\nr 3 Ga\n").contains("So it must be Dha.")
     _ = send("a", "p\n".repeat(12))
@@ -505,52 +616,14 @@ test "a practice round plays every move and answer as it was typed" (
   })
 }
 
-const brackets = ascii_set("()")
-
-// All that one player was sent before the last page, with their code and key blanked out, and the
-// seed that the last page gave.
-data Transcript { text: Text, seed: Text }
-
-// Plays a whole game, and follows the player in the last seat, who is cut off once at sunrise.
-// `turns` gives what a seat types in one pass, and the friends write `answer`.
-fn follow_game(players: Int, seed: Str, answer: Str, turns: fn(Int, Int) -> Text) -> Transcript {
-  me = "seat-{players - 1}"
-  code = host("seat-0", "{players} {seed}")
-  for seat in 1..players - 1 { _ = send("seat-{seat}", "join {code}\n") }
-  var text = send(me, "join {code}\n")
-  rejoin = way_back(text).1
-  for pass in 0..5 {
-    for seat in 0..players - 1 { _ = send("seat-{seat}", turns(pass, seat)) }
-    text.add(receive(me))
-    text.add(send(me, "{turns(pass, players - 1)}notebook\nnotebook 1\npluck\nwrite Sa\n"))
-  }
-
-  for seat in 0..players - 1 { _ = send("seat-{seat}", "write {answer}\n") }
-  text.add(receive(me))
-  close(me)
-  text.add(send(me, rejoin))
-  expect text.contains("6.00, sunrise.")
-
-  last_page = send(me, "write {duet_melody}\n")
-  for seat in 0..players { close("seat-{seat}") }
-  Transcript {
-    text: text.replace(rejoin, "REJOIN\n").replace(code, "CODE"),
-    seed: after(", from seed ", last_page).trim_suffix("."),
-  }
-}
-
-fn Transcript.without_request(self) -> Text {
-  @text.replace("This deal is from seed {@seed}, by request.\n", "")
-}
-
 test "a fresh seed is shown only on the last page, and then deals the same game again"
     with scenarios {
   players = each(2, 3, 4)
   with_server(() => {
-    fresh = follow_game(players, "", duet_melody, (_, _) => "p\n".repeat(12 / players))
+    fresh = follow_game(players, "", duet_7, (_, _) => "p\n".repeat(12 / players))
     expect not fresh.text.contains(fresh.seed) and not fresh.text.contains("seed")
 
-    again = follow_game(players, fresh.seed, duet_melody, (_, _) => "p\n".repeat(12 / players))
+    again = follow_game(players, fresh.seed, duet_7, (_, _) => "p\n".repeat(12 / players))
     expect again.text.contains("This deal is from seed {fresh.seed}, by request.")
     expect again.without_request() == fresh.text
   })
@@ -571,19 +644,6 @@ test "fresh seeds don't repeat, are too many to try, and are hidden in practice 
   })
 }
 
-// Returns two seeds that deal Dev the same phrase and strings.
-fn seeds_alike_to_dev() -> (Int, Int) {
-  var seen = Map<Text, Int>()
-  for seed in 0..5000 {
-    dealt = deal.new(:quartet, seed)
-    hand = note.labels(dealt.phrase(3) + dealt.tunings[3])
-    if seen.get(hand) is some(earlier) { return (earlier, seed) }
-    seen[hand] = seed
-  }
-
-  panic("no two seeds are alike")
-}
-
 test "a player is sent the same in two games that differ in all that their strings can't tell"
     with scenarios {
   (one, other) = seeds_alike_to_dev()
@@ -592,7 +652,7 @@ test "a player is sent the same in two games that differ in all that their strin
   // Everyone first tunes to Sa Re Ga, to which Ni- and Re- are silent. Then Dev plays his phrase.
   tune_up = "r 1 Sa\nr 2 Re\nr 3 Ga\n"
   with_server(() => {
-    a = follow_game(4, "{one}", duet_melody, (pass, seat) => {
+    a = follow_game(4, "{one}", duet_7, (pass, seat) => {
       if pass == 0 { tune_up } else if seat == 3 { "p\np\np\n" } else { "p Pa\np Ni-\np Re-\n" }
     })
 
@@ -606,22 +666,13 @@ test "a player is sent the same in two games that differ in all that their strin
   })
 }
 
-const for_bilal = "A stand-in is playing for Bilal.\n"
-const for_chitra = "A stand-in is playing for Chitra.\n"
-const no_seat = "There's no seat for a stand-in.\n"
-
-// Has each guest join in turn, and returns the lines that get their seats back.
-fn seat_guests(code: Str, guests: [Text]) -> List<Text> {
-  guests.map(guest => way_back(send(guest, "join {code}\n")).1)
-}
-
 test "a stand-in fills a free seat for good, and plays its turns at once" with scenarios {
   with_server(() => {
     code = host("a", "2 42")
     begun = send("a", "standin\n")
     expect begun.starts_with(for_bilal) and begun.count(for_bilal) == 1
     expect begun.contains("> 5.00, your turn.")
-    expect send("b", "join {code}\n").ends_with("That room's game has begun.\n")
+    expect send("b", "join {code}\n").ends_with(already_begun)
     expect send("b", "rejoin {code} {"0".repeat(32)}\n") == hung_up_on
 
     for count in ["1 string", "no strings", "1 string", "1 string", "no strings"] {
@@ -681,7 +732,7 @@ test "anyone seated may call a stand-in, if there's a seat for one" with scenari
     expect receive("c") == ""
     _ = send("d", "practice 5\n")
     expect send("d", "standin\n") == no_seat
-    expect send("b", "standin\n") == "You aren't in a room. Type practice, host or join.\n"
+    expect send("b", "standin\n") == not_in_a_room
 
     _ = send("b", rejoin)
     expect send("b", "notebook 6\n").starts_with("5.05, I retuned the third string to Ga.")
@@ -725,43 +776,6 @@ test "a player who rejoins just as a stand-in is called ends in the seat" with s
     expect receive("b").contains("> 5.06, your turn.")
     expect send("a", "notebook\n").contains("It's 5.06, and Bilal's turn.")
   })
-}
-
-const duet_42 = "Pa Ni Dha- Pa Ma+ Ga- Ma+ Pa Ga- Pa Ga- Re-"
-const trio_42 = "Pa Ni Re Sa Re Sa Ni Sa Ni Sa Ni Re"
-
-// Has these players, from the first seat on, follow the hint until sunrise in a game of seed 42.
-// Returns all that the first of them is sent in reply.
-fn follow_hint(form: deal.Form, players: [Text]) -> Text {
-  var playing = game.new(deal.new(form, 42)), told = ""
-  for minute in 0..60 {
-    seat = form.owner(minute % 12)
-    move = sure_way.next_move(playing.notebook(seat)) else panic("it's their turn")
-    playing.play(seat, move)
-    reply = send(players.get(seat) else continue, match move {
-      :pluck(_) => "pluck\n"
-      :retune(string, to) => "retune {string + 1} {to.label}\n"
-    })
-
-    if seat == 0 { told.add(reply) }
-  }
-
-  told
-}
-
-// Returns the notes of the last page's rows that have this heading, with their brackets.
-fn marked(heading: Str, page: Str) -> Text {
-  page.lines()
-    .filter_map(line => line.strip_prefix("{heading} "))
-    .join(" ")
-    .words()
-    .list()
-    .join(" ")
-}
-
-// The same, without their brackets.
-fn written(heading: Str, page: Str) -> Text {
-  marked(heading, page).words().map(word => "{word.trim_chars(brackets)}").join(" ")
 }
 
 test "a player can win alone with a stand-in, by following the hint" with scenarios {
@@ -849,8 +863,6 @@ test "of two who call a stand-in at once, one is refused, and both are told of i
   })
 }
 
-const bilal_is_away = "Bilal has stepped out, and their seat is kept.\n"
-
 test "a player is reminded of stand-ins while it's an absent friend's turn" with scenarios {
   with_server(() => {
     rejoin = begin_duet()
@@ -875,14 +887,12 @@ test "a player is reminded of stand-ins at sunrise, until an absent friend has w
     close("b")
     expect receive("a") == "{bilal_is_away}{reminder}"
     expect send("a", "notebook\n").contains("{bilal_is_away}{reminder}6.00, sunrise.")
-    _ = send("b", "{rejoin}write {duet_melody}\n")
+    _ = send("b", "{rejoin}write {duet_7}\n")
     _ = receive("a")
     close("b")
     expect receive("a") == bilal_is_away
   })
 }
-
-const not_in_a_room = "You aren't in a room. Type practice, host or join.\n"
 
 test "a name heads its player's notebook, can be changed, and costs no turn" with scenarios {
   with_server(() => {
@@ -941,12 +951,6 @@ test "a name brings no reminder, and lasts if its player leaves a game that has 
     back = send("b", "leave\n{rejoin}")
     expect back.contains("You are Omar, in room") and back.contains("Omar's notebook.")
   })
-}
-
-// Returns the headings of the last page's columns, for each time round.
-fn headings(page: Str) -> List<Text> {
-  columns = page.cut_text("open side by side.").1 else panic("no last page: {page}")
-  columns.lines().filter(line => line.starts_with(" ")).map(line => line.words().list().join(" "))
 }
 
 test "everyone's last page has the latest names" with scenarios {
@@ -1070,9 +1074,8 @@ test "two who give one name at once are both called by it, and told apart at the
       simulate(only: [], () => tasks.map(["a", "b"], player => send(player, "name Priya\n")))
     expect replies == ["You are Priya.\n", "You are Priya.\n"]
     play_duet_to_sunrise()
-    _ = send("a", "write {duet_melody}\n")
-    expect headings(send("b", "write {duet_melody}\n"))
-      == List.filled(5, "Priya (Asha) Priya (Bilal)")
+    _ = send("a", "write {duet_7}\n")
+    expect headings(send("b", "write {duet_7}\n")) == List.filled(5, "Priya (Asha) Priya (Bilal)")
   })
 }
 
@@ -1080,11 +1083,11 @@ test "a name that races the last answer is on everyone's page, or on nobody's" w
   with_server(() => {
     rejoin = begin_duet()
     play_duet_to_sunrise()
-    _ = send("a", "write {duet_melody}\n")
+    _ = send("a", "write {duet_7}\n")
     _ = receive("b")
-    lines: List<(Text, Text)> = [("a", "name Priya\n"), ("b", "write {duet_melody}\n")]
+    lines: List<(Text, Text)> = [("a", "name Priya\n"), ("b", "write {duet_7}\n")]
     replies = simulate(only: [], () => tasks.map(lines, ((player, line)) => send(player, line)))
-    page = replies[1].trim_prefix("You wrote {duet_melody}.\n")
+    page = replies[1].trim_prefix("You wrote {duet_7}.\n")
     expect replies[0].contains(page) and send("b", rejoin).ends_with(page)
     reply = replies[0].replace(page, "")
     if reply == "You are Priya.\n" {
@@ -1094,10 +1097,6 @@ test "a name that races the last answer is on everyone's page, or on nobody's" w
       expect headings(page) == List.filled(5, "Asha Bilal")
     }
   })
-}
-
-fn expect_80_columns(page: Str) {
-  expect page.lines().filter(line => line.size > 80).join("\n") == ""
 }
 
 test "the last page fits in 80 columns, with wrong notes beside a stand-in's" with scenarios {
@@ -1160,11 +1159,6 @@ test "the teacher goes by the most, then by the last, and writes Sa for silence"
     expect written("Teacher wrote", page) == "Ma Pa Dha Ni Sa {last_note}"
     expect page.contains(if last_note == "Re" { "You all win." } else { "slips away" })
   })
-}
-
-// Returns whom the text says has written, in order.
-fn writers(text: Str) -> Text {
-  text.lines().filter_map(line => line.strip_suffix(" has written it down.")).join(" ")
 }
 
 test "rejoin and notebook say who has written" with scenarios {
