@@ -18,6 +18,12 @@ fn send(connection: Str, text: Str) -> Text {
 
 fn receive(connection: Str) -> Text { send(connection, "") }
 
+// Sends each connection its text at the same moment, and returns their replies. The test is run
+// for many orders in which the server might take them.
+fn send_at_once(lines: [(Text, Text)]) -> List<Text> {
+  simulate(only: [], () => tasks.map(lines, ((connection, text)) => send(connection, text)))
+}
+
 // Returns the rest of the line that has `marker` in it.
 fn after(marker: Str, text: Str) -> Text {
   rest = text.cut_text(marker).1 else panic("no '{marker}' in: {text}")
@@ -41,33 +47,37 @@ const for_bilal = "A stand-in is playing for Bilal.\n"
 const for_chitra = "A stand-in is playing for Chitra.\n"
 const no_seat = "There's no seat for a stand-in.\n"
 
-fn host(connection: Str, arguments: Str) -> Text {
-  after("by typing: join ", send(connection, "host {arguments}\n"))
+// Returns the line that gets a player back into the seat that they have just taken.
+fn way_back(arrival: Str) -> Text { "{after("come back with: ", arrival)}\n" }
+
+// A room's code, and the line that gets each player their seat back.
+data Party { code: Text, rejoin: Map<Text, Text> }
+
+// The first player types `host` with these arguments, and the others join in turn. Nobody is left
+// with anything to read.
+fn open_room(players: [Text], arguments: Str) -> Party {
+  arrival = send(players[0], "host {arguments}\n")
+  code = after("by typing: join ", arrival)
+  var rejoin = Map<Text, Text>()
+  rejoin[players[0]] = way_back(arrival)
+  for guest in players[1..] { rejoin[guest] = way_back(send(guest, "join {code}\n")) }
+  for player in players { _ = receive(player) }
+  Party { code, rejoin }
 }
 
-// Returns the code of the room that a player has just sat down in, and the line that gets them
-// back.
-fn way_back(arrival: Str) -> (Text, Text) {
-  (after("in room ", arrival).trim_suffix("."), "{after("come back with: ", arrival)}\n")
+// Returns the line that makes a move. A move of none is a bare pluck.
+fn typed(move: Move?) -> Text {
+  match move {
+    none => "pluck\n"
+    some(:pluck(plucked)) => "pluck {plucked.label}\n"
+    some(:retune(string, to)) => "retune {string + 1} {to.label}\n"
+  }
 }
 
-// Begins seed 7 with Asha on "a" and Bilal on "b".
-// Returns the line that gets Bilal his seat back.
-fn begin_duet() -> Text {
-  code = host("a", "2 7")
-  arrival = send("b", "join {code}\n")
-  _ = receive("a")
-  way_back(arrival).1
-}
-
-// Has each guest join in turn, and returns the lines that get their seats back.
-fn seat_guests(code: Str, guests: [Text]) -> List<Text> {
-  guests.map(guest => way_back(send(guest, "join {code}\n")).1)
-}
-
-fn play_duet_to_sunrise() {
-  for _ in 0..5 {
-    for player in ["a", "b"] { _ = send(player, "p\n".repeat(6)) }
+// Has these players, from the first seat on, make this move on every turn that's left.
+fn play_to_sunrise(form: deal.Form, players: [Text], move: Move? = none, passes_left: Int = 5) {
+  for _ in 0..passes_left {
+    for player in players { _ = send(player, typed(move).repeat(form.phrase_size)) }
   }
 }
 
@@ -79,11 +89,8 @@ fn follow_hint(form: deal.Form, players: [Text]) -> Text {
     seat = form.owner(minute % 12)
     move = sure_way.next_move(playing.notebook(seat)) else panic("it's their turn")
     playing.play(seat, move)
-    reply = send(players.get(seat) else continue, match move {
-      :pluck(_) => "pluck\n"
-      :retune(string, to) => "retune {string + 1} {to.label}\n"
-    })
-
+    player = players.get(seat) else continue
+    reply = send(player, typed(if move is :pluck(_) { none } else { move }))
     if seat == 0 { told.add(reply) }
   }
 
@@ -98,10 +105,9 @@ data Transcript { text: Text, seed: Text }
 // `turns` gives what a seat types in one pass, and the friends write `answer`.
 fn follow_game(players: Int, seed: Str, answer: Str, turns: fn(Int, Int) -> Text) -> Transcript {
   me = "seat-{players - 1}"
-  code = host("seat-0", "{players} {seed}")
-  for seat in 1..players - 1 { _ = send("seat-{seat}", "join {code}\n") }
+  code = open_room(List.filled_by(players - 1, seat => "seat-{seat}"), "{players} {seed}").code
   var text = send(me, "join {code}\n")
-  rejoin = way_back(text).1
+  rejoin = way_back(text)
   for pass in 0..5 {
     for seat in 0..players - 1 { _ = send("seat-{seat}", turns(pass, seat)) }
     text.add(receive(me))
@@ -118,7 +124,7 @@ fn follow_game(players: Int, seed: Str, answer: Str, turns: fn(Int, Int) -> Text
   for seat in 0..players { close("seat-{seat}") }
   Transcript {
     text: text.replace(rejoin, "REJOIN\n").replace(code, "CODE"),
-    seed: after(", from seed ", last_page).trim_suffix("."),
+    seed: seed_on(last_page),
   }
 }
 
@@ -169,6 +175,8 @@ fn headings(page: Str) -> List<Text> {
   columns.lines().filter(line => line.starts_with(" ")).map(line => line.words().list().join(" "))
 }
 
+fn seed_on(page: Str) -> Text { after(", from seed ", page).trim_suffix(".") }
+
 fn expect_80_columns(page: Str) {
   expect page.lines().filter(line => line.size > 80).join("\n") == ""
 }
@@ -191,7 +199,7 @@ test "a visitor is welcomed, can mistype, and can look up the notes" with scenar
 test "a shutdown doesn't wait for an idle player" with scenarios {
   with_server(() => {
     _ = send("a", "help\n")
-    _ = host("b", "2")
+    _ = open_room(["b"], "2")
     since = checkpoint()
     send_sigterm()
     expect since.exit_codes() == [0]
@@ -202,7 +210,7 @@ test "a shutdown doesn't wait for an idle player" with scenarios {
 test "the game begins when everyone is there, and each is shown only their own phrase"
     with scenarios {
   with_server(() => {
-    code = host("a", "3 7")
+    code = open_room(["a"], "3 7").code
     _ = receive("b")
     arrival = send("b", "join {code}\n")
     expect arrival == """
@@ -226,8 +234,7 @@ test "the game begins when everyone is there, and each is shown only their own p
 test "leaving before the game frees the seat, and the last to leave closes the room"
     with scenarios {
   with_server(() => {
-    code = host("a", "3")
-    _ = send("b", "join {code}\n")
+    code = open_room(["a", "b"], "3").code
     wait(3h)
     _ = send("a", each("leave\n", "quit\n"))
     expect receive("b") == "Asha has stepped out.\n{reminder}Waiting for 2 more friends.\n"
@@ -240,8 +247,8 @@ test "leaving before the game frees the seat, and the last to leave closes the r
 
 test "of several who join at once, only one gets the last seat" with scenarios {
   with_server(() => {
-    code = host("a", "2")
-    replies = simulate(only: [], () => tasks.map_index(3, i => send("guest-{i}", "join {code}\n")))
+    code = open_room(["a"], "2").code
+    replies = send_at_once(List.filled_by(3, i => ("guest-{i}", "join {code}\n")))
     expect replies.count(reply => reply.contains("You are Bilal")) == 1
     expect replies.count(reply => reply.ends_with(already_begun)) == 2
   })
@@ -249,7 +256,7 @@ test "of several who join at once, only one gets the last seat" with scenarios {
 
 test "a friend's moves arrive as lines in the notebook" with scenarios {
   with_server(() => {
-    _ = begin_duet()
+    _ = open_room(["a", "b"], "2 7")
     expect send("a", "pluck dha\n") == """
       5.00, second string shivering, first and third still.     [note 1; Dha- Dha Ma+]
             I plucked Dha, and far away 2 strings answered.
@@ -272,7 +279,7 @@ test "a friend's moves arrive as lines in the notebook" with scenarios {
 
 test "a line that's refused costs no turn, and reaches nobody else" with scenarios {
   with_server(() => {
-    _ = begin_duet()
+    _ = open_room(["a", "b"], "2 7")
     expect send("b", "pluck\nretune 1 Sa\n")
       == "It isn't your turn. Watch your strings.\n".repeat(2)
     expect receive("a") == ""
@@ -286,7 +293,7 @@ test "a line that's refused costs no turn, and reaches nobody else" with scenari
 
 test "there's no playing before the room is full" with scenarios {
   with_server(() => {
-    _ = host("a", "2")
+    _ = open_room(["a"], "2")
     expect send("a", "pluck\n") == not_begun
     expect send("a", "notebook\nnotebook 1\n") == "{reminder}Waiting for 1 more friend.\n".repeat(2)
   })
@@ -294,9 +301,9 @@ test "there's no playing before the room is full" with scenarios {
 
 test "two who pluck at once, as a turn passes between them, never share a minute" with scenarios {
   with_server(() => {
-    _ = begin_duet()
+    _ = open_room(["a", "b"], "2 7")
     _ = send("a", "p\n".repeat(5))
-    replies = simulate(only: [], () => tasks.map(["a", "b"], player => send(player, "p\np\n")))
+    replies = send_at_once([("a", "p\np\n"), ("b", "p\np\n")])
     expect replies[0].count("It isn't your turn.") == 1
     refused = replies[1].count("It isn't your turn.")
     expect send("a", "notebook\n").contains("It's 5.0{8 - refused}, and Bilal's turn.")
@@ -306,9 +313,9 @@ test "two who pluck at once, as a turn passes between them, never share a minute
 test "the notebooks open when everyone has written, and all get the same verdict" with scenarios {
   is_careless = each(false, true)
   with_server(() => {
-    _ = begin_duet()
+    _ = open_room(["a", "b"], "2 7")
     expect send("a", "write {duet_7}\n") == "Wait for sunrise before you write.\n"
-    play_duet_to_sunrise()
+    play_to_sunrise(:duet, ["a", "b"])
     expect receive("a").ends_with("\n  write Dha- Pa Dha- Sa Re Ga- ? ? ? ? ? ?\n")
     expect send("a", "pluck\n").starts_with("The sun is up")
     expect send("a", "write Sa\n").starts_with("Write the whole melody")
@@ -327,26 +334,25 @@ test "the notebooks open when everyone has written, and all get the same verdict
 
 test "friends who write at the same moment all see the last page" with scenarios {
   with_server(() => {
-    _ = begin_duet()
-    play_duet_to_sunrise()
+    _ = open_room(["a", "b"], "2 7")
+    play_to_sunrise(:duet, ["a", "b"])
     _ = receive("a")
-    pages =
-      simulate(only: [], () => tasks.map(["a", "b"], player => send(player, "write {duet_7}\n")))
+    pages = send_at_once([("a", "write {duet_7}\n"), ("b", "write {duet_7}\n")])
     expect pages.all(page => page.count("You all win.") == 1)
   })
 }
 
 test "a player who is cut off gets their seat back, with all that they missed" with scenarios {
   with_server(() => {
-    rejoin = begin_duet()
+    Party { code, rejoin } = open_room(["a", "b"], "2 7")
     close("b")
     expect receive("a") == bilal_is_away
-    expect send("c", "join {rejoin.words().list()[1]}\n").ends_with(already_begun)
+    expect send("c", "join {code}\n").ends_with(already_begun)
     _ = send("a", "p\n".repeat(6))
     close("a")
     wait(24h)
 
-    back = send("b", rejoin)
+    back = send("b", rejoin["b"])
     expect back.count("[note ") == 6
     expect back.contains("{asha_is_away}> 5.06, your turn.")
     expect send("b", "p\n").contains("I plucked Re,")
@@ -358,17 +364,16 @@ test "a host who is cut off while waiting alone gets their seat back" with scena
     arrival = send("a", "host 3\n")
     close("a")
     wait(24h)
-    expect send("a", way_back(arrival).1) == arrival
+    expect send("a", way_back(arrival)) == arrival
   })
 }
 
 test "a seat is kept for a player who is cut off before the room is full" with scenarios {
   with_server(() => {
-    (code, rejoin) = way_back(send("a", "host 3\n"))
-    _ = send("b", "join {code}\n")
+    rejoin = open_room(["a", "b"], "3").rejoin
     close("a")
     expect receive("b") == "{asha_is_away}{reminder}Waiting for 2 more friends.\n"
-    expect send("a", rejoin).contains("You are Asha")
+    expect send("a", rejoin["a"]).contains("You are Asha")
     expect receive("b") == "Asha is here.\n{reminder}Waiting for 1 more friend.\n"
   })
 }
@@ -376,7 +381,7 @@ test "a seat is kept for a player who is cut off before the room is full" with s
 test "friends can take the free seats of a host who was cut off, and the game waits"
     with scenarios {
   with_server(() => {
-    (code, rejoin) = way_back(send("a", "host 3 7\n"))
+    Party { code, rejoin } = open_room(["a"], "3 7")
     close("a")
     expect send("b", "join {code}\n")
       .ends_with("{asha_is_away}{reminder}Waiting for 2 more friends.\n")
@@ -384,7 +389,7 @@ test "friends can take the free seats of a host who was cut off, and the game wa
     expect send("b", "join {code}\n").starts_with("You are Bilal")
     expect send("c", "join {code}\n")
       .ends_with("{asha_is_away}{reminder}Waiting for 1 more friend.\n")
-    expect send("a", rejoin).contains("\n  Sa Re Sa Re ? ? ? ? ? ? ? ?\n")
+    expect send("a", rejoin["a"]).contains("\n  Sa Re Sa Re ? ? ? ? ? ? ? ?\n")
     expect send("d", "join {code}\n").ends_with(already_begun)
     expect send("a", "p\n").contains("I plucked Sa,")
   })
@@ -393,10 +398,9 @@ test "friends can take the free seats of a host who was cut off, and the game wa
 test "a host who rejoins just as friends arrive has the first seat, unless both came sooner"
     with scenarios {
   with_server(() => {
-    (code, rejoin) = way_back(send("a", "host 2\n"))
+    Party { code, rejoin } = open_room(["a"], "2")
     close("a")
-    lines: List<Text> = [rejoin, "join {code}\n", "join {code}\n"]
-    replies = simulate(only: [], () => tasks.map_index(3, i => send("player-{i}", lines[i])))
+    replies = send_at_once([("a", rejoin["a"]), ("b", "join {code}\n"), ("c", "join {code}\n")])
     expect replies.count(reply => reply.contains("You are Asha")) == 1
     expect replies[1..].count(reply => reply.contains("You are Bilal")) == 1
     asha = replies.find_where(reply => reply.contains("You are Asha")) else panic("she's counted")
@@ -411,7 +415,7 @@ test "a host who rejoins just as friends arrive has the first seat, unless both 
 
 test "a host who drops and comes back by join shuts out no friend" with scenarios {
   with_server(() => {
-    (code, first_rejoin) = way_back(send("a", "host 3 42\n"))
+    Party { code, rejoin } = open_room(["a"], "3 42")
     close("a")
     a = send("a", "join {code}\n")
     expect a.contains("You are Bilal") and not has_phrase(a)
@@ -422,27 +426,27 @@ test "a host who drops and comes back by join shuts out no friend" with scenario
     expect send("b", "pluck\n") == not_begun
 
     c = send("c", "join {code}\n")
-    expect c.contains("You are Asha") and way_back(c).1 != first_rejoin
+    expect c.contains("You are Asha") and way_back(c) != rejoin["a"]
     expect c.contains("\n  Pa Ni Re Sa ? ? ? ? ? ? ? ?\n") and c.contains("> 5.00, your turn.")
     expect receive("a").contains("Bilal's notebook.")
       and receive("b").contains("Chitra's notebook.")
 
     _ = receive("d")
-    reply = write_bytes("d", first_rejoin, 1s)
+    reply = write_bytes("d", rejoin["a"], 1s)
     expect reply.bytes() == hung_up_on and reply.is_closed()
   })
 }
 
 test "a game waits for a kept seat, and begins when its player rejoins" with scenarios {
   with_server(() => {
-    (code, rejoin) = way_back(send("a", "host 2 42\n"))
+    Party { code, rejoin } = open_room(["a"], "2 42")
     close("a")
     b = send("b", "join {code}\n")
     expect b.contains("You are Bilal") and not has_phrase(b)
     expect b.ends_with("Waiting for 1 more friend.\n")
     wait(24h)
 
-    a = send("a", rejoin)
+    a = send("a", rejoin["a"])
     expect a.contains("You are Asha") and a.contains("\n  Pa Ni Dha- Pa Ma+ Ga- ? ? ? ? ? ?\n")
     expect receive("b").starts_with("Asha is here.\n\nBilal's notebook.")
   })
@@ -450,14 +454,13 @@ test "a game waits for a kept seat, and begins when its player rejoins" with sce
 
 test "a player whose seat was taken before the game is told to join, and can" with scenarios {
   with_server(() => {
-    (code, rejoin) = way_back(send("a", "host 3\n"))
-    _ = send("b", "join {code}\n")
+    Party { code, rejoin } = open_room(["a", "b"], "3")
     for player in ["a", "b"] { close(player) }
     expect send("c", "join {code}\n").contains("You are Chitra")
     expect send("b", "join {code}\n").contains("You are Asha")
 
     _ = receive("a")
-    expect send("a", rejoin)
+    expect send("a", rejoin["a"])
       == "That key fits no seat in the room. You can still come in with: join {code}\n"
     a = send("a", "join {code}\n")
     expect a.starts_with("You are Bilal") and has_phrase(a)
@@ -467,16 +470,16 @@ test "a player whose seat was taken before the game is told to join, and can" wi
 
 test "a free seat goes before a kept one" with scenarios {
   with_server(() => {
-    (code, a_rejoin) = way_back(send("a", "host 3\n"))
+    Party { code, rejoin } = open_room(["a"], "3")
     close("a")
-    b_rejoin = way_back(send("b", "join {code}\n")).1
+    b_rejoin = way_back(send("b", "join {code}\n"))
     _ = send("c", "join {code}\n")
     _ = send("b", "leave\n")
     expect receive("c") == "Bilal has stepped out.\n{reminder}Waiting for 2 more friends.\n"
     d = send("d", "join {code}\n")
     expect d.contains("You are Bilal") and not has_phrase(d)
 
-    a = send("a", a_rejoin)
+    a = send("a", rejoin["a"])
     expect a.contains("You are Asha") and a.contains("> 5.00, your turn.")
     expect has_phrase(receive("c")) and has_phrase(receive("d"))
     expect send("b", b_rejoin) == hung_up_on
@@ -485,23 +488,21 @@ test "a free seat goes before a kept one" with scenarios {
 
 test "once a game has begun, nobody takes a kept seat, even before the first move" with scenarios {
   with_server(() => {
-    (code, rejoin) = way_back(send("a", "host 2 42\n"))
-    _ = send("b", "join {code}\n")
+    Party { code, rejoin } = open_room(["a", "b"], "2 42")
     close("a")
     expect send("c", "join {code}\n").ends_with(already_begun)
-    back = send("a", rejoin)
+    back = send("a", rejoin["a"])
     expect back.contains("You are Asha") and back.contains("> 5.00, your turn.")
   })
 }
 
 test "of a rejoin and a join that arrive together, just one gets the kept seat" with scenarios {
   with_server(() => {
-    (code, rejoin) = way_back(send("a", "host 2\n"))
+    Party { code, rejoin } = open_room(["a"], "2")
     close("a")
     _ = send("b", "join {code}\n")
     for player in ["a", "c"] { _ = receive(player) }
-    lines: List<(Text, Text)> = [("a", rejoin), ("c", "join {code}\n")]
-    replies = simulate(only: [], () => tasks.map(lines, ((player, line)) => send(player, line)))
+    replies = send_at_once([("a", rejoin["a"]), ("c", "join {code}\n")])
 
     winner = replies.find_where(reply => reply.starts_with("You are Asha")) else panic("nobody won")
     expect replies[winner].count("> 5.00, your turn.") == 1
@@ -512,7 +513,7 @@ test "of a rejoin and a join that arrive together, just one gets the kept seat" 
 
 test "half a line from a connection that drops costs no turn" with scenarios {
   with_server(() => {
-    rejoin = begin_duet()
+    rejoin = open_room(["a", "b"], "2 7").rejoin["b"]
     _ = send("a", "p\n".repeat(6))
     _ = send("b", "pluck Ga")  // It was going to be Ga-.
     close("b")
@@ -522,7 +523,7 @@ test "half a line from a connection that drops costs no turn" with scenarios {
 
 test "once a game has begun, a wrong key gets nothing but the door" with scenarios {
   with_server(() => {
-    code = begin_duet().words().list()[1]
+    code = open_room(["a", "b"], "2 7").code
     _ = receive("c")
     reply = write_bytes("c", "rejoin {code} {"0".repeat(32)}\nnotebook\n", 1s)
     expect reply.bytes() == hung_up_on
@@ -533,9 +534,9 @@ test "once a game has begun, a wrong key gets nothing but the door" with scenari
 
 test "of several who rejoin with one key at once, just one keeps the seat" with scenarios {
   with_server(() => {
-    rejoin = begin_duet()
+    rejoin = open_room(["a", "b"], "2 7").rejoin["b"]
     _ = send("a", "p\n".repeat(6))
-    replies = simulate(only: [], () => tasks.map(["c", "d"], again => send(again, rejoin)))
+    replies = send_at_once([("c", rejoin), ("d", rejoin)])
     expect receive("b").ends_with("rejoined with your key.\nGoodbye.\n")
     expect replies.count(reply => reply.ends_with("Goodbye.\n")) == 1
     expect receive("a") == ""
@@ -547,8 +548,8 @@ test "of several who rejoin with one key at once, just one keeps the seat" with 
 
 test "a player who wrote and was then cut off can come back for the last page" with scenarios {
   with_server(() => {
-    rejoin = begin_duet()
-    play_duet_to_sunrise()
+    rejoin = open_room(["a", "b"], "2 7").rejoin["b"]
+    play_to_sunrise(:duet, ["a", "b"])
     _ = send("b", "write {duet_7}\n")
     close("b")
     expect send("a", "write {duet_7}\n").contains("You all win.")
@@ -594,17 +595,15 @@ test "a practice round plays every move and answer as it was typed" (
     var strings = copy dealt.tunings[1]
     for at, turn in turns {
       position = 3 + at % 3
-      (typed, told): (Text, Text) = match turn {
-        none => ("pluck", "I plucked {dealt.melody[position].label},")
-        some(:pluck(plucked)) => ("pluck {plucked.label}", "I plucked {plucked.label},")
-        some(:retune(string, to)) => {
+      told = match turn else Move.pluck(dealt.melody[position]) {
+        :pluck(plucked) => "I plucked {plucked.label},"
+        :retune(string, to) => {
           strings[string] = to
-          ordinal = ["first", "second", "third"][string]
-          ("retune {string + 1} {to.label}", "I retuned the {ordinal} string to {to.label}.")
+          "I retuned the {["first", "second", "third"][string]} string to {to.label}."
         }
       }
 
-      reply = send("a", "{typed}\n")
+      reply = send("a", typed(turn))
       expect reply.starts_with("5.{30 + at / 3 * 6 + position}, ")
       expect after("[note ", reply) == "{position + 1}; {note.labels(strings)}]"
       expect reply.contains(told) and reply.count("I plucked") + reply.count("I retuned") == 1
@@ -634,9 +633,9 @@ test "fresh seeds don't repeat, are too many to try, and are hidden in practice 
   with_server(() => {
     seeds = List.filled_by(12, _ => {
       before_the_end = send("a", "practice\n{"p\n".repeat(15)}notebook\n")
-      seed = after(", from seed ", send("a", "write Sa Sa Sa Sa Sa Sa\n")).trim_suffix(".")
+      seed = seed_on(send("a", "write Sa Sa Sa Sa Sa Sa\n"))
       expect not before_the_end.contains(seed)
-      copy seed
+      seed
     })
 
     expect Set.of(seeds).size == 12
@@ -668,7 +667,7 @@ test "a player is sent the same in two games that differ in all that their strin
 
 test "a stand-in fills a free seat for good, and plays its turns at once" with scenarios {
   with_server(() => {
-    code = host("a", "2 42")
+    code = open_room(["a"], "2 42").code
     begun = send("a", "standin\n")
     expect begun.starts_with(for_bilal) and begun.count(for_bilal) == 1
     expect begun.contains("> 5.00, your turn.")
@@ -694,7 +693,7 @@ test "a stand-in fills a free seat for good, and plays its turns at once" with s
 
 test "rejoining sends a stand-in away, and none comes back uncalled" with scenarios {
   with_server(() => {
-    rejoin = seat_guests(host("a", "3 42"), ["b"])[0]
+    rejoin = open_room(["a", "b"], "3 42").rejoin["b"]
     close("b")
     _ = receive("a")
     expect send("a", "standin\n").starts_with("{for_bilal}{for_chitra}")
@@ -720,7 +719,7 @@ test "rejoining sends a stand-in away, and none comes back uncalled" with scenar
 
 test "anyone seated may call a stand-in, if there's a seat for one" with scenarios {
   with_server(() => {
-    rejoin = seat_guests(host("a", "3 42"), ["b", "c"])[0]
+    rejoin = open_room(["a", "b", "c"], "3 42").rejoin["b"]
     _ = send("a", "pluck\n".repeat(4))
     _ = send("b", "retune 1 Sa\nleave\n")
     for player in ["a", "c"] { _ = receive(player) }
@@ -743,32 +742,30 @@ test "anyone seated may call a stand-in, if there's a seat for one" with scenari
 
 test "a stand-in that's called late only tunes in its own time" with scenarios {
   with_server(() => {
-    (code, a_rejoin) = way_back(send("a", "host 2 42\n"))
-    b_rejoin = seat_guests(code, ["b"])[0]
+    rejoin = open_room(["a", "b"], "2 42").rejoin
     for player in ["a", "b", "a"] { _ = send(player, "pluck\n".repeat(6)) }
     close("b")
     expect send("a", "standin\n").contains("> 5.24, your turn.")
     expect send("a", "pluck\n".repeat(6)).contains("> 5.36, your turn.")
     close("a")
 
-    back = send("b", b_rejoin)
+    back = send("b", rejoin["b"])
     expect after("5.23, ", back).ends_with("[note 12; Ma Ga- Pa]")
     expect back.contains("5.30, I retuned the third string to Re-.")
     expect back.count("I retuned") == 1 and back.count("I plucked") == 6 + 6 + 5
     wait(24h)
     expect send("b", "notebook\n").contains("It's 5.36, and Asha's turn.")
     expect send("b", "standin\n").contains("> 5.42, your turn.")
-    expect send("a", a_rejoin).contains("It's 5.42, and Bilal's turn.")
+    expect send("a", rejoin["a"]).contains("It's 5.42, and Bilal's turn.")
   })
 }
 
 test "a player who rejoins just as a stand-in is called ends in the seat" with scenarios {
   with_server(() => {
-    rejoin = seat_guests(host("a", "2"), ["b"])[0]
+    rejoin = open_room(["a", "b"], "2").rejoin["b"]
     close("b")
     for player in ["a", "b"] { _ = receive(player) }
-    lines: List<(Text, Text)> = [("a", "standin\n"), ("b", rejoin)]
-    replies = simulate(only: [], () => tasks.map(lines, ((player, line)) => send(player, line)))
+    replies = send_at_once([("a", "standin\n"), ("b", rejoin)])
     expect replies[0].count(for_bilal) + replies[0].count(no_seat) == 1
     expect replies[0].count("Bilal is here.\n") == 1 and replies[1].starts_with("You are Bilal")
 
@@ -812,13 +809,13 @@ test "at sunrise a stand-in writes only where there's no answer, and its player 
     with scenarios {
   writes_again = each(false, true)
   with_server(() => {
-    rejoins = seat_guests(host("a", "3 42"), ["b", "c"])
+    rejoin = open_room(["a", "b", "c"], "3 42").rejoin
     _ = follow_hint(:trio, ["a", "b", "c"])
     _ = send("b", "write {"Sa ".repeat(12)}\n")
     for player in ["b", "c"] { close(player) }
     _ = receive("a")
     expect send("a", "standin\n") == "{for_bilal}{for_chitra}Chitra has written it down.\n"
-    expect send("c", rejoins[1]).ends_with("""
+    expect send("c", rejoin["c"]).ends_with("""
       {for_bilal}Bilal has written it down.
       Your stand-in wrote {trio_42}.
       You can write again until everyone has written.
@@ -835,13 +832,13 @@ test "at sunrise a stand-in writes only where there's no answer, and its player 
     expect written("Bilal wrote", page) == "Sa ".repeat(12).trim()
     expect written(if writes_again { "Chitra wrote" } else { "Chitra's stand-in wrote" }, page)
       == trio_42
-    expect send("b", rejoins[0]).ends_with(page)
+    expect send("b", rejoin["b"]).ends_with(page)
   })
 }
 
 test "everyone is told of a stand-in whose answer ends the game" with scenarios {
   with_server(() => {
-    _ = seat_guests(host("a", "3 42"), ["b", "c"])
+    _ = open_room(["a", "b", "c"], "3 42")
     _ = follow_hint(:trio, ["a", "b", "c"])
     close("c")
     for player in ["a", "b"] { _ = send(player, "write {trio_42}\n") }
@@ -855,9 +852,8 @@ test "everyone is told of a stand-in whose answer ends the game" with scenarios 
 test "of two who call a stand-in at once, one is refused, and both are told of it once"
     with scenarios {
   with_server(() => {
-    _ = seat_guests(host("a", "3 42"), ["b"])
-    _ = receive("a")
-    replies = simulate(only: [], () => tasks.map(["a", "b"], player => send(player, "standin\n")))
+    _ = open_room(["a", "b"], "3 42")
+    replies = send_at_once([("a", "standin\n"), ("b", "standin\n")])
     expect replies.all(reply => reply.count(for_chitra) == 1 and has_phrase(reply))
     expect replies.sum(reply => reply.count(no_seat)) == 1
   })
@@ -865,7 +861,7 @@ test "of two who call a stand-in at once, one is refused, and both are told of i
 
 test "a player is reminded of stand-ins while it's an absent friend's turn" with scenarios {
   with_server(() => {
-    rejoin = begin_duet()
+    rejoin = open_room(["a", "b"], "2 7").rejoin["b"]
     close("b")
     expect not send("a", "{"p\n".repeat(5)}notebook\n").contains(reminder)
     expect send("a", "p\n").ends_with("-- Bilal's minutes: notes 7 to 12 --\n{reminder}")
@@ -881,8 +877,8 @@ test "a player is reminded of stand-ins while it's an absent friend's turn" with
 test "a player is reminded of stand-ins at sunrise, until an absent friend has written"
     with scenarios {
   with_server(() => {
-    rejoin = begin_duet()
-    play_duet_to_sunrise()
+    rejoin = open_room(["a", "b"], "2 7").rejoin["b"]
+    play_to_sunrise(:duet, ["a", "b"])
     _ = receive("a")
     close("b")
     expect receive("a") == "{bilal_is_away}{reminder}"
@@ -896,7 +892,7 @@ test "a player is reminded of stand-ins at sunrise, until an absent friend has w
 
 test "a name heads its player's notebook, can be changed, and costs no turn" with scenarios {
   with_server(() => {
-    code = host("a", "2 42")
+    code = open_room(["a"], "2 42").code
     expect send("a", "name Priya\n") == "You are Priya.\n"
     _ = send("b", "join {code}\n")
     expect receive("a").contains("\nPriya's notebook. Of the melody's 12 notes, I know these:\n")
@@ -909,7 +905,7 @@ test "a name heads its player's notebook, can be changed, and costs no turn" wit
 
 test "what isn't a name changes nothing, and a name is there after rejoin" with scenarios {
   with_server(() => {
-    (code, rejoin) = way_back(send("a", "host 2\n"))
+    Party { code, rejoin } = open_room(["a"], "2")
     expect send("a", "name Chandrasekar\n") == "You are Chandrasekar.\n"
     for rest in ["", " Chandrasekhar", " Mary Ann", " R2D2", " Jean-Luc", " José"] {
       expect send("a", "name{rest}\n")
@@ -917,13 +913,13 @@ test "what isn't a name changes nothing, and a name is there after rejoin" with 
     }
 
     close("a")
-    expect send("a", rejoin).contains("You are Chandrasekar, in room {code}.\n")
+    expect send("a", rejoin["a"]).contains("You are Chandrasekar, in room {code}.\n")
   })
 }
 
 test "whoever sits down starts with the seat's name" with scenarios {
   with_server(() => {
-    code = host("a", "3")
+    code = open_room(["a"], "3").code
     _ = send("b", "join {code}\nname Omar\nleave\n")
     expect send("b", "join {code}\n").starts_with("You are Bilal, in room {code}.\n")
     _ = send("a", "name Priya\nleave\n")
@@ -944,7 +940,7 @@ test "whoever sits down starts with the seat's name" with scenarios {
 test "a name brings no reminder, and lasts if its player leaves a game that has begun"
     with scenarios {
   with_server(() => {
-    rejoin = begin_duet()
+    rejoin = open_room(["a", "b"], "2 7").rejoin["b"]
     close("a")
     expect receive("b").ends_with(reminder)
     expect send("b", "name Omar\n") == "You are Omar.\n"
@@ -955,7 +951,7 @@ test "a name brings no reminder, and lasts if its player leaves a game that has 
 
 test "everyone's last page has the latest names" with scenarios {
   with_server(() => {
-    _ = seat_guests(host("a", "2 42"), ["b"])
+    _ = open_room(["a", "b"], "2 42")
     _ = send("a", "name Priya\n")
     _ = follow_hint(:duet, ["a", "b"])
     _ = send("a", "write {duet_42}\n")
@@ -973,8 +969,7 @@ test "everyone's last page has the latest names" with scenarios {
 
 test "a name lasts while a stand-in plays for its player" with scenarios {
   with_server(() => {
-    code = host("a", "2 42")
-    rejoin = seat_guests(code, ["b"])[0]
+    Party { code, rejoin } = open_room(["a", "b"], "2 42")
     expect send("b", "name Chandrasekar\n") == "You are Chandrasekar.\n"
     close("b")
     expect send("a", "standin\n").contains(for_bilal)
@@ -995,7 +990,7 @@ test "a name lasts while a stand-in plays for its player" with scenarios {
       Every notebook has it, and nobody heard a note. You all win.
       """)
 
-    back = send("b", rejoin)
+    back = send("b", rejoin["b"])
     expect back.contains("You are Chandrasekar, in room {code}.\n") and back.ends_with(page)
   })
 }
@@ -1029,16 +1024,14 @@ test "friends' names, even the player's own, change nothing that the player is s
 test "a name tells friends nothing, before the game or as its player comes and goes"
     with scenarios {
   with_server(() => {
-    code = host("a", "3 42")
-    rejoin = seat_guests(code, ["b"])[0]
-    _ = receive("a")
+    Party { code, rejoin } = open_room(["a", "b"], "3 42")
     _ = send("b", "name PaNiReSa\n")
     expect receive("a") == ""
     close("b")
     expect receive("a").starts_with(bilal_is_away)
     expect not send("c", "join {code}\n").contains("PaNiReSa")
     expect receive("a").starts_with("Chitra is here.\n")
-    _ = send("b", rejoin)
+    _ = send("b", rejoin["b"])
     expect receive("a").starts_with("Bilal is here.\n")
   })
 }
@@ -1048,13 +1041,8 @@ test "a game is the same with a name before every move, but for the names" (turn
   with_server(() => {
     games = ["", "name Q\n"].map(naming => {
       _ = send("a", "practice 5\n")
-      typed = turns.list().map(turn => match turn {
-        none => "{naming}pluck\n"
-        some(:pluck(plucked)) => "{naming}pluck {plucked.label}\n"
-        some(:retune(string, to)) => "{naming}retune {string + 1} {to.label}\n"
-      })
-
-      send("a", "{typed.join("")}{naming}write Ma Pa Dha Ni Sa Re\n")
+      moves = turns.list().map(turn => "{naming}{typed(turn)}")
+      send("a", "{moves.join("")}{naming}write Ma Pa Dha Ni Sa Re\n")
     })
 
     expect games[1].count("You are Q.\n") == 16
@@ -1069,11 +1057,10 @@ test "a game is the same with a name before every move, but for the names" (turn
 test "two who give one name at once are both called by it, and told apart at the end"
     with scenarios {
   with_server(() => {
-    _ = begin_duet()
-    replies =
-      simulate(only: [], () => tasks.map(["a", "b"], player => send(player, "name Priya\n")))
+    _ = open_room(["a", "b"], "2 7")
+    replies = send_at_once([("a", "name Priya\n"), ("b", "name Priya\n")])
     expect replies == ["You are Priya.\n", "You are Priya.\n"]
-    play_duet_to_sunrise()
+    play_to_sunrise(:duet, ["a", "b"])
     _ = send("a", "write {duet_7}\n")
     expect headings(send("b", "write {duet_7}\n")) == List.filled(5, "Priya (Asha) Priya (Bilal)")
   })
@@ -1081,12 +1068,11 @@ test "two who give one name at once are both called by it, and told apart at the
 
 test "a name that races the last answer is on everyone's page, or on nobody's" with scenarios {
   with_server(() => {
-    rejoin = begin_duet()
-    play_duet_to_sunrise()
+    rejoin = open_room(["a", "b"], "2 7").rejoin["b"]
+    play_to_sunrise(:duet, ["a", "b"])
     _ = send("a", "write {duet_7}\n")
     _ = receive("b")
-    lines: List<(Text, Text)> = [("a", "name Priya\n"), ("b", "write {duet_7}\n")]
-    replies = simulate(only: [], () => tasks.map(lines, ((player, line)) => send(player, line)))
+    replies = send_at_once([("a", "name Priya\n"), ("b", "write {duet_7}\n")])
     page = replies[1].trim_prefix("You wrote {duet_7}.\n")
     expect replies[0].contains(page) and send("b", rejoin).ends_with(page)
     reply = replies[0].replace(page, "")
@@ -1101,7 +1087,7 @@ test "a name that races the last answer is on everyone's page, or on nobody's" w
 
 test "the last page fits in 80 columns, with wrong notes beside a stand-in's" with scenarios {
   with_server(() => {
-    _ = seat_guests(host("a", "2 42"), ["b"])
+    _ = open_room(["a", "b"], "2 42")
     _ = send("b", "name Chandrasekar\n")
     close("b")
     _ = send("a", "standin\n{"pluck\n".repeat(30)}")
@@ -1116,15 +1102,12 @@ test "the last page fits in 80 columns, with wrong notes beside a stand-in's" wi
 test "the last page fits in 80 columns, with the widest names, strings and answers" with scenarios {
   players: List<Text> = ["a", "b", "c", "d"]
   with_server(() => {
-    _ = seat_guests(host("a", "4 42"), players[1..])
+    _ = open_room(players, "4 42")
     for player in players {
       _ = send(player, "name Chandrasekar\nr 1 Dha-\nr 2 Dha-\nr 3 Dha-\n")
     }
 
-    for _ in 1..5 {
-      for player in players { _ = send(player, "pluck Dha-\n".repeat(3)) }
-    }
-
+    play_to_sunrise(:quartet, players, :pluck(:komal_dha), passes_left: 4)
     for player in players[1..] { _ = send(player, "write {"Dha- ".repeat(12)}\n") }
     _ = receive("a")
     page = send("a", "write {"Dha- ".repeat(12)}\n")
@@ -1163,12 +1146,9 @@ test "the teacher goes by the most, then by the last, and writes Sa for silence"
 
 test "rejoin and notebook say who has written" with scenarios {
   with_server(() => {
-    rejoin = seat_guests(host("a", "4 42"), ["b", "c"])[0]
+    rejoin = open_room(["a", "b", "c"], "4 42").rejoin["b"]
     _ = send("a", "name Priya\nstandin\n")
-    for _ in 0..5 {
-      for player in ["a", "b", "c"] { _ = send(player, "pluck\n".repeat(3)) }
-    }
-
+    play_to_sunrise(:quartet, ["a", "b", "c"])
     close("b")
     _ = send("a", "write {"Sa ".repeat(12)}\n")
     for reply in [send("b", rejoin), send("b", "notebook\n")] {
@@ -1198,14 +1178,13 @@ test "whatever happens at sunrise, a notebook says exactly which friends have wr
 ) with scenarios {
   seats: List<Text> = ["Asha", "Bilal", "Chitra", "Dev"]
   with_server(() => {
-    (code, first) = way_back(send("Asha", "host 4 42\n"))
-    rejoins = [first] + seat_guests(code, seats[1..])
-    for turn in 0..20 { _ = send(seats[turn % 4], "p\np\np\n") }
+    rejoin = open_room(seats, "4 42").rejoin
+    play_to_sunrise(:quartet, seats)
     var is_away = [false; 4], has_written = [false; 4]
     for (who, step) in steps {
       me = Int(who) % 3
       if not is_away[me] { _ = receive(seats[me]) }
-      reply = send(seats[me], if is_away[me] { rejoins[me] } else { "notebook\n" })
+      reply = send(seats[me], if is_away[me] { rejoin[seats[me]] } else { "notebook\n" })
       expect writers(reply)
         == [0, 1, 2].filter(at => at != me and has_written[at]).map(at => seats[at]).join(" ")
 
