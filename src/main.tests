@@ -1,100 +1,17 @@
 // These tests run the real main on a simulated network and clock.
-import tasks
-import server/scenarios { checkpoint, close, send_sigterm, wait, write_bytes }
+import server/scenarios { close, wait, write_bytes }
 import ./deal
 import ./note { Note }
-import ./game
 import ./notebook { Move }
-import ./sure_way
+import ./scenes/helpers {
+  Party, after, already_begun, asha_is_away, bilal_is_away, duet_42, duet_7, follow_hint, for_bilal,
+  for_chitra, has_phrase, headings, hung_up_on, marked, no_seat, not_begun, not_in_a_room,
+  open_room, play_to_sunrise, receive, reminder, send, send_at_once, trio_42, typed, way_back,
+  written,
+}
 
-fn with_server(scenario: fn()) {
+pub fn with_server(scenario: fn()) {
   scenarios.run(main, settings: ["--listen", "127.0.0.1:8090"], scenario)
-}
-
-// Sends text on the named connection, which stays open, and returns what arrives within a second.
-fn send(connection: Str, text: Str) -> Text {
-  write_bytes(connection, text, 1s).bytes().utf8_lossy()
-}
-
-fn receive(connection: Str) -> Text { send(connection, "") }
-
-// Sends each connection its text at the same moment, and returns their replies. The test is run
-// for many orders in which the server might take them.
-fn send_at_once(lines: [(Text, Text)]) -> List<Text> {
-  simulate(only: [], () => tasks.map(lines, ((connection, text)) => send(connection, text)))
-}
-
-// Returns the rest of the line that has `marker` in it.
-fn after(marker: Str, text: Str) -> Text {
-  rest = text.cut_text(marker).1 else panic("no '{marker}' in: {text}")
-  rest.cut('\n').0
-}
-
-// The melodies that seeds 7 and 42 deal.
-const duet_7 = "Dha- Pa Dha- Sa Re Ga- Re Ga- Re Ma Ga- Pa"
-const duet_42 = "Pa Ni Dha- Pa Ma+ Ga- Ma+ Pa Ga- Pa Ga- Re-"
-const trio_42 = "Pa Ni Re Sa Re Sa Ni Sa Ni Sa Ni Re"
-
-// What players are told in more than one test.
-const not_in_a_room = "You aren't in a room. Type practice, host or join.\n"
-const not_begun = "The game hasn't begun. There are friends still to come.\n"
-const already_begun = "That room's game has begun.\n"
-const hung_up_on = "That key fits no seat in the room.\nGoodbye.\n"
-const asha_is_away = "Asha has stepped out, and their seat is kept.\n"
-const bilal_is_away = "Bilal has stepped out, and their seat is kept.\n"
-const reminder = "To have a stand-in play for whoever is missing, type: standin\n"
-const for_bilal = "A stand-in is playing for Bilal.\n"
-const for_chitra = "A stand-in is playing for Chitra.\n"
-const no_seat = "There's no seat for a stand-in.\n"
-
-// Returns the line that gets a player back into the seat that they have just taken.
-fn way_back(arrival: Str) -> Text { "{after("come back with: ", arrival)}\n" }
-
-// A room's code, and the line that gets each player their seat back.
-data Party { code: Text, rejoin: Map<Text, Text> }
-
-// The first player types `host` with these arguments, and the others join in turn. Nobody is left
-// with anything to read.
-fn open_room(players: [Text], arguments: Str) -> Party {
-  arrival = send(players[0], "host {arguments}\n")
-  code = after("by typing: join ", arrival)
-  var rejoin = Map<Text, Text>()
-  rejoin[players[0]] = way_back(arrival)
-  for guest in players[1..] { rejoin[guest] = way_back(send(guest, "join {code}\n")) }
-  for player in players { _ = receive(player) }
-  Party { code, rejoin }
-}
-
-// Returns the line that makes a move. A move of none is a bare pluck.
-fn typed(move: Move?) -> Text {
-  match move {
-    none => "pluck\n"
-    some(:pluck(plucked)) => "pluck {plucked.label}\n"
-    some(:retune(string, to)) => "retune {string + 1} {to.label}\n"
-  }
-}
-
-// Has these players, from the first seat on, make this move on every turn that's left.
-fn play_to_sunrise(form: deal.Form, players: [Text], move: Move? = none, passes_left: Int = 5) {
-  for _ in 0..passes_left {
-    for player in players { _ = send(player, typed(move).repeat(form.phrase_size)) }
-  }
-}
-
-// Has these players, from the first seat on, follow the hint until sunrise in a game of seed 42.
-// Returns all that the first of them is sent in reply.
-fn follow_hint(form: deal.Form, players: [Text]) -> Text {
-  var playing = game.new(deal.new(form, 42)), told = ""
-  for minute in 0..60 {
-    seat = form.owner(minute % 12)
-    move = sure_way.next_move(playing.notebook(seat)) else panic("it's their turn")
-    playing.play(seat, move)
-    player = players.get(seat) else continue
-    reply = send(player, typed(if move is :pluck(_) { none } else { move }))
-    if seat == 0 { told.add(reply) }
-  }
-
-  told
 }
 
 // All that one player was sent before the last page, with their code and key blanked out, and the
@@ -145,66 +62,15 @@ fn seeds_alike_to_dev() -> (Int, Int) {
   panic("no two seeds are alike")
 }
 
-fn has_phrase(text: Str) -> Bool { text.contains("I know these") }
-
 // Returns whom the text says has written, in order.
 fn writers(text: Str) -> Text {
   text.lines().filter_map(line => line.strip_suffix(" has written it down.")).join(" ")
-}
-
-// Returns the notes of the last page's rows that have this heading, with their brackets.
-fn marked(heading: Str, page: Str) -> Text {
-  page.lines()
-    .filter_map(line => line.strip_prefix("{heading} "))
-    .join(" ")
-    .words()
-    .list()
-    .join(" ")
-}
-
-const brackets = ascii_set("()")
-
-// The same as `marked`, without the brackets.
-fn written(heading: Str, page: Str) -> Text {
-  marked(heading, page).words().map(word => "{word.trim_chars(brackets)}").join(" ")
-}
-
-// Returns the headings of the last page's columns, for each time round.
-fn headings(page: Str) -> List<Text> {
-  columns = page.cut_text("open side by side.").1 else panic("no last page: {page}")
-  columns.lines().filter(line => line.starts_with(" ")).map(line => line.words().list().join(" "))
 }
 
 fn seed_on(page: Str) -> Text { after(", from seed ", page).trim_suffix(".") }
 
 fn expect_80_columns(page: Str) {
   expect page.lines().filter(line => line.size > 80).join("\n") == ""
-}
-
-test "a visitor is welcomed, can mistype, and can look up the notes" with scenarios {
-  with_server(() => {
-    expect receive("a").starts_with("NOTES ON UNTOUCHED STRINGS\n")
-    expect send("a", "hello\n").starts_with("That isn't a command")
-    expect send("a", "\n Notes \r\n").contains("Ma Sa Pa Re Dha Ga Ni Ma+ Re- Dha- Ga- Ni-")
-    expect send("a", "{"x".repeat(5000)}\nleave\n")
-      == "That line is too long to be a command.\n{not_in_a_room}"
-    expect send("a", "hint\n").contains("The third time round, tune to Re- Ga- Ma.")
-    expect send("a", "hint\n").contains("The order of the strings doesn't matter")
-    for page in ["help", "rules"] { expect send("a", "{page}\n").contains("standin") }
-    expect after("name NAME", send("a", "help\n")).contains("one word of 1 to 12 letters")
-    expect write_bytes("a", "quit\n", 1s).is_closed()
-  })
-}
-
-test "a shutdown doesn't wait for an idle player" with scenarios {
-  with_server(() => {
-    _ = send("a", "help\n")
-    _ = open_room(["b"], "2")
-    since = checkpoint()
-    send_sigterm()
-    expect since.exit_codes() == [0]
-    expect checkpoint().at - since.at < 1000
-  })
 }
 
 test "the game begins when everyone is there, and each is shown only their own phrase"
