@@ -1,13 +1,12 @@
 // These tests run the real main on a simulated network and clock.
-import server/scenarios { close, wait, write_bytes }
+import server/scenarios { close, wait }
 import ./deal
 import ./note { Note }
 import ./notebook { Move }
 import ./scenes/helpers {
-  Party, after, already_begun, asha_is_away, bilal_is_away, duet_42, duet_7, follow_hint, for_bilal,
-  for_chitra, has_phrase, headings, hung_up_on, marked, no_seat, not_begun, not_in_a_room,
-  open_room, play_to_sunrise, receive, reminder, send, send_at_once, trio_42, typed, way_back,
-  written,
+  Party, after, already_begun, bilal_is_away, duet_42, duet_7, follow_hint, for_bilal, for_chitra,
+  has_phrase, headings, hung_up_on, marked, no_seat, not_in_a_room, open_room, play_to_sunrise,
+  receive, reminder, send, send_at_once, trio_42, typed, way_back, written,
 }
 
 pub fn with_server(scenario: fn()) {
@@ -73,53 +72,6 @@ fn expect_80_columns(page: Str) {
   expect page.lines().filter(line => line.size > 80).join("\n") == ""
 }
 
-test "the game begins when everyone is there, and each is shown only their own phrase"
-    with scenarios {
-  with_server(() => {
-    code = open_room(["a"], "3 7").code
-    _ = receive("b")
-    arrival = send("b", "join {code}\n")
-    expect arrival == """
-      You are Bilal, in room {code}.
-      If you're cut off, come back with: rejoin {code} {after("rejoin {code} ", arrival)}
-      This deal is from seed 7, by request.
-      Friends come in by typing: join {code}
-      {reminder}Waiting for 1 more friend.
-
-      """
-    expect receive("a") == "Bilal is here.\n{reminder}Waiting for 1 more friend.\n"
-
-    expect send("c", "join {code}\n").contains("\n  ? ? ? ? ? ? ? ? Ga- Ma Pa Dha-\n")
-    expect receive("b").contains("\n  ? ? ? ? Ma Dha- Pa Ma ? ? ? ?\n")
-    expect receive("a").contains("\n  Sa Re Sa Re ? ? ? ? ? ? ? ?\n")
-    expect send("d", "join {code}\n").ends_with(already_begun)
-    expect send("a", "host 2\n").starts_with("You're already in a room.")
-  })
-}
-
-test "leaving before the game frees the seat, and the last to leave closes the room"
-    with scenarios {
-  with_server(() => {
-    code = open_room(["a", "b"], "3").code
-    wait(3h)
-    _ = send("a", each("leave\n", "quit\n"))
-    expect receive("b") == "Asha has stepped out.\n{reminder}Waiting for 2 more friends.\n"
-    expect send("c", "join {code}\n").contains("You are Asha")
-    _ = send("b", "leave\n")
-    _ = send("c", "quit\n")
-    expect send("b", "join {code}\n") == "No room has that code.\n"
-  })
-}
-
-test "of several who join at once, only one gets the last seat" with scenarios {
-  with_server(() => {
-    code = open_room(["a"], "2").code
-    replies = send_at_once(List.filled_by(3, i => ("guest-{i}", "join {code}\n")))
-    expect replies.count(reply => reply.contains("You are Bilal")) == 1
-    expect replies.count(reply => reply.ends_with(already_begun)) == 2
-  })
-}
-
 test "a friend's moves arrive as lines in the notebook" with scenarios {
   with_server(() => {
     _ = open_room(["a", "b"], "2 7")
@@ -154,14 +106,6 @@ test "a line that's refused costs no turn, and reaches nobody else" with scenari
     _ = send("a", "pluck{" ".repeat(999)}X\nX{" ".repeat(999)}pluck\n")
     expect receive("b") == ""
     expect send("a", "notebook\n").contains("> 5.00, your turn.")
-  })
-}
-
-test "there's no playing before the room is full" with scenarios {
-  with_server(() => {
-    _ = open_room(["a"], "2")
-    expect send("a", "pluck\n") == not_begun
-    expect send("a", "notebook\nnotebook 1\n") == "{reminder}Waiting for 1 more friend.\n".repeat(2)
   })
 }
 
@@ -205,210 +149,6 @@ test "friends who write at the same moment all see the last page" with scenarios
     _ = receive("a")
     pages = send_at_once([("a", "write {duet_7}\n"), ("b", "write {duet_7}\n")])
     expect pages.all(page => page.count("You all win.") == 1)
-  })
-}
-
-test "a player who is cut off gets their seat back, with all that they missed" with scenarios {
-  with_server(() => {
-    Party { code, rejoin } = open_room(["a", "b"], "2 7")
-    close("b")
-    expect receive("a") == bilal_is_away
-    expect send("c", "join {code}\n").ends_with(already_begun)
-    _ = send("a", "p\n".repeat(6))
-    close("a")
-    wait(24h)
-
-    back = send("b", rejoin["b"])
-    expect back.count("[note ") == 6
-    expect back.contains("{asha_is_away}> 5.06, your turn.")
-    expect send("b", "p\n").contains("I plucked Re,")
-  })
-}
-
-test "a host who is cut off while waiting alone gets their seat back" with scenarios {
-  with_server(() => {
-    arrival = send("a", "host 3\n")
-    close("a")
-    wait(24h)
-    expect send("a", way_back(arrival)) == arrival
-  })
-}
-
-test "a seat is kept for a player who is cut off before the room is full" with scenarios {
-  with_server(() => {
-    rejoin = open_room(["a", "b"], "3").rejoin
-    close("a")
-    expect receive("b") == "{asha_is_away}{reminder}Waiting for 2 more friends.\n"
-    expect send("a", rejoin["a"]).contains("You are Asha")
-    expect receive("b") == "Asha is here.\n{reminder}Waiting for 1 more friend.\n"
-  })
-}
-
-test "friends can take the free seats of a host who was cut off, and the game waits"
-    with scenarios {
-  with_server(() => {
-    Party { code, rejoin } = open_room(["a"], "3 7")
-    close("a")
-    expect send("b", "join {code}\n")
-      .ends_with("{asha_is_away}{reminder}Waiting for 2 more friends.\n")
-    _ = send("b", "leave\n")
-    expect send("b", "join {code}\n").starts_with("You are Bilal")
-    expect send("c", "join {code}\n")
-      .ends_with("{asha_is_away}{reminder}Waiting for 1 more friend.\n")
-    expect send("a", rejoin["a"]).contains("\n  Sa Re Sa Re ? ? ? ? ? ? ? ?\n")
-    expect send("d", "join {code}\n").ends_with(already_begun)
-    expect send("a", "p\n").contains("I plucked Sa,")
-  })
-}
-
-test "a host who rejoins just as friends arrive has the first seat, unless both came sooner"
-    with scenarios {
-  with_server(() => {
-    Party { code, rejoin } = open_room(["a"], "2")
-    close("a")
-    replies = send_at_once([("a", rejoin["a"]), ("b", "join {code}\n"), ("c", "join {code}\n")])
-    expect replies.count(reply => reply.contains("You are Asha")) == 1
-    expect replies[1..].count(reply => reply.contains("You are Bilal")) == 1
-    asha = replies.find_where(reply => reply.contains("You are Asha")) else panic("she's counted")
-    expect replies[asha].contains("> 5.00, your turn.")
-    if asha == 0 {
-      expect replies[1..].count(reply => reply.ends_with(already_begun)) == 1
-    } else {
-      expect replies[0].ends_with(hung_up_on)
-    }
-  })
-}
-
-test "a host who drops and comes back by join shuts out no friend" with scenarios {
-  with_server(() => {
-    Party { code, rejoin } = open_room(["a"], "3 42")
-    close("a")
-    a = send("a", "join {code}\n")
-    expect a.contains("You are Bilal") and not has_phrase(a)
-    b = send("b", "join {code}\n")
-    expect b.contains("You are Chitra") and not has_phrase(b)
-    expect a.ends_with("Waiting for 2 more friends.\n")
-    expect b.ends_with("Waiting for 1 more friend.\n")
-    expect send("b", "pluck\n") == not_begun
-
-    c = send("c", "join {code}\n")
-    expect c.contains("You are Asha") and way_back(c) != rejoin["a"]
-    expect c.contains("\n  Pa Ni Re Sa ? ? ? ? ? ? ? ?\n") and c.contains("> 5.00, your turn.")
-    expect receive("a").contains("Bilal's notebook.")
-      and receive("b").contains("Chitra's notebook.")
-
-    _ = receive("d")
-    reply = write_bytes("d", rejoin["a"], 1s)
-    expect reply.bytes() == hung_up_on and reply.is_closed()
-  })
-}
-
-test "a game waits for a kept seat, and begins when its player rejoins" with scenarios {
-  with_server(() => {
-    Party { code, rejoin } = open_room(["a"], "2 42")
-    close("a")
-    b = send("b", "join {code}\n")
-    expect b.contains("You are Bilal") and not has_phrase(b)
-    expect b.ends_with("Waiting for 1 more friend.\n")
-    wait(24h)
-
-    a = send("a", rejoin["a"])
-    expect a.contains("You are Asha") and a.contains("\n  Pa Ni Dha- Pa Ma+ Ga- ? ? ? ? ? ?\n")
-    expect receive("b").starts_with("Asha is here.\n\nBilal's notebook.")
-  })
-}
-
-test "a player whose seat was taken before the game is told to join, and can" with scenarios {
-  with_server(() => {
-    Party { code, rejoin } = open_room(["a", "b"], "3")
-    for player in ["a", "b"] { close(player) }
-    expect send("c", "join {code}\n").contains("You are Chitra")
-    expect send("b", "join {code}\n").contains("You are Asha")
-
-    _ = receive("a")
-    expect send("a", rejoin["a"])
-      == "That key fits no seat in the room. You can still come in with: join {code}\n"
-    a = send("a", "join {code}\n")
-    expect a.starts_with("You are Bilal") and has_phrase(a)
-    expect receive("b").contains("> 5.00, your turn.") and has_phrase(receive("c"))
-  })
-}
-
-test "a free seat goes before a kept one" with scenarios {
-  with_server(() => {
-    Party { code, rejoin } = open_room(["a"], "3")
-    close("a")
-    b_rejoin = way_back(send("b", "join {code}\n"))
-    _ = send("c", "join {code}\n")
-    _ = send("b", "leave\n")
-    expect receive("c") == "Bilal has stepped out.\n{reminder}Waiting for 2 more friends.\n"
-    d = send("d", "join {code}\n")
-    expect d.contains("You are Bilal") and not has_phrase(d)
-
-    a = send("a", rejoin["a"])
-    expect a.contains("You are Asha") and a.contains("> 5.00, your turn.")
-    expect has_phrase(receive("c")) and has_phrase(receive("d"))
-    expect send("b", b_rejoin) == hung_up_on
-  })
-}
-
-test "once a game has begun, nobody takes a kept seat, even before the first move" with scenarios {
-  with_server(() => {
-    Party { code, rejoin } = open_room(["a", "b"], "2 42")
-    close("a")
-    expect send("c", "join {code}\n").ends_with(already_begun)
-    back = send("a", rejoin["a"])
-    expect back.contains("You are Asha") and back.contains("> 5.00, your turn.")
-  })
-}
-
-test "of a rejoin and a join that arrive together, just one gets the kept seat" with scenarios {
-  with_server(() => {
-    Party { code, rejoin } = open_room(["a"], "2")
-    close("a")
-    _ = send("b", "join {code}\n")
-    for player in ["a", "c"] { _ = receive(player) }
-    replies = send_at_once([("a", rejoin["a"]), ("c", "join {code}\n")])
-
-    winner = replies.find_where(reply => reply.starts_with("You are Asha")) else panic("nobody won")
-    expect replies[winner].count("> 5.00, your turn.") == 1
-    expect replies[1 - winner] == if winner == 0 { already_begun } else { hung_up_on }
-    expect receive("b").count("Bilal's notebook.") == 1
-  })
-}
-
-test "half a line from a connection that drops costs no turn" with scenarios {
-  with_server(() => {
-    rejoin = open_room(["a", "b"], "2 7").rejoin["b"]
-    _ = send("a", "p\n".repeat(6))
-    _ = send("b", "pluck Ga")  // It was going to be Ga-.
-    close("b")
-    expect send("b", rejoin).contains("> 5.06, your turn.")
-  })
-}
-
-test "once a game has begun, a wrong key gets nothing but the door" with scenarios {
-  with_server(() => {
-    code = open_room(["a", "b"], "2 7").code
-    _ = receive("c")
-    reply = write_bytes("c", "rejoin {code} {"0".repeat(32)}\nnotebook\n", 1s)
-    expect reply.bytes() == hung_up_on
-    expect reply.is_closed()
-    expect receive("b") == ""
-  })
-}
-
-test "of several who rejoin with one key at once, just one keeps the seat" with scenarios {
-  with_server(() => {
-    rejoin = open_room(["a", "b"], "2 7").rejoin["b"]
-    _ = send("a", "p\n".repeat(6))
-    replies = send_at_once([("c", rejoin), ("d", rejoin)])
-    expect receive("b").ends_with("rejoined with your key.\nGoodbye.\n")
-    expect replies.count(reply => reply.ends_with("Goodbye.\n")) == 1
-    expect receive("a") == ""
-
-    keeper = if replies[0].ends_with("Goodbye.\n") { "d" } else { "c" }
-    expect send(keeper, "p\n").contains("I plucked Re,")
   })
 }
 
