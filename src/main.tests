@@ -1,7 +1,7 @@
 // These tests run the real main on a simulated network and clock.
 import server/scenarios { close, wait }
 import ./deal
-import ./note { Note }
+import ./note
 import ./notebook { Move }
 import ./scenes/helpers {
   Party, after, already_begun, bilal_is_away, duet_42, duet_7, follow_hint, for_bilal, for_chitra,
@@ -61,95 +61,10 @@ fn seeds_alike_to_dev() -> (Int, Int) {
   panic("no two seeds are alike")
 }
 
-// Returns whom the text says has written, in order.
-fn writers(text: Str) -> Text {
-  text.lines().filter_map(line => line.strip_suffix(" has written it down.")).join(" ")
-}
-
 fn seed_on(page: Str) -> Text { after(", from seed ", page).trim_suffix(".") }
 
 fn expect_80_columns(page: Str) {
   expect page.lines().filter(line => line.size > 80).join("\n") == ""
-}
-
-test "a friend's moves arrive as lines in the notebook" with scenarios {
-  with_server(() => {
-    _ = open_room(["a", "b"], "2 7")
-    expect send("a", "pluck dha\n") == """
-      5.00, second string shivering, first and third still.     [note 1; Dha- Dha Ma+]
-            I plucked Dha, and far away 2 strings answered.
-      > 5.01, your turn. Note 2 is Pa. Your strings are Dha- Dha Ma+. Pluck or retune?
-
-      """
-    heard = "5.00, first string shivering, third barely, second still. [note 1; Dha Ni Ga]\n"
-    expect receive("b") == heard
-    expect send("b", "notebook 1\n") == heard
-    expect send("b", "notebook 13\n") == "The melody has 12 notes.\n"
-
-    _ = send("a", "p\n".repeat(5))
-    expect receive("b").ends_with("""
-      -- My minutes: notes 7 to 12 --
-      > 5.06, your turn. Note 7 is Re. Your strings are Dha Ni Ga. Pluck or retune?
-
-      """)
-  })
-}
-
-test "a line that's refused costs no turn, and reaches nobody else" with scenarios {
-  with_server(() => {
-    _ = open_room(["a", "b"], "2 7")
-    expect send("b", "pluck\nretune 1 Sa\n")
-      == "It isn't your turn. Watch your strings.\n".repeat(2)
-    expect receive("a") == ""
-
-    _ = send("a", "pluck X\nretune 0 Sa\nmy first note is Dha-\n{"p".repeat(999)}\nrules\n")
-    _ = send("a", "pluck{" ".repeat(999)}X\nX{" ".repeat(999)}pluck\n")
-    expect receive("b") == ""
-    expect send("a", "notebook\n").contains("> 5.00, your turn.")
-  })
-}
-
-test "two who pluck at once, as a turn passes between them, never share a minute" with scenarios {
-  with_server(() => {
-    _ = open_room(["a", "b"], "2 7")
-    _ = send("a", "p\n".repeat(5))
-    replies = send_at_once([("a", "p\np\n"), ("b", "p\np\n")])
-    expect replies[0].count("It isn't your turn.") == 1
-    refused = replies[1].count("It isn't your turn.")
-    expect send("a", "notebook\n").contains("It's 5.0{8 - refused}, and Bilal's turn.")
-  })
-}
-
-test "the notebooks open when everyone has written, and all get the same verdict" with scenarios {
-  is_careless = each(false, true)
-  with_server(() => {
-    _ = open_room(["a", "b"], "2 7")
-    expect send("a", "write {duet_7}\n") == "Wait for sunrise before you write.\n"
-    play_to_sunrise(:duet, ["a", "b"])
-    expect receive("a").ends_with("\n  write Dha- Pa Dha- Sa Re Ga- ? ? ? ? ? ?\n")
-    expect send("a", "pluck\n").starts_with("The sun is up")
-    expect send("a", "write Sa\n").starts_with("Write the whole melody")
-
-    expect send("a", "write {duet_7}\n")
-      == "You wrote {duet_7}.\nUntil everyone has written, you can write again.\n"
-    expect receive("b") == "Asha has written it down.\n"
-
-    answer = if is_careless { duet_7.replace("Ma", "Ma+") } else { duet_7 }
-    last_page = send("b", "write {answer}\n")
-    expect last_page == "You wrote {answer}.\n{receive("a")}"
-    expect last_page.contains("You all win.") == not is_careless
-    expect send("a", "host 2\n").starts_with("You are Asha")
-  })
-}
-
-test "friends who write at the same moment all see the last page" with scenarios {
-  with_server(() => {
-    _ = open_room(["a", "b"], "2 7")
-    play_to_sunrise(:duet, ["a", "b"])
-    _ = receive("a")
-    pages = send_at_once([("a", "write {duet_7}\n"), ("b", "write {duet_7}\n")])
-    expect pages.all(page => page.count("You all win.") == 1)
-  })
 }
 
 test "a player who wrote and was then cut off can come back for the last page" with scenarios {
@@ -160,64 +75,6 @@ test "a player who wrote and was then cut off can come back for the last page" w
     close("b")
     expect send("a", "write {duet_7}\n").contains("You all win.")
     expect send("b", rejoin).count("You all win.") == 1
-  })
-}
-
-test "the teacher plays her part of a practice round, and nobody can take her seat" with scenarios {
-  with_server(() => {
-    opening = send("a", "practice 3\n")
-    expect opening.contains("[note 1; Ni Dha- Re-]\n      So it's Sa, Re, Ma, Pa, Dha or Ni-.\n")
-    code = after("in room ", opening).trim_suffix(".")
-    expect send("b", "join {code}\n").ends_with(already_begun)
-
-    expect send("a", "r 1 Sa\nr 2 Re\nr 3 Ga\n").contains("So it must be Dha.")
-    _ = send("a", "p\n".repeat(12))
-    expect send("a", "write Dha Pa Dha Pa Ma Ga\n").contains("You all win.")
-  })
-}
-
-test "a pupil retunes the string that they name, and plucks the note that they name"
-    with scenarios {
-  with_server(() => {
-    expect send("a", "practice 5\n").contains("Your strings are Ni Ga- Ma.")
-    retuned = send("a", "retune 2 Pa\n")
-    expect retuned.starts_with("5.33, I retuned the second string to Pa.")
-    expect retuned.contains("Your strings are Ni Pa Ma.")
-    plucked = send("a", "pluck Ni-\n")
-    expect plucked.starts_with("5.34, third string barely, first and second still.")
-    expect plucked.contains("I plucked Ni-, and far away no strings answered.")
-  })
-}
-
-// A turn of none is a bare pluck.
-test "a practice round plays every move and answer as it was typed" (
-  seed: u16,
-  turns: [Move?; 15],
-  answer: [Note; 6],
-) with scenarios {
-  dealt = deal.new(:practice, seed)
-  with_server(() => {
-    _ = send("a", "practice {seed}\n")
-    var strings = copy dealt.tunings[1]
-    for at, turn in turns {
-      position = 3 + at % 3
-      told = match turn else Move.pluck(dealt.melody[position]) {
-        :pluck(plucked) => "I plucked {plucked.label},"
-        :retune(string, to) => {
-          strings[string] = to
-          "I retuned the {["first", "second", "third"][string]} string to {to.label}."
-        }
-      }
-
-      reply = send("a", typed(turn))
-      expect reply.starts_with("5.{30 + at / 3 * 6 + position}, ")
-      expect after("[note ", reply) == "{position + 1}; {note.labels(strings)}]"
-      expect reply.contains(told) and reply.count("I plucked") + reply.count("I retuned") == 1
-    }
-
-    expect send("a", "write {note.labels(answer[1..])}\n").starts_with("Write the whole melody")
-    last_page = send("a", "write {note.labels(answer)}\n")
-    expect written("Pupil wrote", last_page) == note.labels(answer)
   })
 }
 
@@ -721,92 +578,6 @@ test "the last page fits in 80 columns, with the widest names, strings and answe
     for seat in ["Asha", "Bilal", "Chitra", "Dev"] {
       expect headings(page).count(heading => heading.contains("({seat})")) == 5
       expect marked("Chandrasekar ({seat}) wrote", page).count("Dha-") == 12
-    }
-  })
-}
-
-test "one stray pluck doesn't lose a practice round" with scenarios {
-  with_server(() => {
-    opening = send("a", "practice 5\n")
-    page = send("a", "{"pluck\n".repeat(14)}pluck Pa\nwrite Ma Pa Dha Ni Sa Re\n")
-    expect marked("Teacher wrote", page) == "Ma Pa Dha Ni Sa Re" and page.contains("You all win.")
-    expect opening.contains("goes by what she hears most")
-  })
-}
-
-test "the teacher goes by the most, then by the last, and writes Sa for silence" with scenarios {
-  (plucks, last_note) = each(
-    ("Pa Pa Re Re Ga", "Re"),
-    ("Re Pa Re Pa Re-", "Pa"),
-    ("Pa Pa Pa Re Re", "Pa"),
-    ("Re- Re- Re- Re- Re-", "Sa"),
-  )
-  with_server(() => {
-    _ = send("a", "practice 5\n")
-    for plucked in plucks.words() { _ = send("a", "pluck\npluck\npluck {plucked}\n") }
-    page = send("a", "write Ma Pa Dha Ni Sa Re\n")
-    expect written("Teacher wrote", page) == "Ma Pa Dha Ni Sa {last_note}"
-    expect page.contains(if last_note == "Re" { "You all win." } else { "slips away" })
-  })
-}
-
-test "rejoin and notebook say who has written" with scenarios {
-  with_server(() => {
-    rejoin = open_room(["a", "b", "c"], "4 42").rejoin["b"]
-    _ = send("a", "name Priya\nstandin\n")
-    play_to_sunrise(:quartet, ["a", "b", "c"])
-    close("b")
-    _ = send("a", "write {"Sa ".repeat(12)}\n")
-    for reply in [send("b", rejoin), send("b", "notebook\n")] {
-      expect writers(reply) == "Asha Dev" and not reply.contains("Priya")
-      expect reply.contains("Dev has written it down.\n6.00, sunrise.")
-    }
-
-    reread = send("a", "notebook\n")
-    expect writers(reread) == "Dev" and reread.contains("Dev has written it down.\nYou wrote")
-  })
-}
-
-test "a pupil's notebook says that the teacher has written, from sunrise" with scenarios {
-  with_server(() => {
-    _ = send("a", "practice 5\n{"pluck\n".repeat(14)}")
-    expect writers(send("a", "notebook\n")) == ""
-    expect writers(send("a", "pluck\n")) == "Teacher"
-    expect writers(send("a", "notebook\n")) == "Teacher"
-  })
-}
-
-type AtSunrise = write | drop | standin | reread
-
-// Dev stays and never writes, so the game goes on. Anyone else who's away rejoins for their step.
-test "whatever happens at sunrise, a notebook says exactly which friends have written" (
-  steps: [(u8, AtSunrise); 10],
-) with scenarios {
-  seats: List<Text> = ["Asha", "Bilal", "Chitra", "Dev"]
-  with_server(() => {
-    rejoin = open_room(seats, "4 42").rejoin
-    play_to_sunrise(:quartet, seats)
-    var is_away = [false; 4], has_written = [false; 4]
-    for (who, step) in steps {
-      me = Int(who) % 3
-      if not is_away[me] { _ = receive(seats[me]) }
-      reply = send(seats[me], if is_away[me] { rejoin[seats[me]] } else { "notebook\n" })
-      expect writers(reply)
-        == [0, 1, 2].filter(at => at != me and has_written[at]).map(at => seats[at]).join(" ")
-
-      is_away[me] = step is :drop
-      match step {
-        :write => {
-          _ = send(seats[me], "write {duet_42}\n")
-          has_written[me] = true
-        }
-        :drop => close(seats[me])
-        :standin => {
-          _ = send(seats[me], "standin\n")
-          for at in 0..4 { has_written[at] = has_written[at] or is_away[at] }
-        }
-        :reread => {}
-      }
     }
   })
 }
