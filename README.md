@@ -98,7 +98,7 @@ The proofs rely on a newcomer not already being seated in the room, which is che
 
 Besides what's named above: finding a room by its code, that codes are too many to guess, telling friends of a change, several players acting at once, all of the wording, and what the teacher plays and writes in a practice round.
 
-- src/main.tests runs the real server on a simulated network. It follows whole games from fresh seeds, plays practice rounds of drawn moves and answers, and compares all that a player is sent in two games with different secrets.
+- src/scenes/ runs the real server on a simulated network. It follows whole games from fresh seeds, plays practice rounds of drawn moves and answers, and compares all that a player is sent in two games with different secrets.
 - src/house.tests compares any order of hosting, joining, leaving, being cut off, rejoining, calling stand-ins and giving names with a plain model.
 - test/friends.py plays 330 games at once against the built server, and cuts off some of their hosts, who come back by `rejoin` or by `join`. Its players read only the text that they're sent, and it checks each line about their strings, and each count, against what was really plucked.
 - test/stand_ins.py plays 300 games against the built server, in which players drop, rejoin, call stand-ins and give names at random. All follow the hint and must win. It checks that they get the same last page, and checks that against its own count and names.
