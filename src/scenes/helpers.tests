@@ -14,6 +14,7 @@ pub const trio_42 = "Pa Ni Re Sa Re Sa Ni Sa Ni Sa Ni Re"
 
 // What players are told in more than one test.
 pub const not_in_a_room = "You aren't in a room. Type practice, host or join.\n"
+pub const not_a_name = "A name is one word of 1 to 12 letters, as in: name Priya\n"
 pub const not_begun = "The game hasn't begun. There are friends still to come.\n"
 pub const already_begun = "That room's game has begun.\n"
 pub const hung_up_on = "That key fits no seat in the room.\nGoodbye.\n"

@@ -103,3 +103,22 @@ test "the last page fits in 80 columns, with the widest names, strings and answe
     }
   })
 }
+
+test "answers come four notes at a time beside the stand-in of a long, shared name" with scenarios {
+  with_server(() => {
+    _ = open_room(["a", "b"], "2 42")
+    for player in ["a", "b"] { _ = send(player, "name Chandrasekar\n") }
+    close("b")
+    _ = send("a", "standin\n{"pluck\n".repeat(30)}")
+    page = send("a", "write {"Dha- ".repeat(12)}\n")
+    expect page.lines().filter_map(line => line.strip_prefix("Notes ")).join(", ")
+      == "1 to 4, 5 to 8, 9 to 12"
+    rows = page.lines().filter(line => line.starts_with("Chandrasekar (Bilal)'s"))
+    expect rows.map(row => marked("Chandrasekar (Bilal)'s stand-in wrote", row))
+      == ["Pa Ni Dha- Pa", "Ma+ Ga- Ma+ Pa", "Ga- Pa Ga- Re-"]
+    expect page.contains("\nA stand-in played 30 of Chandrasekar (Bilal)'s turns.\n")
+    expect page.ends_with(
+      "from seed 42.\n\nYou're back at the door. Host or join another game, or quit.\n"
+    )
+  })
+}

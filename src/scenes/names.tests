@@ -3,8 +3,8 @@ import server/scenarios { close }
 import ../main { with_server }
 import ../notebook { Move }
 import ./helpers {
-  Party, after, duet_42, follow_hint, for_bilal, headings, not_in_a_room, open_room, receive,
-  reminder, send, typed,
+  Party, after, duet_42, follow_hint, for_bilal, headings, not_a_name, not_in_a_room, open_room,
+  receive, reminder, send, typed,
 }
 
 test "a name heads its player's notebook, can be changed, and costs no turn" with scenarios {
@@ -25,8 +25,7 @@ test "what isn't a name changes nothing, and a name is there after rejoin" with 
     Party { code, rejoin } = open_room(["a"], "2")
     expect send("a", "name Chandrasekar\n") == "You are Chandrasekar.\n"
     for rest in ["", " Chandrasekhar", " Mary Ann", " R2D2", " Jean-Luc", " José"] {
-      expect send("a", "name{rest}\n")
-        == "A name is one word of 1 to 12 letters, as in: name Priya\n"
+      expect send("a", "name{rest}\n") == not_a_name
     }
 
     close("a")

@@ -88,3 +88,18 @@ test "the teacher goes by the most, then by the last, and writes Sa for silence"
     expect page.contains(if last_note == "Re" { "You all win." } else { "slips away" })
   })
 }
+
+test "a pupil can reread what their notebook says of one note" with scenarios {
+  with_server(() => {
+    _ = send("a", "practice 5\n")
+    expect send("a", "notebook 4\n") == "Nothing about note 4 yet.\n"
+    expect send("a", "notebook 7\n") == "The melody has 6 notes.\n"
+    expect send("a", "notebook 0\n")
+      == "Give the number of one of the melody's notes, as in: notebook 7\n"
+    expect send("a", "notebook 1\n") == """
+      5.30, third string shivering, first and second still.     [note 1; Ni Ga- Ma]
+            So it must be Ma.
+
+      """
+  })
+}

@@ -1,7 +1,7 @@
 // Making a move among friends, and what each notebook then says.
 import server/scenarios
 import ../main { with_server }
-import ./helpers { open_room, receive, send, send_at_once }
+import ./helpers { after, open_room, receive, send, send_at_once }
 
 test "a friend's moves arrive as lines in the notebook" with scenarios {
   with_server(() => {
@@ -37,6 +37,27 @@ test "a line that's refused costs no turn, and reaches nobody else" with scenari
     _ = send("a", "pluck{" ".repeat(999)}X\nX{" ".repeat(999)}pluck\n")
     expect receive("b") == ""
     expect send("a", "notebook\n").contains("> 5.00, your turn.")
+  })
+}
+
+test "a line of 256 bytes is read, and one of 257 isn't" with scenarios {
+  with_server(() => {
+    _ = open_room(["a", "b"], "2 42")
+    expect send("a", "pluck{" ".repeat(252)}\n") == "That line is too long to be a command.\n"
+    expect receive("b") == ""
+    reply = send("a", "pluck{" ".repeat(251)}\n")
+    expect reply.starts_with("5.00, ")
+    expect reply.contains("I plucked Pa, and far away 1 string answered.\n")
+  })
+}
+
+test "retuning a string to the note that it has spends a turn in silence" with scenarios {
+  with_server(() => {
+    _ = open_room(["a", "b"], "2 42")
+    reply = send("a", "retune second Ni-\n")
+    expect reply.starts_with("5.00, I retuned the second string to Ni-.")
+    expect after("> 5.01, your turn.", reply).contains("Your strings are Dha Ni- Dha-.")
+    expect receive("b").starts_with("5.00, all three strings still.")
   })
 }
 
