@@ -13,7 +13,7 @@ import sys
 import time
 
 sys.path.insert(0, str(pathlib.Path(__file__).parent.parent / "test"))
-from callers import FRIEND, Caller, server
+from callers import FRIEND, Caller, open_room, server
 
 LIMIT = 180
 SO_ATTACH_FILTER, SO_DETACH_FILTER = 26, 27
@@ -30,8 +30,7 @@ def go_silent(caller):
 def sit_down(players=2):
     """Returns Asha, Bilal, and the line that gets his seat back."""
     asha, bilal = Caller(FRIEND), Caller(FRIEND)
-    code, _ = asha.enter(f"host {players} 42")
-    _, way_back = bilal.enter(f"join {code}")
+    _, way_back = open_room([asha, bilal], f"{players} 42")
     time.sleep(1)  # By now their machines have acknowledged all that they were sent.
     return asha, bilal, way_back
 
@@ -44,7 +43,7 @@ def expect_news_of_drop(asha, deadline):
 def silent_in_the_game(plucks):
     asha, bilal, way_back = sit_down()
     deadline = go_silent(bilal)
-    asha.socket.sendall(b"pluck\n" * plucks)
+    asha.send("pluck\n" * plucks)
     expect_news_of_drop(asha, deadline)
     asha.ask("standin", "A stand-in is playing for Bilal.")
     Caller(FRIEND).ask(way_back, "You are Bilal")
@@ -55,7 +54,7 @@ def sent_news_while_silent(delay):
     asha, bilal, _ = sit_down()
     deadline = go_silent(bilal)
     time.sleep(delay)
-    asha.socket.sendall(b"pluck\n")
+    asha.send("pluck\n")
     expect_news_of_drop(asha, deadline)
 
 
@@ -70,10 +69,10 @@ def silent_before_the_game(has_newcomer):
 def silent_after_sending(text, times):
     """The server is left partway through reading a line, or through writing replies."""
     asha, bilal, _ = sit_down()
-    bilal.socket.sendall(text * times)
+    bilal.send(text * times)
     time.sleep(1)
     deadline = go_silent(bilal)
-    asha.socket.sendall(b"pluck\n")
+    asha.send("pluck\n")
     expect_news_of_drop(asha, deadline)
 
 
@@ -92,7 +91,7 @@ def short_outage(delay, plucks):
     asha, bilal, _ = sit_down()
     time.sleep(delay)
     go_silent(bilal)
-    asha.socket.sendall(b"pluck\n" * plucks)
+    asha.send("pluck\n" * plucks)
     time.sleep(10)
     bilal.socket.setsockopt(socket.SOL_SOCKET, SO_DETACH_FILTER, 0)
     time.sleep(LIMIT - delay)
@@ -102,7 +101,7 @@ def short_outage(delay, plucks):
 cases = [(silent_in_the_game, 6), (silent_in_the_game, 0), (thinking,)]
 cases += [(sent_news_while_silent, delay) for delay in range(8, 170, 10)]
 cases += [(silent_before_the_game, has_newcomer) for has_newcomer in [False, True]]
-cases += [(silent_after_sending, text, times) for text in [b"p", b"rules\n"] for times in [1, 150, 1000]]
+cases += [(silent_after_sending, text, times) for text in ["p", "rules\n"] for times in [1, 150, 1000]]
 cases += [(short_outage, delay, plucks) for delay in range(0, 120, 7) for plucks in [0, 6]]
 
 with server(), concurrent.futures.ThreadPoolExecutor(len(cases)) as pool:

@@ -37,9 +37,12 @@ class Caller:
         self.socket = socket.create_connection(("127.0.0.1", PORT), 30, (address, 0))
         self.reader = self.socket.makefile()
 
+    def send(self, text):
+        self.socket.sendall(text.encode())
+
     def ask(self, line, pattern):
         """Sends a line, and returns what the pattern matches in the first line back that fits it."""
-        self.socket.sendall(f"{line}\n".encode())
+        self.send(f"{line}\n")
         for reply in self.reader:
             if found := re.search(pattern, reply):
                 return found[0]
@@ -61,13 +64,18 @@ class Caller:
         self.socket.close()
 
 
+def open_room(callers, arguments):
+    """The first caller types host with these arguments, and the rest join. Returns their ways back."""
+    code, way_back = callers[0].enter(f"host {arguments}")
+    return [way_back] + [guest.enter(f"join {code}")[1] for guest in callers[1:]]
+
+
 def pause_a_game():
     """Returns the line that gets its host back in."""
-    host, guest = Caller(FRIEND), Caller(FRIEND)
-    code, way_back = host.enter("host 2")
-    guest.enter(f"join {code}")
-    host.hang_up()
-    guest.hang_up()
+    friends = [Caller(FRIEND), Caller(FRIEND)]
+    way_back, _ = open_room(friends, "2")
+    for friend in friends:
+        friend.hang_up()
     return way_back
 
 
@@ -79,3 +87,13 @@ def let_in(address):
     """Returns a new caller, or None if the house is full."""
     caller = Caller(address)
     return None if caller.ask("", "for the commands|is full") == "is full" else caller
+
+
+def fill_the_house(address, lines):
+    """Returns as many callers as are let in, who have sent these lines and read no reply."""
+    crowd = []
+    while caller := let_in(address):
+        caller.socket.setsockopt(socket.SOL_SOCKET, socket.SO_RCVBUF, 4096)
+        caller.send(lines)
+        crowd.append(caller)
+    return crowd

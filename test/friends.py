@@ -12,9 +12,9 @@ import random
 import re
 import socket
 import struct
-import subprocess
 
-PORT = int(os.environ["PORT"])
+from callers import PORT, server
+
 ROOMS = int(os.environ.get("ROOMS", 300))  # with chosen seeds
 FRESH = 30  # and this many more with fresh ones
 NOTES = "Sa Re- Re Ga- Ga Ma Ma+ Pa Dha- Dha Ni- Ni".split()
@@ -178,11 +178,5 @@ async def play_rooms():
     print(f"with the hint {sum(wins[::2])} won, and without it {sum(wins[1::2])}, of {len(wins) // 2} each")
 
 
-command = [os.environ["PROGRAM"], "--listen", f"127.0.0.1:{PORT}"]
-with subprocess.Popen(command, stdout=subprocess.PIPE) as server:
-    try:
-        assert server.stdout.readline().startswith(b"listening on"), "the server didn't start"
-        asyncio.run(play_rooms())
-    finally:
-        server.terminate()
-assert server.returncode == 0, "the server didn't stop cleanly"
+with server():
+    asyncio.run(play_rooms())

@@ -2,10 +2,9 @@
 """Checks that a small server seats everyone that it lets in, and cuts nobody off."""
 import pathlib
 import re
-import socket
 import time
 
-from callers import FRIEND, Caller, is_kept, let_in, pause_a_game, server
+from callers import FRIEND, Caller, fill_the_house, is_kept, open_room, pause_a_game, server
 
 TO_SUNRISE = "host 4\nstandin\n" + "pluck\n" * 15
 WRITE = "write" + " Sa" * 12
@@ -16,16 +15,9 @@ FOR_SHORT_REPLIES = "x\n" * 100_000
 def finish_quartets(count):
     for _ in range(count):
         caller = Caller(FRIEND)
-        caller.socket.sendall(f"{TO_SUNRISE}{WRITE}\nquit\n".encode())
+        caller.send(f"{TO_SUNRISE}{WRITE}\nquit\n")
         assert "It was in raga" in caller.reader.read(), "a game had no last page"
         caller.close()
-
-
-def begin_duet():
-    friends = [Caller(FRIEND), Caller(FRIEND)]
-    code, _ = friends[0].enter("host 2 42")
-    friends[1].enter(f"join {code}")
-    return friends
 
 
 def finish_duet(friends):
@@ -37,16 +29,6 @@ def finish_duet(friends):
         friend.ask("", "It was in raga")
 
 
-def fill_the_house(lines):
-    """Returns as many callers as are let in, who have sent these lines and read no reply."""
-    crowd = []
-    while caller := let_in(FRIEND):
-        caller.socket.setsockopt(socket.SOL_SOCKET, socket.SO_RCVBUF, 4096)
-        caller.socket.sendall(lines.encode())
-        crowd.append(caller)
-    return crowd
-
-
 def finished_games_keep_nobody_out():
     way_back = pause_a_game()
     finish_quartets(2600)
@@ -55,20 +37,22 @@ def finished_games_keep_nobody_out():
 
 
 def a_crowd_after_many_games_cuts_off_nobody():
-    friends = begin_duet()
+    friends = [Caller(FRIEND), Caller(FRIEND)]
+    open_room(friends, "2 42")
     finish_quartets(2200)
-    crowd = fill_the_house(TO_SUNRISE + FOR_LONG_REPLIES)
+    crowd = fill_the_house(FRIEND, TO_SUNRISE + FOR_LONG_REPLIES)
     finish_duet(friends)
     assert crowd
 
 
 def the_fullest_house_works(lines):
     """Keeps all the rooms and callers that the server allows, each as large as it can be."""
-    way_back, friends = pause_a_game(), begin_duet()
+    way_back, friends = pause_a_game(), [Caller(FRIEND), Caller(FRIEND)]
+    open_room(friends, "2 42")
     regular = Caller(FRIEND)
     regular.ask("help", "hang up")
     finish_quartets(2100)
-    crowd = fill_the_house(TO_SUNRISE + lines)
+    crowd = fill_the_house(FRIEND, TO_SUNRISE + lines)
     crowd += [Caller(FRIEND) for _ in range(1000)]  # These are turned away, and don't hang up.
     deadline = time.monotonic() + 2  # The crowd's buffers are filling meanwhile.
     while time.monotonic() < deadline:

@@ -10,10 +10,9 @@ import concurrent.futures
 import os
 import random
 import re
-import socket
-import subprocess
 
-PORT = int(os.environ["PORT"])
+from callers import FRIEND, Caller, server
+
 GAMES = int(os.environ.get("GAMES", 300))
 NOTES = "Sa Re- Re Ga- Ga Ma Ma+ Pa Dha- Dha Ni- Ni".split()
 NAMES = ["Asha", "Bilal", "Chitra", "Dev"]
@@ -21,15 +20,14 @@ GIVEN = ["Priya", "PRIYA", "Chandrasekar", "Q", "Asha", "bilal"]
 WANTED = {0: ["Sa", "Re", "Ga"], 2: ["Re-", "Ga-", "Ma"]}
 
 
-class Player:
+class Player(Caller):
     def __init__(self, line):
-        self.socket = socket.create_connection(("127.0.0.1", PORT), 30)
-        self.reader = self.socket.makefile()
-        self.way_back = re.search(r"rejoin \w+ \w+", self.ask(line))[0]
+        super().__init__(FRIEND)
+        self.way_back = re.search(r"rejoin \w+ \w+", self.whole_reply(line))[0]
 
-    def ask(self, line):
+    def whole_reply(self, line):
         """Returns all that's sent up to the end of the reply, which a mistyped line marks."""
-        self.socket.sendall(f"{line}\nhello\n".encode())
+        self.send(f"{line}\nhello\n")
         text = ""
         for reply in self.reader:
             if reply.startswith("That isn't a command"):
@@ -37,30 +35,23 @@ class Player:
             text += reply
         raise AssertionError(f"the server hung up after {line!r}")
 
-    def drop(self):
-        """Returns once the server has noticed."""
-        self.socket.shutdown(socket.SHUT_WR)
-        self.reader.read()
-        self.reader.close()
-        self.socket.close()
-
     def follow_hint(self, minute, rng):
-        prompts = re.findall(r"> 5\.(\d\d), your turn.* strings are (.*)\.", self.ask("notebook"))
+        prompts = re.findall(r"> 5\.(\d\d), your turn.* strings are (.*)\.", self.whole_reply("notebook"))
         assert int(prompts[-1][0]) == minute, "the game isn't waiting where it should"
         tuning, wanted = prompts[-1][1].split(), WANTED.get(minute // 12, [])
         missing = [note for note in wanted if note not in tuning]
         spare = [at for at, note in enumerate(tuning) if note not in wanted or tuning.count(note) > 1]
-        self.ask(f"retune {rng.choice(spare) + 1} {rng.choice(missing)}" if missing else "pluck")
+        self.whole_reply(f"retune {rng.choice(spare) + 1} {rng.choice(missing)}" if missing else "pluck")
 
     def write(self):
-        book = self.ask("notebook")
+        book = self.whole_reply("notebook")
         dealt = re.search("I know these:\n(.*)", book)[1].split()
         suspects = [NOTES if note == "?" else [note] for note in dealt]
         for sentence, place, tuning in re.findall(r"5\.\d\d, (.*(?:shiver|barely).*)\. +\[note (\d+); (.*)\]", book):
             at = int(place) - 1
             suspects[at] = [note for note in suspects[at] if fits(sentence, tuning.split(), note)]
         assert all(len(notes) == 1 for notes in suspects), "a note is in doubt"
-        self.ask("write " + " ".join(notes[0] for notes in suspects))
+        self.whole_reply("write " + " ".join(notes[0] for notes in suspects))
 
 
 def fits(sentence, tuning, note):
@@ -95,16 +86,16 @@ def play_game(seed):
         owner = minute % 12 * size // 12
         if seat in here and naming.random() < 0.02:
             given[seat] = naming.choice(GIVEN)
-            assert f"You are {given[seat]}.\n" in here[seat].ask(f"name {given[seat]}")
+            assert f"You are {given[seat]}.\n" in here[seat].whole_reply(f"name {given[seat]}")
         if seat not in here:
             if chance < 0.3:
                 here[seat] = Player(keys[seat])
                 stand_ins.discard(seat)
         elif chance < 0.15:
-            here.pop(seat).drop()
+            here.pop(seat).hang_up()
         elif chance < 0.35:
             called = set(range(size)) - set(here) - stand_ins
-            assert ("no seat for a stand-in" in here[seat].ask("standin")) == (not called)
+            assert ("no seat for a stand-in" in here[seat].whole_reply("standin")) == (not called)
             has_begun, stand_ins = True, stand_ins | called
         elif minute == 60:
             here[seat].write()
@@ -120,12 +111,12 @@ def play_game(seed):
             writers = {at: "{}'s stand-in" for at in stand_ins} | writers
 
     for player in here.values():
-        player.drop()
+        player.hang_up()
     pages = set()
     for seat, key in keys.items():
         reader = Player(key)
-        arrival, page = reader.ask(key).split("The sun is up")
-        reader.drop()
+        arrival, page = reader.whole_reply(key).split("The sun is up")
+        reader.hang_up()
         assert arrival.startswith(f"You are {given.get(seat, NAMES[seat])}, in room"), f"seed {seed}"
         pages.add(page)
     assert len(pages) == 1, f"seed {seed}: the last pages differ"
@@ -140,13 +131,6 @@ def play_game(seed):
     return sum(turns)
 
 
-command = [os.environ["PROGRAM"], "--listen", f"127.0.0.1:{PORT}"]
-with subprocess.Popen(command, stdout=subprocess.PIPE) as server:
-    try:
-        assert server.stdout.readline().startswith(b"listening on"), "the server didn't start"
-        with concurrent.futures.ThreadPoolExecutor(20) as pool:
-            played = sum(pool.map(play_game, range(GAMES)))
-        print(f"{GAMES} games were won, and stand-ins took {played} of their {60 * GAMES} turns")
-    finally:
-        server.terminate()
-assert server.returncode == 0, "the server didn't stop cleanly"
+with server(), concurrent.futures.ThreadPoolExecutor(20) as pool:
+    played = sum(pool.map(play_game, range(GAMES)))
+print(f"{GAMES} games were won, and stand-ins took {played} of their {60 * GAMES} turns")

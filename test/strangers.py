@@ -6,7 +6,7 @@ import random
 import socket
 import sys
 
-from callers import FRIEND, STRANGER, Caller, is_kept, let_in, pause_a_game, server
+from callers import FRIEND, STRANGER, Caller, fill_the_house, is_kept, let_in, open_room, pause_a_game, server
 
 
 def practice_rounds_push_out_no_game(address):
@@ -19,8 +19,7 @@ def practice_rounds_push_out_no_game(address):
 def abandoned_games_push_out_no_others():
     way_back, one, other = pause_a_game(), Caller(STRANGER), Caller(STRANGER)
     for _ in range(2500):
-        code, _ = one.enter("host 2")
-        other.enter(f"join {code}")
+        open_room([one, other], "2")
         one.ask("leave", "You step out")
         other.ask("leave", "You step out")
     assert is_kept(way_back), "a stranger's games pushed out the friends'"
@@ -45,16 +44,14 @@ def guessing_wins_no_seat():
     guesser.ask("", "for the commands")
     for _ in range(8_000_000 // len(endings)):
         start = "join " + "".join(map(random.choice, letters[:-4]))
-        guesser.socket.sendall((start + f"\n{start}".join(endings) + "\n").encode())
+        guesser.send(start + f"\n{start}".join(endings) + "\n")
         assert guesser.reader.read(len(refusals)) == refusals, "a stranger guessed a room's code"
 
 
 def everyone_let_in_reaches_sunrise():
     players = []
     while all(quartet := [let_in(STRANGER) for _ in range(4)]):
-        code, _ = quartet[0].enter("host 4")
-        for guest in quartet[1:]:
-            guest.enter(f"join {code}")
+        open_room(quartet, "4")
         for minute in range(60):
             quartet[minute % 12 // 3].ask("pluck", "I plucked")
         players += quartet
@@ -65,15 +62,13 @@ def everyone_let_in_reaches_sunrise():
 
 
 def callers_who_never_read_cut_off_nobody():
-    """These hold the most that a connection can: a whole notebook, and full buffers both ways."""
-    pupil, hoarders = Caller(FRIEND), []
+    """These ask for a practice notebook over and over. memory.py has callers who hold more."""
+    pupil = Caller(FRIEND)
     pupil.enter("practice")
-    while hoarder := let_in(STRANGER):
-        hoarder.socket.setsockopt(socket.SOL_SOCKET, socket.SO_RCVBUF, 4096)
-        hoarder.socket.sendall(b"practice\n" + b"p\n" * 15 + b"n\n" * 10_000)
-        hoarders.append(hoarder)
+    crowd = fill_the_house(STRANGER, "practice\n" + "p\n" * 15 + "n\n" * 10_000)
     for _ in range(15):
         pupil.ask("pluck", "I plucked")
+    assert crowd
 
 
 try:
