@@ -10,6 +10,7 @@ import server/listener
 import ./capacity { Memory }
 import ./house { Shared }
 import ./talk
+import ./wire
 
 data Options is cli.Cli {
   listen: net.Address,  // where players connect
@@ -28,7 +29,7 @@ fn main() {
     has_listened = listener.serve(
       address.host,
       address.port,
-      talk.options,
+      wire.options,
       port => Console.line("listening on {address.line_with_port(port)}"),
       connection => talk.handle_connection(edit connection),
       talk.send_goodbye,

@@ -2,8 +2,6 @@
 import clock
 import net
 import shared_state
-import sockets { OptionValue, SocketOption, Sockets }
-import tasks
 import server/listener { Connection }
 import ./command { Command, Entrance }
 import ./crowding { Address }
@@ -14,38 +12,9 @@ import ./house { Parting, Place, Shared }
 import ./news
 import ./note
 import ./room { Action, Name, Sight }
+import ./wire { Sender }
 
 const max_line_size = 256
-const idle_timeout_at_door = 30m
-
-// While more lines are waiting, the listener would hold back 64 KB of replies, and a full house
-// can't spare that for everyone. So only short replies are held back, and only so many.
-const max_held_reply_size = 256
-const max_held_replies = 32
-
-pub const options: listener.Options = listener.Options {
-  idle_timeout: idle_timeout_at_door,
-  shutdown_timeout: 4s,
-  // A player needs about 40 KB, and one who asks a lot and reads nothing can hold 130 KB.
-  memory_per_connection: 160 << 10,
-  limits: tasks.Limits { cpu: :per_slice(10s), memory: 1 << 20 },
-}
-
-// The system probes a quiet connection, and ends one whose machine has answered nothing for a
-// minute. The first news that's sent in that minute starts it again, so a drop can take two.
-const silence_limits: List<(SocketOption, OptionValue)> = [
-  (:keepalive_idle, :time(20s)),
-  (:keepalive_interval, :time(5s)),
-  (:user_timeout, :time(1m)),
-]
-
-fn limit_silence(socket: net.Conn) {
-  for (option, value) in silence_limits {
-    if Sockets.set_option(socket, option, value) is :failed(reason) {
-      Log.line("a drop may be noticed late, since {option} couldn't be set: {reason}")
-    }
-  }
-}
 
 // However a stay ends, even in a panic, a player who hasn't chosen to leave counts as cut off.
 unique type Stay { place: Place } cleanup leave(place, :cut_off)
@@ -62,34 +31,33 @@ pub fn handle_connection(edit connection: Connection) {
     last understand returned line and line == :in_room(:call_stand_ins)
   }
 
-  limit_silence(connection.socket)
-  say(edit connection, guide.welcome)
-  while wait_at_door(edit connection) is some(stay) {
-    if stay_in_room(edit connection, stay.place) is :hang_up { break }
+  wire.limit_silence(connection.socket)
+  var sender = Sender()
+  sender.say(edit connection, guide.welcome)
+  while wait_at_door(edit connection, edit sender) is some(stay) {
+    if stay_in_room(edit connection, edit sender, stay.place) is :hang_up { break }
   }
 
-  say(edit connection, "Goodbye.")
+  sender.say(edit connection, "Goodbye.")
 }
 
 // Returns none if the player quits, or gives a wrong key to a game that has begun.
-fn wait_at_door(edit connection: Connection) -> Stay? {
-  connection.idle_timeout = idle_timeout_at_door
-  var held = 0
+fn wait_at_door(edit connection: Connection, edit sender: Sender) -> Stay? {
+  connection.idle_timeout = wire.idle_timeout_at_door
   loop {
-    limit_held_replies(edit connection, edit held)
     connection.mark_idle()
     line = connection.read_line(max_line_size) catch :too_long {
-      skip_long_line(edit connection)
+      skip_long_line(edit connection, edit sender)
       continue
     }
 
-    match understand(edit connection, line) else continue {
-      :read(page) => say(edit connection, guide.page(page))
-      :in_room(_) => say(edit connection, guide.not_in_a_room)
+    match understand(edit connection, edit sender, line) else continue {
+      :read(page) => sender.say(edit connection, guide.page(page))
+      :in_room(_) => sender.say(edit connection, guide.not_in_a_room)
       :quit => return none
       :enter(entrance) => {
         place = enter(entrance, Address(connection.source())) catch refusal {
-          say(edit connection, guide.room_refusal(refusal))
+          sender.say(edit connection, guide.room_refusal(refusal))
           if refusal is :wrong_key { return none }
           continue
         }
@@ -119,13 +87,13 @@ fn fresh_seed() -> Seed {
   clock.random_id(1_000_000_000_000)
 }
 
-fn stay_in_room(edit connection: Connection, place: Place) -> Exit {
+fn stay_in_room(edit connection: Connection, edit sender: Sender, place: Place) -> Exit {
   // Only a line that's read as an action can spend a turn, and only the player's own.
-  claim before act(_, acting, action) {
+  claim before act(_, _, acting, action) {
     acting == place and last understand returned line and line == :in_room(:act(action))
   }
 
-  claim before call_stand_ins(_, calling) {
+  claim before call_stand_ins(_, _, calling) {
     calling == place and last understand returned line and line == :in_room(:call_stand_ins)
   }
 
@@ -135,15 +103,13 @@ fn stay_in_room(edit connection: Connection, place: Place) -> Exit {
   }
 
   connection.idle_timeout = forever  // Friends may think for as long as they like.
-  var shown = look(place) else return lose_seat(edit connection)
-  say_lines(edit connection, news.arrival(place.code, shown))
-  var held = 0
+  var shown = look(place) else return lose_seat(edit connection, edit sender)
+  sender.say_lines(edit connection, news.arrival(place.code, shown))
   loop {
-    limit_held_replies(edit connection, edit held)
-    sight = look(place) else return lose_seat(edit connection)
-    say_lines(edit connection, news.between(shown, sight))
+    sight = look(place) else return lose_seat(edit connection, edit sender)
+    sender.say_lines(edit connection, news.between(shown, sight))
     if sight.ending is not none {
-      say(edit connection, guide.after_game)
+      sender.say(edit connection, guide.after_game)
       return :to_door
     }
 
@@ -155,28 +121,29 @@ fn stay_in_room(edit connection: Connection, place: Place) -> Exit {
       house.changes_to(place.code),
       () => look(place) != shown,
     ) catch :too_long {
-      skip_long_line(edit connection)
+      skip_long_line(edit connection, edit sender)
       continue
     }
 
-    match understand(edit connection, line else continue) else continue {
-      :read(page) => say(edit connection, guide.page(page))
-      :enter(_) => say(edit connection, guide.already_in_a_room)
+    match understand(edit connection, edit sender, line else continue) else continue {
+      :read(page) => sender.say(edit connection, guide.page(page))
+      :enter(_) => sender.say(edit connection, guide.already_in_a_room)
       :quit => {
         leave(place, :by_choice)
         return :hang_up
       }
-      :in_room(:act(action)) => act(edit connection, place, action)
-      :in_room(:call_stand_ins) => call_stand_ins(edit connection, place)
+      :in_room(:act(action)) => act(edit connection, edit sender, place, action)
+      :in_room(:call_stand_ins) => call_stand_ins(edit connection, edit sender, place)
       :in_room(:give_name(name)) => {
         // The reply has told the player of it, so it isn't news.
-        if give_name(edit connection, place, name) { shown.name = name }
+        if give_name(edit connection, edit sender, place, name) { shown.name = name }
       }
-      :in_room(:notebook) => say_lines(edit connection, news.status(shown))
-      :in_room(:notebook_about(position)) => say_lines(edit connection, news.about(shown, position))
+      :in_room(:notebook) => sender.say_lines(edit connection, news.status(shown))
+      :in_room(:notebook_about(position)) =>
+        sender.say_lines(edit connection, news.about(shown, position))
       :in_room(:leave) => {
         leave(place, :by_choice)
-        say(edit connection, "You step out.")
+        sender.say(edit connection, "You step out.")
         return :to_door
       }
     }
@@ -184,17 +151,17 @@ fn stay_in_room(edit connection: Connection, place: Place) -> Exit {
 }
 
 // The player has rejoined on another connection.
-fn lose_seat(edit connection: Connection) -> Exit {
-  say(edit connection, guide.room_refusal(:not_seated))
+fn lose_seat(edit connection: Connection, edit sender: Sender) -> Exit {
+  sender.say(edit connection, guide.room_refusal(:not_seated))
   :hang_up
 }
 
 // What comes of an action that's allowed reaches the player as news, as it does their friends.
-fn act(edit connection: Connection, place: Place, action: Action) {
+fn act(edit connection: Connection, edit sender: Sender, place: Place, action: Action) {
   claim before house.House.act(_, _, acting, given) { acting == place and given == action }
 
   shared_state.change(Shared, (house, tx) => house.act(edit tx, place, action)) catch refusal {
-    say(edit connection, match refusal {
+    sender.say(edit connection, match refusal {
       room.Refusal(reason) => guide.room_refusal(reason)
       game.Refusal(reason) => guide.game_refusal(reason)
     })
@@ -202,19 +169,21 @@ fn act(edit connection: Connection, place: Place, action: Action) {
     return
   }
 
-  if action is :write(melody) { say(edit connection, "You wrote {note.labels(melody)}.") }
+  if action is :write(melody) {
+    sender.say(edit connection, "You wrote {note.labels(melody)}.")
+  }
 }
 
-fn call_stand_ins(edit connection: Connection, place: Place) {
+fn call_stand_ins(edit connection: Connection, edit sender: Sender, place: Place) {
   shared_state.change(Shared, (house, tx) => house.call_stand_ins(edit tx, place)) catch refusal {
-    say(edit connection, guide.room_refusal(refusal))
+    sender.say(edit connection, guide.room_refusal(refusal))
   }
 }
 
 // Returns false if it's refused.
-fn give_name(edit connection: Connection, place: Place, name: Name) -> Bool {
+fn give_name(edit connection: Connection, edit sender: Sender, place: Place, name: Name) -> Bool {
   shared_state.change(Shared, (house, _) => house.give_name(place, name)) catch refusal {
-    say(edit connection, match refusal {
+    sender.say(edit connection, match refusal {
       room.Refusal(reason) => guide.room_refusal(reason)
       game.Refusal(reason) => guide.game_refusal(reason)
     })
@@ -222,39 +191,24 @@ fn give_name(edit connection: Connection, place: Place, name: Name) -> Bool {
     return false
   }
 
-  say(edit connection, "You are {name}.")
+  sender.say(edit connection, "You are {name}.")
   true
 }
 
 fn look(place: Place) -> Sight? { shared_state.read(Shared, house => house.sight(place)) }
 
 // Returns none for a blank line, and for a mistake, which the player is told about.
-fn understand(edit connection: Connection, line: [u8]) -> Command? {
+fn understand(edit connection: Connection, edit sender: Sender, line: [u8]) -> Command? {
   if line.trim().is_empty() { return none }
   command.parse(line.utf8_lossy()) catch mistake {
-    say(edit connection, guide.mistake(mistake))
+    sender.say(edit connection, guide.mistake(mistake))
     none
   }
 }
 
-fn skip_long_line(edit connection: Connection) {
+fn skip_long_line(edit connection: Connection, edit sender: Sender) {
   connection.skip_line()
-  say(edit connection, guide.mistake(:too_long))
-}
-
-fn say(edit connection: Connection, text: Str) {
-  connection.send("{text}\n")
-  if text.size > max_held_reply_size { connection.flush() }
-}
-
-// A loop calls this for each line that it reads, with a count that starts at 0.
-fn limit_held_replies(edit connection: Connection, edit held: Int) {
-  if held == 0 { connection.flush() }
-  held = (held + 1) % max_held_replies
-}
-
-fn say_lines(edit connection: Connection, lines: [Text]) {
-  if not lines.is_empty() { say(edit connection, lines.join("\n")) }
+  sender.say(edit connection, guide.mistake(:too_long))
 }
 
 // The listener calls this whenever a connection ends, unless handle_connection returned normally.
