@@ -28,8 +28,16 @@ pub fn status(sight: Sight) -> List<Text> {
     + [voice.prompt(book)]
 }
 
+// A player's own name isn't news, since only they can change it, and the reply has told them.
+fn has_news(before: Sight, now: Sight) -> Bool {
+  now.presences != before.presences
+    or now.has_written != before.has_written
+    or now.notebook != before.notebook
+    or now.ending != before.ending
+}
+
 pub fn between(before: Sight, now: Sight) -> List<Text> {
-  if before == now { return [] }
+  if not has_news(before, now) { return [] }
   var lines = comings_and_goings(before, now)
   if now.ending is not none { return lines + status(now) }
   book = now.notebook else return lines + waiting_for_friends(now)

@@ -3,7 +3,7 @@ import clock
 import net
 import shared_state
 import server/listener { Connection }
-import ./command { Command, Entrance }
+import ./command { Command, Entrance, Request }
 import ./crowding { Address }
 import ./deal { Seed }
 import ./game
@@ -11,7 +11,7 @@ import ./guide
 import ./house { Parting, Place, Shared }
 import ./news
 import ./note
-import ./room { Action, Name, Sight }
+import ./room { Action, Sight }
 import ./wire { Sender }
 
 const max_line_size = 256
@@ -89,11 +89,11 @@ fn fresh_seed() -> Seed {
 
 fn stay_in_room(edit connection: Connection, edit sender: Sender, place: Place) -> Exit {
   // Only a line that's read as an action can spend a turn, and only the player's own.
-  claim before act(_, _, acting, action) {
+  claim before act(acting, action) {
     acting == place and last understand returned line and line == :in_room(:act(action))
   }
 
-  claim before call_stand_ins(_, _, calling) {
+  claim before call_stand_ins(calling) {
     calling == place and last understand returned line and line == :in_room(:call_stand_ins)
   }
 
@@ -132,19 +132,9 @@ fn stay_in_room(edit connection: Connection, edit sender: Sender, place: Place) 
         leave(place, :by_choice)
         return :hang_up
       }
-      :in_room(:act(action)) => act(edit connection, edit sender, place, action)
-      :in_room(:call_stand_ins) => call_stand_ins(edit connection, edit sender, place)
-      :in_room(:give_name(name)) => {
-        // The reply has told the player of it, so it isn't news.
-        if give_name(edit connection, edit sender, place, name) { shown.name = name }
-      }
-      :in_room(:notebook) => sender.say_lines(edit connection, news.status(shown))
-      :in_room(:notebook_about(position)) =>
-        sender.say_lines(edit connection, news.about(shown, position))
-      :in_room(:leave) => {
-        leave(place, :by_choice)
-        sender.say(edit connection, "You step out.")
-        return :to_door
+      :in_room(request) => {
+        sender.say_lines(edit connection, reply_to(place, shown, request))
+        if request is :leave { return :to_door }
       }
     }
   }
@@ -156,43 +146,48 @@ fn lose_seat(edit connection: Connection, edit sender: Sender) -> Exit {
   :hang_up
 }
 
-// What comes of an action that's allowed reaches the player as news, as it does their friends.
-fn act(edit connection: Connection, edit sender: Sender, place: Place, action: Action) {
+// Returns the reply to a request, whether it's carried out or refused.
+fn reply_to(place: Place, shown: Sight, request: Request) -> List<Text> {
+  carry_out(place, shown, request) catch refusal {
+    match refusal {
+      room.Refusal(reason) => [guide.room_refusal(reason)]
+      game.Refusal(reason) => [guide.game_refusal(reason)]
+    }
+  }
+}
+
+// A move or a stand-in gets no reply. It reaches the player as news, as it does their friends.
+fn carry_out(place: Place, shown: Sight, request: Request) -> List<Text> {
+  match request {
+    :act(action) => {
+      act(place, action)
+      if action is :write(melody) { ["You wrote {note.labels(melody)}."] } else { [] }
+    }
+    :call_stand_ins => {
+      call_stand_ins(place)
+      []
+    }
+    :give_name(name) => {
+      shared_state.change(Shared, (house, _) => house.give_name(place, name))
+      ["You are {name}."]
+    }
+    :notebook => news.status(shown)
+    :notebook_about(position) => news.about(shown, position)
+    :leave => {
+      leave(place, :by_choice)
+      ["You step out."]
+    }
+  }
+}
+
+fn act(place: Place, action: Action) {
   claim before house.House.act(_, _, acting, given) { acting == place and given == action }
 
-  shared_state.change(Shared, (house, tx) => house.act(edit tx, place, action)) catch refusal {
-    sender.say(edit connection, match refusal {
-      room.Refusal(reason) => guide.room_refusal(reason)
-      game.Refusal(reason) => guide.game_refusal(reason)
-    })
-
-    return
-  }
-
-  if action is :write(melody) {
-    sender.say(edit connection, "You wrote {note.labels(melody)}.")
-  }
+  shared_state.change(Shared, (house, tx) => house.act(edit tx, place, action))
 }
 
-fn call_stand_ins(edit connection: Connection, edit sender: Sender, place: Place) {
-  shared_state.change(Shared, (house, tx) => house.call_stand_ins(edit tx, place)) catch refusal {
-    sender.say(edit connection, guide.room_refusal(refusal))
-  }
-}
-
-// Returns false if it's refused.
-fn give_name(edit connection: Connection, edit sender: Sender, place: Place, name: Name) -> Bool {
-  shared_state.change(Shared, (house, _) => house.give_name(place, name)) catch refusal {
-    sender.say(edit connection, match refusal {
-      room.Refusal(reason) => guide.room_refusal(reason)
-      game.Refusal(reason) => guide.game_refusal(reason)
-    })
-
-    return false
-  }
-
-  sender.say(edit connection, "You are {name}.")
-  true
+fn call_stand_ins(place: Place) {
+  shared_state.change(Shared, (house, tx) => house.call_stand_ins(edit tx, place))
 }
 
 fn look(place: Place) -> Sight? { shared_state.read(Shared, house => house.sight(place)) }
