@@ -9,23 +9,31 @@ import ./voice
 
 const page_width = 80
 
-// What the page calls the player in this seat. A given name that someone else also goes by is
-// followed by the seat's, which is how friends have known its player all game.
-fn signature(form: Form, given: [Name?], seat: Int) -> Text {
-  name = given[seat] else return voice.name(form, seat)
+// What the page calls a player. A given name that someone else also goes by is followed by the
+// seat's, which is how friends have known its player all game.
+type Signature { name: Text, seat_name: Text? = none }
+
+fn Signature.bracketed_seat(self) -> Text? { @seat_name.map(seat_name => "({seat_name})") }
+
+fn Signature.text(self) -> Text {
+  if @bracketed_seat() is some(seat) { "{@name} {seat}" } else { @name }
+}
+
+fn signature(form: Form, given: [Name?], seat: Int) -> Signature {
+  name = given[seat] else return Signature { name: voice.name(form, seat) }
   for other, theirs in given {
     if other != seat and name.equals_no_case_ascii(theirs else voice.name(form, other)) {
-      return "{name} ({voice.name(form, seat)})"
+      return Signature { name, seat_name: voice.name(form, seat) }
     }
   }
 
-  name
+  Signature { name }
 }
 
 // No two players go by the same name on the page, whatever its capitals.
 pub proof fn signatures_differ(form: Form, given: [Name?], a: Int, b: Int) {
   require given.size == form.players and 0 <= a < b < form.players
-  claim not signature(form, given, a).equals_no_case_ascii(signature(form, given, b))
+  claim not signature(form, given, a).text().equals_no_case_ascii(signature(form, given, b).text())
 }
 
 table mark(tremble: Tremble) -> Str {
@@ -46,12 +54,12 @@ fn fits(text: Str) -> Bool { text.lines().all(line => line.size <= page_width) }
 
 // The clock and four of the widest cells just fit, so only headings can make this too wide. If they
 // do, the seats' names go beneath the given ones.
-fn fitted_notebooks(ending: Ending, names: [Text]) -> Text {
-  whole = notebooks_table(ending, [copy names])
+fn fitted_notebooks(ending: Ending, signatures: [Signature]) -> Text {
+  whole = notebooks_table(ending, [signatures.map(each => each.text())])
   if fits(whole) { return whole }
   notebooks_table(ending, [
-    names.map(name => "{name.cut(' ').0}"),
-    names.map(name => "{name.cut(' ').1 else ""}"),
+    signatures.map(each => each.name),
+    signatures.map(each => each.bracketed_seat() else ""),
   ])
 }
 
@@ -131,12 +139,13 @@ fn verdict(ending: Ending) -> Text {
 
 // `given` has the name, if any, that each seat's player gave.
 pub fn page(ending: Ending, given: [Name?]) -> Text {
-  names = List.filled_by(given.size, seat => signature(ending.deal.form, given, seat))
+  signatures = List.filled_by(given.size, seat => signature(ending.deal.form, given, seat))
+  names = signatures.map(each => each.text())
   """
     The sun is up, and the notebooks lie open side by side.
     A string marked ! shivered, and one marked ~ barely moved.
     After a pluck is the number of friends' strings that answered.
-    {fitted_notebooks(ending, names)}
+    {fitted_notebooks(ending, signatures)}
     {fitted_answers(ending, names)}
     {stand_in_credits(ending, names)}{verdict(ending)}
     It was in raga {ending.deal.raga.title}, from seed {ending.deal.seed}.

@@ -74,22 +74,22 @@ test "the page says which turns and answers were a stand-in's" {
       """
 }
 
-fn signatures(form: Form, given: [Name?]) -> Text {
-  List.filled_by(given.size, seat => signature(form, given, seat)).join(", ")
+fn listed_names(form: Form, given: [Name?]) -> Text {
+  List.filled_by(given.size, seat => signature(form, given, seat).text()).join(", ")
 }
 
-expect signatures(:trio, ["Pri", "Priya", none]) == "Pri, Priya, Chitra"
-expect signatures(:trio, ["Priya", "Omar", "PRIYA"]) == "Priya (Asha), Omar, PRIYA (Chitra)"
-expect signatures(:duet, ["bilal", none]) == "bilal (Asha), Bilal"
-expect signatures(:duet, ["Bilal", "Asha"]) == "Bilal, Asha"
-expect signatures(:duet, ["ASHA", "Dev"]) == "ASHA, Dev"
-expect signatures(:practice, [none, "teacher"]) == "Teacher, teacher (Pupil)"
+expect listed_names(:trio, ["Pri", "Priya", none]) == "Pri, Priya, Chitra"
+expect listed_names(:trio, ["Priya", "Omar", "PRIYA"]) == "Priya (Asha), Omar, PRIYA (Chitra)"
+expect listed_names(:duet, ["bilal", none]) == "bilal (Asha), Bilal"
+expect listed_names(:duet, ["Bilal", "Asha"]) == "Bilal, Asha"
+expect listed_names(:duet, ["ASHA", "Dev"]) == "ASHA, Dev"
+expect listed_names(:practice, [none, "teacher"]) == "Teacher, teacher (Pupil)"
 
 test "no two players go by the same name, whichever names they borrow" {
   choices: List<Name?> = [none, "Priya", "PRIYA", "Asha", "bilal", "Dev"]
   for choice in 0..choices.size.pow(4) {
     given = List.filled_by(4, seat => choices[choice / choices.size.pow(seat) % choices.size])
-    expect Set.of(signatures(:quartet, given).lower_ascii().split_text(", ").list()).size == 4
+    expect Set.of(listed_names(:quartet, given).lower_ascii().split_text(", ").list()).size == 4
   }
 }
 
@@ -183,7 +183,7 @@ test "any last page fits in 80 columns, and has everything under its own heading
 
   choices: List<Name?> = [none, "Chandrasekar", "CHANDRASEKAR", "Chitra", "Q"]
   given = parts[..form.players].map(part => choices[Int(part.name) % choices.size])
-  names = List.filled_by(form.players, seat => signature(form, given, seat))
+  names = List.filled_by(form.players, seat => signature(form, given, seat).text())
   ending = playing.ending() else panic("all have written")
   text = page(ending, given)
   lines = text.lines()
