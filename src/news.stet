@@ -19,10 +19,16 @@ pub fn arrival(code: Str, sight: Sight) -> List<Text> {
 // The player's whole notebook, and who or what everyone is waiting for.
 pub fn status(sight: Sight) -> List<Text> {
   if sight.ending is some(ending) { return ["", sunrise.page(ending, sight.final_names)] }
-  book = sight.notebook else return absences(sight) + waiting_for_friends(sight)
+  away = absent_seats(sight)
+  book = sight.notebook else return absences(sight, away) + waiting_for_friends(sight)
+  whole_notebook(sight, book, away)
+}
+
+// `away` has the seats that the player is to be told are kept, or have a stand-in.
+fn whole_notebook(sight: Sight, book: Notebook, away: [Int]) -> List<Text> {
   [""]
     + voice.all_lines(book, own_name(sight))
-    + absences(sight)
+    + absences(sight, away)
     + friends_who_wrote(sight)
     + reminder(sight, book)
     + [voice.prompt(book)]
@@ -41,7 +47,13 @@ pub fn between(before: Sight, now: Sight) -> List<Text> {
   var lines = comings_and_goings(before, now)
   if now.ending is not none { return lines + status(now) }
   book = now.notebook else return lines + waiting_for_friends(now)
-  earlier = before.notebook else return lines + status(now).filter(line => not lines.has(line))
+  earlier = before.notebook else {
+    // The game has just begun. `lines` has told of each seat that changed, such as one that got a
+    // stand-in, so the notebook doesn't tell of it again.
+    still_away = absent_seats(now).filter(seat => now.presences[seat] == before.presences[seat])
+    return lines + whole_notebook(now, book, still_away)
+  }
+
   lines.append(voice.lines_since(book, earlier.minute()))
   for seat, has_written in now.has_written {
     if has_written == before.has_written[seat] { continue }
@@ -101,14 +113,16 @@ fn whereabouts(sight: Sight, seat: Int) -> Text {
   }
 }
 
-fn absences(sight: Sight) -> List<Text> {
-  var lines = List<Text>()
+fn absent_seats(sight: Sight) -> List<Int> {
+  var seats = List<Int>()
   for seat, presence in sight.presences {
-    if presence is :kept | :stand_in { lines.push(whereabouts(sight, seat)) }
+    if presence is :kept | :stand_in { seats.push(seat) }
   }
 
-  lines
+  seats
 }
+
+fn absences(sight: Sight, away: [Int]) -> List<Text> { away.map(seat => whereabouts(sight, seat)) }
 
 fn written_line(sight: Sight, seat: Int) -> Text {
   "{voice.name(sight.form, seat)} has written it down."
