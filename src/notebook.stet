@@ -104,11 +104,3 @@ pub fn Notebook.suspects(self, minute: Int) -> List<Note> {
   heard = @entries[..minute + 1].filter(entry => entry.position == position)
   Note.all.filter(plucked => heard.all(entry => entry.fits(plucked)))
 }
-
-// Returns the note at this position, supposing that a friend who plucked in its minute played it.
-pub fn Notebook.recall(self, position: Int) -> Note? {
-  if @dealt_note(position) is some(dealt) { return dealt }
-  telling =
-    @entries.last_where(entry => entry.position == position and entry.certain_note() is not none)
-  (try telling).certain_note()
-}

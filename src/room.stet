@@ -1,5 +1,5 @@
 // One group of friends: who sits where, and what each of them may see of their game.
-part secrecy
+part proof_only/secrecy
 
 import sha256
 import ./deal { Form, Seed }

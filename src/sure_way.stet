@@ -4,7 +4,7 @@
 // Three strings tuned to every other note of the circle of fifths tell seven notes apart. So one
 // tuning names the natural notes, and another names the flats and the sharp. It doesn't matter
 // which string has which note.
-import ./note { Note, Tuning }
+import ./note { Tuning }
 import ./notebook { Move, Notebook, StringIndex }
 
 pub const natural_tuning: Tuning = [:sa, :re, :ga]
@@ -29,18 +29,4 @@ pub fn next_move(book: Notebook) -> Move? uses nothing {
 fn spare_string(tuning: Tuning, wanted: Tuning) -> StringIndex {
   if not wanted.has(tuning[0]) { return 0 }
   if not wanted.has(tuning[1]) or tuning[1] == tuning[0] { 1 } else { 2 }
-}
-
-// Returns the whole melody, or none if the notebook leaves a note in doubt.
-pub fn answer(book: Notebook) -> List<Note>? {
-  claim (result is none)
-    == any position in 0..book.form.melody_size() { book.recall(position) is none }
-  claim if result is some(melody) {
-    melody.size == book.form.melody_size()
-      and every position, recalled in melody { book.recall(position) == recalled }
-  }
-
-  var melody = List<Note>()
-  for position in 0..book.form.melody_size() { melody.push(try book.recall(position)) }
-  melody
 }

@@ -1,3 +1,5 @@
+import ./note { Note }
+
 // Asha's notebook in a duet, as this pass begins. Her first note is Ni.
 fn at_start_of(pass: Int, tuning: Tuning) -> Notebook {
   entry = notebook.Entry { position: 0, tuning, stirring: note.stillness, act: :listened }

@@ -1,3 +1,5 @@
+import ./proof_only/solvable
+
 // The pupil follows the sure way, or else only retunes.
 fn play_to_sunrise(seed: Seed, is_diligent: Bool) -> Game {
   var playing = game.new(new_deal(seed))
@@ -13,7 +15,7 @@ fn play_to_sunrise(seed: Seed, is_diligent: Bool) -> Game {
 
 test "a pupil can win every practice deal" (seed: Seed) {
   var playing = play_to_sunrise(seed, true)
-  playing.write(1, sure_way.answer(playing.notebook(1)) else panic("a note is in doubt"))
+  playing.write(1, solvable.settled_answer(playing.notebook(1)) else panic("a note is in doubt"))
   expect playing.ending()?.is_won == true
 }
 

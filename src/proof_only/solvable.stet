@@ -1,10 +1,10 @@
 // The proof that every deal can be solved in time. The server never calls this module.
-import ./deal { Deal }
-import ./game { Game }
-import ./note { Note, Tuning }
-import ./notebook { Entry, Hand, Move, Notebook }
-import ./stand_in
-import ./sure_way { flat_tuning, natural_tuning }
+import ../deal { Deal }
+import ../game { Game }
+import ../note { Note, Tuning }
+import ../notebook { Entry, Hand, Move, Notebook }
+import ../stand_in
+import ../sure_way { flat_tuning, natural_tuning }
 
 pub data Stuck {}
 
@@ -108,17 +108,41 @@ fn take_turn(edit playing: Game, deal: Deal, minute: Int, turn: Turn) {
   }
 }
 
+// Returns the note at this position, supposing that a friend who plucked in its minute played it.
+fn recall(book: Notebook, position: Int) -> Note? {
+  if book.dealt_note(position) is some(dealt) { return dealt }
+  telling = book.entries.last_where(
+    entry => entry.position == position and entry.certain_note() is not none
+  )
+  (try telling).certain_note()
+}
+
+// Returns the melody as a careful player works it out, or none if their notebook leaves a note in
+// doubt.
+pub fn settled_answer(book: Notebook) -> List<Note>? {
+  claim (result is none)
+    == any position in 0..book.form.melody_size() { recall(book, position) is none }
+  claim if result is some(melody) {
+    melody.size == book.form.melody_size()
+      and every position, recalled in melody { recall(book, position) == recalled }
+  }
+
+  var melody = List<Note>()
+  for position in 0..book.form.melody_size() { melody.push(try recall(book, position)) }
+  melody
+}
+
 fn work_out(book: Notebook, deal: Deal) -> List<Note>? {
   proved require is_on_course(book, deal, deal.form.minutes())
   claim result == deal.melody
 
   prove every position in 0..deal.melody.size {
-    book.recall(position) == deal.melody[position]
+    recall(book, position) == deal.melody[position]
   } by {
     recalls(book, deal, position)
   }
 
-  sure_way.answer(book)
+  settled_answer(book)
 }
 
 // What holds of each player's notebook after this many minutes of the sure way.
@@ -230,7 +254,7 @@ proof fn tunings_settle_every_note(entry: Entry, plucked: Note) {
 
 proof fn recalls(book: Notebook, deal: Deal, position: Int) {
   require is_on_course(book, deal, deal.form.minutes()) and 0 <= position < deal.melody.size
-  claim book.recall(position) == deal.melody[position]
+  claim recall(book, position) == deal.melody[position]
 
   entry = book.entries[telling_minute(deal, position, deal.melody[position])]
   prove entry.position == position and entry.certain_note() is not none

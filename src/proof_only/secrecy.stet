@@ -3,7 +3,7 @@
 // in both, and while they're alike the player is told the same. The server never calls this.
 part of room
 
-import ./news
+import ../news
 
 // This lists all that the player in seat `me` may know. So the rooms may differ in a fresh seed,
 // the raga, and in friends' phrases, strings, moves, answers, keys and names.

@@ -1,4 +1,5 @@
-import ./deal { Form, Seed }
+import ../deal { Form, Seed }
+import ../notebook { heard }
 
 test "the sure way solves a seeded deal" (
   form: Form,
@@ -21,5 +22,18 @@ test "the sure way solves a melody of all twelve notes, from the worst of tuning
 }
 
 test "a notebook that heard nothing gives no answer" {
-  expect sure_way.answer(game.new(deal.new(:duet, 7)).notebook(0)) is none
+  expect settled_answer(game.new(deal.new(:duet, 7)).notebook(0)) is none
+}
+
+test "a note is recalled from the phrase, or else from the latest entry that settles it" {
+  tuning: Tuning = [:sa, :re, :ga]
+  entries: List<Entry> = [
+    heard(0, tuning, :dha),
+    heard(0, tuning, :pa),
+    heard(0, tuning, :komal_re),
+  ]
+  book = Notebook { form: :practice, seat: 1, phrase: [:ni, :sa, :re], tuning, entries }
+  expect recall(book, 0) == :pa
+  expect recall(book, 1) is none
+  expect recall(book, 3) == :ni
 }
