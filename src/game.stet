@@ -258,22 +258,3 @@ pub proof fn one_has_the_turn(game: Game) {
   claim game.notebooks.count(book => book.is_my_turn())
     == if game.notebooks[0].is_sunrise() { 0 } else { 1 }
 }
-
-// Makes a move in each of two games, whose melodies and other players may be quite different. If a
-// listener's notebook was the same in both and the moves sound alike on their strings, it still is.
-pub fn only_strings_tell(
-  take a: Game,
-  take b: Game,
-  moves: (Move, Move),
-  player: Int,
-  listener: Int,
-) -> Bool {
-  require 0 <= player < a.form().players and 0 <= listener < a.form().players and player != listener
-  require a.form() == b.form() and a.notebook(listener) == b.notebook(listener)
-  require sound(moves.0, a.notebook(listener).tuning) == sound(moves.1, a.notebook(listener).tuning)
-  claim result
-
-  a.play(player, moves.0) catch _ {}
-  b.play(player, moves.1) catch _ {}
-  a.notebook(listener) == b.notebook(listener)
-}

@@ -1,5 +1,5 @@
 // One group of friends: who sits where, and what each of them may see of their game.
-part proof_only/secrecy
+part proof_only/same_sight, proof_only/secrecy
 
 import sha256
 import ./deal { Form, Seed }
@@ -429,28 +429,4 @@ pub fn Room.sight(self, ticket: Ticket) -> Sight? {
     ending: @game.ending(),
     final_names: if @game.is_over() { @seats.map(each => each.name) } else { [] },
   }
-}
-
-// Cuts a player off and has them rejoin. Unless their key was drawn twice, they see all that they
-// saw.
-pub fn comes_back(take room: Room, ticket: Ticket, next_ticket: Ticket) -> Bool {
-  require not room.is_seated(next_ticket)
-  require every b, seat in room.seats {
-    every a in 0..b { seat.key is none or room.seats[a].key != seat.key }
-  }
-
-  claim result
-
-  before = room.sight(ticket) else return true
-  room.cut_off(ticket)
-  room.rejoin(next_ticket, before.key) catch _ { return false }
-  room.sight(next_ticket) == before
-}
-
-// Once the game is over, any two players are sent the same last page.
-pub proof fn share_the_last_page(room: Room, a: Ticket, b: Ticket) {
-  require room.is_seated(a) and room.is_seated(b) and room.game.is_over()
-  claim (room.sight(a), room.sight(b)) is (some(for_a), some(for_b))
-    and for_a.ending is not none
-    and news.status(for_a) == news.status(for_b)
 }

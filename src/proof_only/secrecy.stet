@@ -161,6 +161,26 @@ pub fn stay_alike(
   )
 }
 
+// `stay_alike` leaves out practice rounds, and a listener whose seat has a stand-in. This covers
+// one move in those too. If the listener's notebook was the same in two games, and another player's
+// moves stir their strings alike, it still is.
+pub fn only_strings_tell(
+  take a: Game,
+  take b: Game,
+  moves: (Move, Move),
+  player: Int,
+  listener: Int,
+) -> Bool {
+  require 0 <= player < a.form().players and 0 <= listener < a.form().players and player != listener
+  require a.form() == b.form() and a.notebook(listener) == b.notebook(listener)
+  proved require sound_alike(a, b, listener, (:play(moves.0), :play(moves.1)))
+  claim result
+
+  a.play(player, moves.0) catch _ {}
+  b.play(player, moves.1) catch _ {}
+  a.notebook(listener) == b.notebook(listener)
+}
+
 // Anyone calls stand-ins in both rooms, while the player is connected. It's refused in both or in
 // neither, and they still look alike if the stand-ins' turns stir the player's strings alike.
 pub fn call_alike(take a: Room, take b: Room, me: Int, caller: Ticket) -> ProofOnly<Bool> {
