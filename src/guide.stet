@@ -121,7 +121,7 @@ pub table mistake(mistake: Mistake) -> Str {
 
 pub table room_refusal(refusal: room.Refusal) -> Text {
   :no_such_room         => "No room has that code."
-  :room_is_full         => "That room's game has begun."
+  :already_begun        => "That room's game has begun."
   :wrong_key            => "That key fits no seat in the room."
   :join_instead(code)   => "That key fits no seat in the room. You can still come in with: join {code}"
   :not_seated           => "Your seat has moved to the connection that rejoined with your key."

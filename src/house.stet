@@ -93,10 +93,7 @@ pub fn House.rejoin(edit self, edit tx: Tx, code: Str, key: Str) -> Place fails 
   edit found = @rooms.get_to_edit(code) else fail Refusal.no_such_room
 
   // allow(slow-guard): checking that the ticket is new looks at four seats at most.
-  found.room.rejoin(place.ticket, key) catch refusal {
-    fail if found.room.has_begun { refusal } else { Refusal.join_instead(code) }
-  }
-
+  found.room.rejoin(place.ticket, key, code)
   @empty_rooms.remove(code)
   tx.wake_all(changes_to(code))
   place

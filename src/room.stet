@@ -39,8 +39,10 @@ fn Seat.is_free(self) -> Bool { @presence() is :free }
 
 fn Seat.is_unattended(self) -> Bool { @presence() is :free | :kept }
 
-fn is_everyone_here(seats: [Seat]) -> Bool { seats.all(seat => seat.presence() is :here) }
+// Each seat has a player connected, the teacher or a stand-in.
+fn is_every_seat_attended(seats: [Seat]) -> Bool { not seats.any(seat => seat.is_unattended()) }
 
+// The same for claims, which is kept apart so that it can judge the code.
 spec fn has_everyone(seats: [Seat]) -> Bool {
   every seat in seats {
     seat.is_teacher or seat.holder is not none or seat.has_stand_in
@@ -53,12 +55,7 @@ spec fn has_no_stand_in(seats: [Seat]) -> Bool {
 
 spec fn stand_ins(seats: [Seat]) -> [Bool] { seats.map(seat => seat.has_stand_in) }
 
-pub type Room {
-  game: Game,
-  seats: List<Seat>,
-  chosen_seed: Seed?,
-  pub readonly has_begun: Bool = false,
-}
+pub type Room { game: Game, seats: List<Seat>, chosen_seed: Seed?, has_begun: Bool = false }
   claim @seats.size == @game.form().players
   claim if @has_begun {
     every seat in @seats { seat.is_teacher or seat.key is not none or seat.has_stand_in }
@@ -119,8 +116,8 @@ pub type Room {
   }
 
 pub type Refusal =
-  | no_such_room
-  | room_is_full
+  | no_such_room  // Only the house gives this, since it knows which rooms there are.
+  | already_begun
   | wrong_key
   | join_instead(code: Text)  // The key is wrong, but the game hasn't begun.
   | not_seated
@@ -232,18 +229,22 @@ pub fn Room.join(edit self, ticket: Ticket, key: Str) fails Refusal {
 
   claim never panics
 
-  if @has_begun { fail Refusal.room_is_full }
+  if @has_begun { fail Refusal.already_begun }
   empty = @first_seat(:free) else @first_seat(:kept) else panic("a full room has begun")
   @seats[empty] = Seat { key, holder: ticket }
-  @has_begun = is_everyone_here(@seats)
+  @has_begun = is_every_seat_attended(@seats)
 }
 
 // This takes the seat from its stand-in, or from any connection that still holds it, which may have
-// died unnoticed.
-pub fn Room.rejoin(edit self, ticket: Ticket, key: Str) fails Refusal {
+// died unnoticed. `code` is the room's own, for a player who has to be told to join instead.
+pub fn Room.rejoin(edit self, ticket: Ticket, key: Str, code: Str) fails Refusal {
   require not @is_seated(ticket)
   claim succeeds == any seat in old @seats { seat.key == key }
   claim if fails { identical(self, old self) }
+  claim if fails Refusal(reason) {
+    if @has_begun { reason is :wrong_key } else { reason is :join_instead(given) and given == code }
+  }
+
   claim if succeeds {
     any at, seat in old @seats {
       seat.key == key
@@ -252,10 +253,10 @@ pub fn Room.rejoin(edit self, ticket: Ticket, key: Str) fails Refusal {
   }
 
   seat = @seats.find_where(seat => seat.key is some(own) and sha256.constant_time_eq(own, key))
-    else fail Refusal.wrong_key
+    else fail if @has_begun { Refusal.wrong_key } else { Refusal.join_instead(code) }
   @seats[seat].holder = ticket
   @seats[seat].has_stand_in = false
-  if is_everyone_here(@seats) { @has_begun = true }
+  if is_every_seat_attended(@seats) { @has_begun = true }
 }
 
 // The player's connection has ended. Their seat is kept, whether or not the game has begun.
@@ -302,7 +303,7 @@ pub fn Room.call_stand_ins(edit self, ticket: Ticket) fails Refusal {
   }
 
   if not @is_seated(ticket) { fail Refusal.not_seated }
-  if not @seats.any(seat => seat.is_unattended()) { fail Refusal.no_seat_for_stand_in }
+  if is_every_seat_attended(@seats) { fail Refusal.no_seat_for_stand_in }
   for edit seat in @seats {
     if seat.is_unattended() { seat.has_stand_in = true }
   }

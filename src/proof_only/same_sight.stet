@@ -4,7 +4,7 @@ part of room
 
 // Cuts a player off and has them rejoin. Unless their key was drawn twice, they see all that they
 // saw.
-pub fn comes_back(take room: Room, ticket: Ticket, next_ticket: Ticket) -> Bool {
+pub fn comes_back(take room: Room, ticket: Ticket, next_ticket: Ticket, code: Str) -> Bool {
   require not room.is_seated(next_ticket)
   require every b, seat in room.seats {
     every a in 0..b { seat.key is none or room.seats[a].key != seat.key }
@@ -14,7 +14,7 @@ pub fn comes_back(take room: Room, ticket: Ticket, next_ticket: Ticket) -> Bool 
 
   before = room.sight(ticket) else return true
   room.cut_off(ticket)
-  room.rejoin(next_ticket, before.key) catch _ { return false }
+  room.rejoin(next_ticket, before.key, code) catch _ { return false }
   room.sight(next_ticket) == before
 }
 
