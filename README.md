@@ -1,17 +1,59 @@
 # Notes on Untouched Strings
 
-A cooperative game for two to four friends, played over TCP with any line-by-line client. Each of you knows one phrase of a twelve-note melody. Nobody can hear it, and there is no chat. All that you have is a notebook of how your three sympathetic strings trembled:
+This is the server for a cooperative game, which two to four friends play over TCP with any line-by-line client. Each of you knows one phrase of a twelve-note melody. Nobody can hear it, and there is no chat. You learn the rest from how your three sympathetic strings tremble when a friend plucks a note. At sunrise everyone writes the melody down, and you win together or not at all.
 
-    5.42, second string shivering, third barely, first still. [note 7; Ga Sa Pa]
+## A first game
 
-Tuned to Ga, Sa and Pa, that can only have been Sa. At sunrise everyone writes the melody down, the notebooks are laid side by side, and you win together or not at all.
-
-## Running it
+Build and start the server:
 
     stet build
     tmp/main --listen 127.0.0.1:7000
 
-Each player then connects, with `nc 127.0.0.1 7000` or telnet. To let in friends on other machines, listen on `0.0.0.0:7000`. Connections aren't encrypted, and games are kept only in memory.
+In another terminal, connect with `nc 127.0.0.1 7000` or telnet. Type `practice 5` to play a six-note round with a teacher. Your code and key will differ from these, and "…" stands for lines that are left out.
+
+    You are Pupil, in room sajosutebohihoju.
+    If you're cut off, come back with: rejoin sajosutebohihoju 44a3ddf2c59649c4d0a783634b9c4c0b
+    …
+    Pupil's notebook. Of the melody's 6 notes, I know these:
+      ? ? ? Ni Sa Re
+    …
+    5.31, all three strings still.                            [note 2; Ni Ga- Ma]
+          So it's Re-, Re, Pa or Dha.
+    …
+    > 5.33, your turn. Note 4 is Ni. Your strings are Ni Ga- Ma. Pluck or retune?
+
+A string shivers at its own note, and barely moves at one a fifth away. Yours missed note 2, so type `retune 1 Sa`, `retune 2 Re` and `retune 3 Ga`. The teacher then plays her phrase again:
+
+    …
+    5.36, first string barely, second and third still.        [note 1; Sa Re Ga]
+          So it must be Ma.
+    5.37, first and second strings barely, third still.       [note 2; Sa Re Ga]
+          So it must be Pa.
+    5.38, second and third strings barely, first still.       [note 3; Sa Re Ga]
+          So it must be Dha.
+    …
+
+She needs your phrase too, so type `pluck` on each of your twelve remaining turns:
+
+    5.39, third string barely, first and second still.        [note 4; Sa Re Ga]
+          I plucked Ni, and far away 1 string answered.
+    …
+    6.00, sunrise. Write down the whole melody, filling in the gaps:
+      write ? ? ? Ni Sa Re
+
+Type `write Ma Pa Dha Ni Sa Re`. The last page lays the notebooks side by side, and gives the verdict:
+
+    …
+    The melody     Ma  Pa  Dha  Ni  Sa  Re
+    Teacher wrote  Ma  Pa  Dha  Ni  Sa  Re
+    Pupil wrote    Ma  Pa  Dha  Ni  Sa  Re
+
+    Every notebook has it, and nobody heard a note. You all win.
+    …
+
+## Running it
+
+To let in friends on other machines, listen on `0.0.0.0:7000`. Connections aren't encrypted, and games are kept only in memory.
 
 The server needs 16 MB of memory, and with less it says so and doesn't start. Its memory is what `STET_MEMORY` says, as in `STET_MEMORY=32M`, or else its container's or machine's. That decides how much it takes on:
 
@@ -104,6 +146,7 @@ Besides what's named above: finding a room by its code, that codes are too many 
 - test/stand_ins.py plays 300 games against the built server, in which players drop, rejoin, call stand-ins and give names at random. All follow the hint and must win. It checks that they get the same last page, and checks that against its own count and names.
 - test/strangers.py has a stranger crowd the built server with empty rooms, and guess at eight million codes. It also fills a server that has 64 MB, and checks that nobody is cut off.
 - test/memory.py fills servers of 16, 32 and 64 MB with finished games and callers who read nothing, and checks that play goes on.
+- test/starting.py checks how a server that can't start exits, and test/first_game.py plays the example above.
 - The gate doesn't run slow/, whose scripts say how to run them. slow/sizes.py tries more sizes and greedier callers. slow/silence.py has players' machines discard every packet, for good or for ten seconds.
 
 ## The code
