@@ -51,11 +51,29 @@ Type `write Ma Pa Dha Ni Sa Re`. The last page lays the notebooks side by side, 
     Every notebook has it, and nobody heard a note. You all win.
     …
 
-## Running it
+## Playing with friends
 
-To let in friends on other machines, listen on `0.0.0.0:7000`. Connections aren't encrypted, and games are kept only in memory.
+To let in friends on other machines, listen on `0.0.0.0:7000`. One of you hosts, and tells the others the room's code. The melody goes round five times between 5.00 and 6.00, a note to a minute, and the minutes of your phrase are your turns.
 
-The server needs 16 MB of memory, and with less it says so and doesn't start. Its memory is what `STET_MEMORY` says, as in `STET_MEMORY=32M`, or else its container's or machine's. That decides how much it takes on:
+| Type | To |
+|-|-|
+| `rules`, `notes`, `help` | learn the game, the twelve notes and the commands |
+| `host 3`, `host 3 42` | open a room for three, with a fresh deal or that of seed 42 |
+| `join CODE` | come into a friend's room |
+| `pluck`, `pluck Ga-` | pluck the note whose minute it is, or any other |
+| `retune 2 Pa` | retune your second string, in place of a pluck |
+| `notebook`, `notebook 7` | reread it all, or just what it says of note 7 |
+| `write Sa Re Ga …` | write down the whole melody, at sunrise |
+| `rejoin CODE KEY` | take your seat again, after a drop, or after leaving a game that has begun |
+| `standin` | have the server play for each friend who isn't connected, or play alone |
+| `name Priya` | go by your own name, which friends see only on the last page |
+| `hint` | see a way that always works, which spoils the search |
+
+NOTES.md has the finer rules.
+
+## Limits
+
+The server needs 16 MB of memory, and with less it says so and doesn't start. Its memory is what `STET_MEMORY` says, as in `STET_MEMORY=32M`, or else its container's or machine's. Callers beyond these numbers are told that the house is full.
 
 | Memory | Callers at once, roughly | Rooms kept with nobody connected |
 |-|-|-|
@@ -64,44 +82,17 @@ The server needs 16 MB of memory, and with less it says so and doesn't start. It
 | 64 MB | 204 | 2,000 |
 | More | about 3 for each MB, if it has the file descriptors | 2,000 |
 
-Any more callers are told that the house is full. With one more empty room, one is closed, as NOTES.md says.
-
-## Playing
-
-| Type | To |
-|-|-|
-| `rules`, `notes`, `help` | learn the game, the twelve notes and their fifths, and the commands |
-| `practice` | play a short round with a teacher, while your notebook thinks aloud |
-| `host 3`, `host 3 42` | open a room for three, with a fresh deal or that of seed 42 |
-| `join CODE` | come into a friend's room |
-| `pluck`, `pluck Ga-` | pluck the note whose minute it is, or any other |
-| `retune 2 Pa` | retune your second string |
-| `notebook`, `notebook 7` | reread it all, with who has written so far, or just what it says of note 7 |
-| `write Sa Re Ga …` | write down the whole melody, at sunrise |
-| `rejoin CODE KEY` | take your seat again, after a dropped connection, or after leaving a game that has begun |
-| `standin` | have a stand-in play for each friend who isn't there |
-| `name Priya` | go by your own name, in your notebook and on the last page |
-| `hint` | see a way that always works, which spoils the search |
-
-The melody goes round five times between 5.00 and 6.00, a note to a minute, and the minutes of your phrase are your turns. Every turn that you spend retuning is a note that your friends don't get.
-
-A game begins at the moment when every seat has a player connected or a stand-in. If you're cut off before then, your seat is kept for `rejoin`, and if you've lost your key you can `join` again. The limit is that the server can't tell you from a newcomer. So until the game begins, anyone with the code who finds no free seat takes the first kept one, and its old key fits nothing. Once the game has begun, only your key opens your seat.
-
-If your machine stops answering, as a sleeping laptop does, you count as cut off within three minutes, and as connected until then. An outage of ten seconds cuts nobody off. While your machine answers, and accepts what it's sent, you may think for as long as you like. A client that has stopped reading is cut off once its buffer has been full for a minute, and its seat is kept.
-
-## Stand-ins
-
-To play alone, or to go on without a friend, type `standin`, before or during the game. It costs no turn, and puts a stand-in in every seat with nobody connected, so a game that was waiting begins. A seat that was free is the stand-in's to the end, and a kept seat keeps its key.
-
-A stand-in takes the seat's phrase, strings and notebook as they stand, knows nothing else, and follows the hint. At sunrise it writes the notes that best fit that notebook, unless the seat already has an answer. Its answer counts like anyone's, so it can lose you the game.
-
-`rejoin` sends it away, and undoes nothing. If it has written for you, you can write again until everyone has written. If you go again, the game waits until someone calls another. A friend whose connection has died unnoticed still counts as connected, and gets no stand-in until it's noticed, within three minutes. The last page says how many turns stand-ins took, and which answers are theirs. NOTES.md has the exact rules.
-
-## Names
-
-Once you're seated, `name Priya` has the game call you Priya in place of Asha, Bilal, Chitra, Dev or Pupil. A name is one word of 1 to 12 letters, A to Z, and keeps your capitals. It costs no turn, and you can change it until the game is over. It lasts as long as you have the seat, through `rejoin` and stand-ins, and whoever sits down afresh starts with the seat's name.
-
-You see your name at once, but friends see it only on the last page, since a name such as PaNiDha would be chat. Until then they know you by your seat. For the same reason, you aren't told if a friend has the same name. If two of you end with the same one, whatever its capitals, the page adds your seats' names, as in "Priya (Asha)" and "priya (Bilal)". If you take the name of a seat that wasn't given another, the page has "Bilal (Asha)" for you and "Bilal" for that seat.
+- Connections aren't encrypted, and a restart loses every game.
+- A crowd of empty rooms can close a paused game. When there's one too many, the longest empty goes, from the hosting address that has the most if that's over 50. So a stranger at your address, as behind a tunnel, or at many others, can push yours out.
+- Nobody in a room is timed out for thinking, so idle players can fill the house and keep out one who dropped. An Internet address is limited to about half of the connections, but a local or private one isn't.
+- If your machine stops answering, you count as cut off within three minutes, though an outage of ten seconds cuts nobody off. Until then you can have no stand-in, and a game can begin without you, which shuts out a friend if you've meanwhile joined again in another seat.
+- A client that has stopped reading is cut off once its buffer has been full for a minute, and its seat is kept.
+- If you drop before the game begins, anyone with the code who finds no free seat can take yours.
+- A stand-in's answer counts like anyone's, and at sunrise it writes at once. So a short drop then can lose the game for good.
+- A seed that the host chose is shown to the room, and anyone can play it elsewhere to learn the melody.
+- Friends can signal by their timing, or by coming and going.
+- A name that's borrowed from another seat has no mark on the last page unless two players share it, so a mistake can seem to be a friend's.
+- With thousands connected, a mass drop can hold up other games for a moment, and a few may miss the goodbye at a shutdown.
 
 ## What's proved
 
