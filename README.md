@@ -84,7 +84,7 @@ The server needs 16 MB of memory, and with less it says so and doesn't start. It
 
 - Connections aren't encrypted, and a restart loses every game.
 - A crowd of empty rooms can close a paused game. When there's one too many, the longest empty goes, from the hosting address that has the most if that's over 50. So a stranger at your address, as behind a tunnel, or at many others, can push yours out.
-- Nobody in a room is timed out for thinking, so idle players can fill the house and keep out one who dropped. An Internet address is limited to about half of the connections, but a local or private one isn't.
+- Nobody in a room is timed out for thinking, so idle players can fill the house and keep out one who dropped. One Internet address can't take every connection, but a local or private one can.
 - If your machine stops answering, you count as cut off within three minutes, though an outage of ten seconds cuts nobody off. Until then you can have no stand-in, and a game can begin without you, which shuts out a friend if you've meanwhile joined again in another seat.
 - A client that has stopped reading is cut off once its buffer has been full for a minute, and its seat is kept.
 - If you drop before the game begins, anyone with the code who finds no free seat can take yours.
@@ -96,50 +96,45 @@ The server needs 16 MB of memory, and with less it says so and doesn't start. It
 
 ## What's proved
 
-The numbers are those of the rules in NOTES.md. These limits apply to all of them:
+`stet prove` proves the rules below, within these limits:
 
-- **The proofs are about a room and its game.** It's only tested that a line is read as the command that you meant, that it reaches your room once, and that you're sent the right words in return. Rules 2, 6, 10 and 13 prove a part of that.
-- **They hold while the room is kept.** If it's closed for being empty, or the server stops, no key gets you back in.
-- **"Connected" means as far as the server knows.** That it notices a drop is only tested.
-- **A seed that the host chose is no secret.** Anyone who sees it can play the same deal in another room and learn the melody, whatever rules 2 and 9 say.
-- **They don't rule out a crash,** except in dealing and in the games of rules 3 and 12. They also trust the system's random numbers.
+- The proofs are about a room and its game. Except where a rule says so, it's only tested that your line is read as you meant it, reaches your room once, and gets the right words in return.
+- They hold while the room is kept. If it's closed, or the server stops, no key gets you back in.
+- "Connected" means as far as the server knows. That it notices a drop is only tested.
+- They keep nothing secret from someone who replays a chosen seed, and they trust the system's random numbers.
+- They don't rule out a crash, except in dealing and in the games that the proof of solving plays.
+- They rely on a newcomer not already being seated in the room, which is checked on every `join` and `rejoin`.
 
-The rules, with what's only tested in italics:
+**Strings** (src/note, game). A string shivers at just its own note, and barely moves at just those a fifth away. A move adds one entry to each notebook, with what that player's strings did, and retunes nobody else's. A pluck's count is of the friends' strings that are tuned to its note or a fifth away.
 
-1. **Strings.** A string shivers at just its own note, and barely moves at just those a fifth away. A move adds one entry to each notebook, with what that player's strings did, and retunes nobody else's strings. A pluck's count is of the friends' strings that are tuned to its note or a fifth away (src/note, game).
-2. **Secrets.** Until the game is over, your notebook, the news that's written for you and the refusals that you get give away nothing of your friends' phrases, strings, moves, answers, keys or names, or of a fresh seed. All that gets through is what your strings did, how many strings answered your plucks, and who is there or has written (src/secrecy). The only seed that's shown before the end is one that the host chose, and a fresh one is drawn from a trillion (src/room, talk). *It's only tested that you're sent nothing more. The proof leaves out the moves of a practice round, and a stand-in's turns in your own seat. It doesn't stop friends from signalling by their timing, or by coming and going.*
-3. **Solving.** Every seed gives a deal. If everyone follows the hint, each can work out the melody from their own notebook by sunrise. That covers any melody and any starting tunings, for two, three or four players (src/deal, solvable). Until sunrise each minute is the turn of just the player whose phrase it falls in, and a pluck with no note plays the melody's note for that minute (src/notebook, game). *That the words of `hint` describe the way that's proved, and that a pupil can win with the teacher, are only tested.*
-4. **Deals.** A deal depends on nothing but its seed and its number of players, or its being practice. Its phrases all differ, and each player holds just their own. A room of friends plays the deal of its seed (src/deal, game, room). *That a seed deals as it did in earlier versions is only tested.*
-5. **Winning.** A game is won exactly when every player wrote the melody, and doesn't end until all have written. Writing changes only the writer's answer (src/game).
-6. **Turns.** Your move is accepted exactly when the game has begun and it's your turn. One that's refused changes nothing, and only a line that was read as a move can spend your turn (src/room, talk). Joining gives you a key of sixteen new random bytes. A room lets you rejoin exactly when your key is one of its seats', and gives you that seat (src/room, house).
-7. **Seats.** While you're away your key stays good, unless someone takes your seat before the game, when no other is free. If you're cut off and rejoin, with nothing done in between, you see just what you saw before, unless two of the room's keys were drawn alike (src/room). When there are too many empty rooms, a host who is within their share never has one chosen for closing while another host is over theirs (src/crowding). *It's only tested that the shares are as NOTES.md gives them, and that no kept room is closed but the chosen one.*
-8. **Beginning.** A game begins exactly when every seat has a player connected or a stand-in, and stays begun. Until then `join` always succeeds, and takes the first free seat, or else the first kept one (src/room). *The count of friends still to come is only tested.*
-9. **Before and after.** Until the game has begun, a room shows nobody a notebook or a last page. From then on `join` is refused and no seat's key changes, so only your key opens your seat (src/room). *Whether a wrong key ends the connection is only tested.*
-10. **My move.** A move or an answer isn't changed on its way to your room (src/talk, house). If it's accepted, that very move is played or that very answer is written, in practice as with friends. The teacher's turns that follow only add minutes in which you listen, and leave your strings, your answer and all earlier lines as they were (src/room, teacher).
-11. **A stand-in's secrets.** A stand-in works out each move and its answer from its own seat's notebook and nothing else. It writes its own phrase, and for each other place the note that NOTES.md's rule picks (src/stand_in). Rule 2 holds when a stand-in plays for a friend, too (src/secrecy). *Which string a stand-in retunes, and to which note, is only tested, for every tuning.*
-12. **Winning with stand-ins.** Following the hint wins whichever turns stand-ins take, and whichever answers they write. You may tune in any order, as long as you're done by your last turn of that time round (src/solvable). *This proof and rule 3's play the game without a room. Whole games in which players drop and rejoin are only tested.*
-13. **My seat.** While you're connected, no stand-in is in your seat, takes your turn, retunes your strings or writes for you. A stand-in never changes a line or an answer that's already there, and never keeps anyone waiting (src/stand_in, room). Stand-ins come only on a line that was read as `standin`, which fills just the seats with nobody connected. Your key still opens your seat, and rejoining sends the stand-in away and undoes nothing (src/room, talk). *The last page's count of their turns, and that a room with only stand-ins counts as empty, are only tested.*
-14. **Names.** Any name of 1 to 12 letters is accepted from a seated player until the game is over. It changes that seat's name and nothing else, so no turn, string, answer or verdict. You keep it through a drop, `rejoin`, stand-ins and leaving a game that has begun, and whoever joins starts with none (src/room).
-15. **The last page.** Once the game is over, the page that's written for each player is the same, and nothing can change the notebooks, answers or names that it's made from (src/room). No two of the names that are chosen for it match, whatever their capitals (src/sunrise). *It's only tested that everyone is sent that page, that the names are the ones that the players gave, that it prints them, each in its own place, and that its columns line up.*
-16. **Memory.** The limit that's worked out for empty rooms allows each 8 KB within a quarter of the server's memory. It's at least 285, and is 2,000 from 64 MB up (src/capacity). *It's only tested that the server keeps to it, and that rooms and callers fit what's allowed them, so that nobody is cut off.*
+**Deals** (src/deal, game, room). Every seed gives a deal, which depends only on the seed and the number of players, or its being practice. Its phrases all differ, each player holds just their own, and a room of friends plays the deal of its seed. It's only tested that a seed deals as it did in earlier versions.
 
-Rules 17 and 18, on the last page's width and on who has written, are only tested, except that rule 2 keeps the answers secret.
+**Secrets** (src/proof_only/secrecy, src/room, talk). Until the game is over, your notebook, news and refusals give away nothing of your friends' phrases, strings, moves, answers, keys or names, or of a fresh seed, even when stand-ins play for them. All that gets through is what your strings did, how many answered your plucks, and who is there or has written. Only a seed that the host chose is shown before the end, and a fresh one is drawn from a trillion. It's only tested that you're sent nothing more. The proof doesn't follow the moves of a practice round or a stand-in's turns in your own seat, and doesn't stop friends from signalling.
 
-The proofs rely on a newcomer not already being seated in the room, which is checked on every `join` and `rejoin`.
+**Solving** (src/proof_only/solvable). If everyone follows the hint, each can work out the melody from their own notebook by sunrise, whatever the melody, the starting tunings and the number of friends. That holds whichever turns and answers are stand-ins', and in whatever order you tune, if you're done by your last turn of that time round. This proof plays the game without a room, so whole games in which players drop and rejoin are only tested. So are the words of `hint`, and that a pupil can win with the teacher.
+
+**Turns** (src/notebook, game, room, house, talk, teacher). Until sunrise each minute is the turn of just the player whose phrase it falls in, and a bare `pluck` plays that minute's note. Your move is accepted exactly when the game has begun and it's your turn, and a refused one changes nothing. Only a line that was read as a move can spend your turn. A move or an answer isn't changed on its way to your room, and if it's accepted, that very one is played or written, in practice too. The teacher's turns only add minutes in which you listen, and leave your strings, your answer and all earlier lines alone.
+
+**Winning** (src/game). A game doesn't end until all have written, and is won exactly when all wrote the melody. Writing changes only the writer's answer.
+
+**Beginning** (src/room). A game begins exactly when every seat has a player connected or a stand-in, and stays begun. Until then nobody is shown a notebook or a last page, and `join` always succeeds, taking the first free seat, or else the first that's kept for someone who dropped. From then on `join` is refused, and no key changes. The count of friends still to come is only tested.
+
+**Seats** (src/room, house, proof_only/same_sight). Joining gives you a key of sixteen new random bytes. You can rejoin exactly when your key is a seat's, and you get that seat. Your key stays good while you're away, unless someone takes your seat before the game, when no other is free. If you're cut off and rejoin, with nothing done in between, you see what you saw before, unless two of the room's keys were drawn alike. Whether a wrong key ends the connection is only tested.
+
+**Stand-ins** (src/stand_in, room, talk). Stand-ins come only on a line that was read as `standin`, and fill just the seats with nobody connected. While you're connected, none takes your turn, retunes your strings or writes for you, and rejoining sends one away and undoes nothing. A stand-in goes only by its seat's notebook, never changes an earlier line or answer, and never keeps anyone waiting. It writes its own phrase, and elsewhere the note that fits the most lines in which a string moved, then the most in which none did, and then the lowest. It's only tested which string it retunes and to what, that the last page counts its turns, and that a room with only stand-ins counts as empty.
+
+**Names** (src/room). Any name of 1 to 12 letters is accepted from a seated player until the game is over, and changes nothing but that seat's name. You keep it through a drop, `rejoin`, stand-ins and leaving a game that has begun, and whoever joins starts with none.
+
+**The last page** (src/room, sunrise, proof_only/same_sight). The page that's written for each player is the same, and nothing can change the notebooks, answers or names that it's made from. No two of the names that are chosen for it match, whatever their capitals. It's only tested that everyone is sent it, that it prints the names that were given, each in its own place, and that it lines up and fits in 80 columns.
+
+**Empty rooms** (src/capacity, crowding). The limit that's worked out for empty rooms allows each 8 KB within a quarter of the server's memory. It's at least 285, and is 2,000 from 64 MB up. A host who is within their share of rooms never has one chosen for closing while another is over theirs. It's only tested that a share is 50 rooms and which rooms count toward it, that no kept room but the chosen one is closed, that the server keeps to the limit, and that nobody is cut off for want of memory.
 
 ## What's only tested
 
-Besides what's named above: finding a room by its code, that codes are too many to guess, telling friends of a change, several players acting at once, all of the wording, and what the teacher plays and writes in a practice round.
+These are only tested too: finding a room by its code, that codes are too many to guess, telling friends of a change or of who has written, several players acting at once, all of the wording, and what the teacher plays and writes.
 
-- src/scenes/ runs the real server on a simulated network. It follows whole games from fresh seeds, plays practice rounds of drawn moves and answers, and compares all that a player is sent in two games with different secrets.
-- src/house.tests compares any order of hosting, joining, leaving, being cut off, rejoining, calling stand-ins and giving names with a plain model.
-- test/friends.py plays 330 games at once against the built server, and cuts off some of their hosts, who come back by `rejoin` or by `join`. Its players read only the text that they're sent, and it checks each line about their strings, and each count, against what was really plucked.
-- test/stand_ins.py plays 300 games against the built server, in which players drop, rejoin, call stand-ins and give names at random. All follow the hint and must win. It checks that they get the same last page, and checks that against its own count and names.
-- test/strangers.py has a stranger crowd the built server with empty rooms, and guess at eight million codes. It also fills a server that has 64 MB, and checks that nobody is cut off.
-- test/memory.py fills servers of 16, 32 and 64 MB with finished games and callers who read nothing, and checks that play goes on.
-- test/starting.py checks how a server that can't start exits, and test/first_game.py plays the example above.
-- The gate doesn't run slow/, whose scripts say how to run them. slow/sizes.py tries more sizes and greedier callers. slow/silence.py has players' machines discard every packet, for good or for ten seconds.
+`stet test --scripts` runs the tests. Those in src/scenes/ run the real server on a simulated network, and src/house.tests compares any order of comings and goings with a plain model. The scripts in test/ play hundreds of games against the built server, and the one above, and try it with strangers, crowds and little memory. The scripts in slow/ try more sizes and silent machines, and are run by hand, as each one says.
 
 ## The code
 
-The rules, in src/note, deal, notebook and game, use no ports. src/solvable and secrecy are proofs, which the server never runs. src/sure_way is the hint, which src/stand_in follows. src/room and house seat the players, src/capacity says how many empty rooms to keep, src/crowding chooses one to close, and src/talk serves a connection. The words are in src/voice, sunrise, news and guide. NOTES.md has the rules that must hold, and the choices made where SPEC.md is silent.
+The rules are in src/note, deal, notebook and game. src/sure_way is the hint, which src/stand_in follows, and src/teacher plays in practice. src/room and house seat the players, and src/capacity and crowding say which empty rooms to keep. src/talk holds the conversation, reading lines by src/command and sending replies by src/wire. The words are in src/voice, sunrise, news and guide. The server runs nothing in src/proof_only/.
