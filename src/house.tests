@@ -196,7 +196,7 @@ test "two million guesses a second would take a year to find one of ten waiting 
   expect possible / 10 / 2_000_000 >= 365 * 24 * 60 * 60
 }
 
-// A plain model of who sits where, written from NOTES.md. It keeps two empty rooms.
+// A plain model of who sits where, written from README.md and NOTES.md. It keeps two empty rooms.
 data Chair {
   key: Text? = none,
   holder: Ticket? = none,
