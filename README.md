@@ -133,7 +133,7 @@ The server needs 16 MB of memory, and with less it says so and doesn't start. It
 
 These are only tested too: finding a room by its code, that codes are too many to guess, telling friends of a change or of who has written, several players acting at once, all of the wording, and what the teacher plays and writes.
 
-`stet test --scripts` runs the tests. Those in src/scenes/ run the real server on a simulated network, and src/house.tests compares any order of comings and goings with a plain model. The scripts in test/ play hundreds of games against the built server, and the one above, and try it with strangers, crowds and little memory. The scripts in slow/ try more sizes and silent machines, and are run by hand, as each one says.
+`stet test --scripts` runs the tests. Those in src/scenes/ run the real server on a simulated network, and src/house.tests compares any order of comings and goings with a plain model. The scripts in test/ play this page's example and hundreds of other games against the built server, and try it with strangers, crowds and little memory. The scripts in slow/ try more sizes and silent machines, and are run by hand, as each one says.
 
 ## The code
 
